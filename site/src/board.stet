@@ -1,0 +1,85 @@
+// The pieces on their floor, and which of them can take which.
+import ./grid { Square, Tile }
+import ./light { Light }
+import ./shadow { Post }
+
+// A side is known by the mark on its pieces. Rings start at the bottom, and crosses at the top.
+pub table Side | forward: Int | goal_row: Int {
+  rings        | -1           | 1
+  crosses      | 1            | 7
+}
+
+pub fn Side.other(self) -> Side {
+  claim result != self
+
+  if self == :rings { :crosses } else { :rings }
+}
+
+// Strengths aren't stored, so none can be out of date after the shadow has moved.
+pub data Board { light: Light, pieces: [Side?; grid.tile_count] = [none; grid.tile_count] }
+
+// The squares that have a piece on them, in reading order.
+pub fn Board.occupied(self) -> List<Square> {
+  claim every square: Square { result.has(square) == (@pieces[square] is not none) }
+
+  var found = List<Square>()
+  for tile in 0..grid.tile_count {
+    if @pieces[tile] is not none and grid.is_square(tile) { found.push(tile) }
+  }
+
+  found
+}
+
+pub fn Board.are_enemies(self, a: Tile, b: Tile) -> Bool {
+  @pieces[a] is some(one) and @pieces[b] is some(other) and one != other
+}
+
+// This comparison decides every capture, whether it's made by a step or by an ambush.
+pub fn Board.can_take(self, hunter: Square, prey: Square) -> Bool {
+  claim if @light.strength(hunter) == @light.strength(prey) { not result }
+
+  @are_enemies(hunter, prey)
+    and grid.touches(hunter, prey)
+    and @light.strength(hunter) > @light.strength(prey)
+}
+
+// A stronger enemy beside the piece on this square, if there is one.
+pub fn Board.hunter_of(self, prey: Square) -> Square? {
+  claim if result is some(hunter) { @can_take(hunter, prey) }
+  claim if result is none {
+    every hunter: Square { not @can_take(hunter, prey) }
+  }
+
+  for tile in grid.around(prey) {
+    if @are_enemies(tile, prey) and grid.is_square(tile) and @can_take(tile, prey) { return tile }
+  }
+
+  none
+}
+
+// The same pieces, with the shadow cast from another post.
+pub fn Board.relit(self, pillar: Post) -> Board {
+  Board { ..self, light: Light { ..@light, pillar } }
+}
+
+// Every piece that's beside a stronger enemy falls, on both sides. They all fall at once, so a
+// piece that falls still takes its own weaker neighbors with it.
+pub fn Board.after_ambush(self) -> Board {
+  claim result.light == @light
+  claim every prey: Square {
+    result.pieces[prey] == (if @hunter_of(prey) is none { @pieces[prey] } else { none })
+  }
+
+  var pieces = @pieces
+  squares = @occupied()
+  for i, prey in squares {
+    invariant every square: Square {
+      has_fallen = squares[..i].has(square) and @hunter_of(square) is not none
+      pieces[square] == (if has_fallen { none } else { @pieces[square] })
+    }
+
+    if @hunter_of(prey) is not none { pieces[prey] = none }
+  }
+
+  Board { light: @light, pieces }
+}
