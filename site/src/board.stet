@@ -30,6 +30,8 @@ pub fn Board.occupied(self) -> List<Square> {
   found
 }
 
+pub fn Board.count(self, side: Side) -> Int { @pieces.count(piece => piece == side) }
+
 pub fn Board.are_enemies(self, a: Tile, b: Tile) -> Bool {
   @pieces[a] is some(one) and @pieces[b] is some(other) and one != other
 }

@@ -2,6 +2,7 @@ import ./board { Board }
 import ./floors { Floor }
 import ./grid { Square }
 import ./light { Light }
+import ./rules { Move }
 import ./shadow { Post }
 
 // The square with a name such as "c2".
@@ -14,3 +15,5 @@ pub fn board_with(rings: Str, crosses: Str, pillar: Post = shadow.west) -> Board
   for name in crosses.split(' ') { made.pieces[at(name)] = :crosses }
   made
 }
+
+pub fn step(from: Str, to: Str) -> Move { :step(at(from), at(to)) }

@@ -1,0 +1,131 @@
+// Turns: which moves are allowed, what they do, and how a game ends.
+import ./board { Board, Side }
+import ./floors { Floor }
+import ./grid { Square }
+import ./light { Light }
+import ./shadow { Post }
+
+pub const pillar_reach = 4
+pub const captures_to_win = 4
+
+pub type Move = step(from: Square, to: Square) | pillar(to: Post)
+
+pub type Victory = captures | crossing | blockade
+pub type Outcome = won(Side, Victory) | drawn
+
+// A player who moved the pillar on their last turn is resting, and has to move a piece. Since a
+// piece only goes backward to capture, that brings every game to an end.
+pub data Player { captures: Int = 0, is_resting: Bool = false }
+
+pub data Position { board: Board, turn: Side = :rings, players: [Player; 2] = [Player {}; 2] }
+
+pub fn opening(floor: Floor) -> Position {
+  var start = Board { light: Light { floor, pillar: shadow.west } }
+  for across in 1..=7 {
+    ranks = if across % 2 == 0 { 2 } else { 1 }
+    for rank in 1..=ranks {
+      start.pieces[grid.tile_at(across, rank)] = :crosses
+      start.pieces[grid.tile_at(across, 8 - rank)] = :rings
+    }
+  }
+
+  Position { board: start }
+}
+
+pub fn Position.player(self, side: Side) -> Player { @players[Int(side)] }
+
+pub fn Position.can_step(self, from: Square, to: Square) -> Bool {
+  if @board.pieces[from] != @turn { return false }
+  if @board.pieces[to] is not none { return @board.can_take(from, to) }
+  grid.touches(from, to) and grid.row(to) - grid.row(from) == @turn.forward
+}
+
+pub fn Position.can_move_pillar(self, to: Post) -> Bool {
+  not @player(@turn).is_resting and 1 <= shadow.distance(@board.light.pillar, to) <= pillar_reach
+}
+
+pub fn Position.allows(self, move: Move) -> Bool {
+  match move {
+    :step(from, to) => @can_step(from, to)
+    :pillar(to) => @can_move_pillar(to)
+  }
+}
+
+pub fn Position.moves(self) -> List<Move> {
+  claim every move in result { @allows(move) }
+
+  var found = List<Move>()
+  for from in @board.occupied() {
+    if @board.pieces[from] != @turn { continue }
+    for to in grid.around(from) {
+      if grid.is_square(to) and @can_step(from, to) { found.push(:step(from, to)) }
+    }
+  }
+
+  for to in 0..shadow.post_count {
+    if @can_move_pillar(to) { found.push(:pillar(to)) }
+  }
+
+  found
+}
+
+pub fn Position.after(self, move: Move) -> Position {
+  proved require @allows(move)
+  claim result.turn != @turn and result.board.light.floor == @board.light.floor
+
+  // A turn moves a piece or the pillar, and never both.
+  claim (result.board.light == @board.light) == (move is :step(_, _))
+
+  var next = self
+  match move {
+    :step(from, to) => {
+      if @board.pieces[to] is not none { next.players[Int(@turn)].captures += 1 }
+      next.board.pieces[from] = none
+      next.board.pieces[to] = @turn
+    }
+    :pillar(to) => {
+      next.board = @board.relit(to).after_ambush()
+      for side in Side.all {
+        next.players[Int(side.other())].captures += @board.count(side) - next.board.count(side)
+      }
+    }
+  }
+
+  next.players[Int(@turn)].is_resting = move is :pillar(_)
+  next.turn = @turn.other()
+  next
+}
+
+// Nobody ever loses a piece, except to an enemy beside it that's strictly stronger.
+pub proof fn only_the_weaker_fall(position: Position, move: Move, prey: Square, owner: Side) {
+  require position.allows(move) and position.board.pieces[prey] == owner
+  require if move is :step(from, _) { from != prey }
+  require position.after(move).board.pieces[prey] != owner
+  claim any hunter: Square {
+    lit = position.after(move).board.light
+    position.board.pieces[hunter] == owner.other()
+      and grid.touches(hunter, prey)
+      and lit.strength(hunter) > lit.strength(prey)
+  }
+}
+
+// It's none while the game goes on.
+pub fn Position.outcome(self) -> Outcome? {
+  (rings, crosses) = (@player(:rings).captures, @player(:crosses).captures)
+
+  // One ambush can bring both sides to the target.
+  if max(rings, crosses) >= captures_to_win {
+    if rings == crosses { return :drawn }
+    return :won(if rings > crosses { :rings } else { :crosses }, :captures)
+  }
+
+  mover = @turn.other()
+  if @has_crossed(mover) { return :won(mover, :crossing) }
+  if @player(@turn).is_resting and @moves().is_empty() { return :won(mover, :blockade) }
+  none
+}
+
+fn Position.has_crossed(self, side: Side) -> Bool {
+  first = grid.tile_at(1, side.goal_row)
+  @board.pieces[first..first + 7].has(side)
+}
