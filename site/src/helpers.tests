@@ -1,5 +1,4 @@
 import ./board { Board }
-import ./floors { Floor }
 import ./grid { Square }
 import ./light { Light }
 import ./rules { Move }

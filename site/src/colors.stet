@@ -1,0 +1,33 @@
+// The drawing's colors. site/style.css has the same ones for the sides and the pillar.
+import ./board { Side }
+import ./light
+
+pub data Rgb { red: F64, green: F64, blue: F64 }
+
+pub fn Rgb.css(self) -> Text { "rgb({@red.round()} {@green.round()} {@blue.round()})" }
+
+fn gray_level(tone: F64) -> F64 { 13.0 + 23.0 * tone }
+
+const piece_level = gray_level(F64(light.piece_tone))
+
+// The one gray that every piece is painted.
+pub const piece = Rgb { red: piece_level, green: piece_level, blue: piece_level }
+
+pub const pillar = "#5fd39a"
+
+// Lamplight is a little warm and the shadow a little cool, so that a shaded tile can be told from
+// a dark one. `shade` goes from 0 in the light to 1 in the shadow.
+pub fn tile(tone: F64, shade: F64) -> Rgb {
+  level = gray_level(tone)
+  Rgb { red: level + 3.0 - 11.0 * shade, green: level, blue: level - 6.0 + 24.0 * shade }
+}
+
+// A color that can be read on a tile of this tone.
+pub fn ink(tone: F64) -> Literal {
+  if tone < 5.0 { "#f7f5ef" } else { "#141519" }
+}
+
+pub table mark(side: Side) -> Literal {
+  :rings   => "#ffd257"
+  :crosses => "#2b1065"
+}

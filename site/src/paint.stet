@@ -1,0 +1,124 @@
+// Draws the floor, the pillar and the pieces.
+import browser
+import math
+import ./board { Side }
+import ./colors
+import ./geometry { Point, canvas_span, margin, middle }
+import ./grid
+import ./scene { Scene, Sprite }
+import ./shapes { Pen, circle, disc, label, line }
+
+const piece_radius = 0.31
+
+pub fn draw(pen: Pen, pixels: F64, scene: Scene) {
+  pen.reset()
+  scale = pixels / canvas_span
+  draw_tiles(pen, scale, scene)
+  pen.scale(scale, scale)
+  pen.translate(margin, margin)
+  draw_rim(pen, scene)
+  draw_pillar(pen, geometry.along_rim(scene.pillar))
+
+  // The pieces come last, so that nothing is ever laid over their gray.
+  for sprite in scene.fallen { draw_fallen(pen, sprite) }
+  for sprite in scene.sprites { draw_piece(pen, sprite.side, sprite.at, sprite.size) }
+}
+
+// The tiles' edges are put on whole pixels, or seams would show between them.
+fn draw_tiles(pen: Pen, scale: F64, scene: Scene) {
+  edges = List.filled_by(grid.width + 1, i => ((F64(i) + margin) * scale).round())
+  for tile in 0..grid.tile_count {
+    (x, y) = (grid.column(tile), grid.row(tile))
+    pen.fill_style = colors.tile(scene.tone(tile), scene.shade[tile]).css()
+    pen.fill_rect(edges[x], edges[y], edges[x + 1] - edges[x], edges[y + 1] - edges[y])
+  }
+}
+
+fn draw_rim(pen: Pen, scene: Scene) {
+  pen.stroke_style = "#111216"
+  pen.line_width = 0.04
+  pen.stroke_rect(1, 1, 7, 7)
+  pen.stroke_style = "#3a3c45"
+  pen.line_width = 0.02
+  pen.stroke_rect(0, 0, 9, 9)
+  for i in 1..=7 {
+    (square, below, beside) = (grid.tile_at(i, i), grid.tile_at(i, 8), grid.tile_at(0, i))
+    (letter, rank) = ("{grid.letter(square)}", "{grid.rank(square)}")
+    label(
+      pen,
+      letter,
+      geometry.center(below).shifted(0.0, -0.32),
+      0.18,
+      colors.ink(scene.tone(below)),
+    )
+    label(
+      pen,
+      rank,
+      geometry.center(beside).shifted(0.37, 0.0),
+      0.18,
+      colors.ink(scene.tone(beside)),
+    )
+  }
+}
+
+// It's a green cylinder, after the one in Adelson's checker shadow illusion.
+fn draw_pillar(pen: Pen, at: Point) {
+  draw_lamp(pen, at.pushed_out(4.78))
+  pen.save()
+  pen.begin_path()
+  pen.rect(0, 0, 9, 9)
+  pen.clip()
+  pen.translate(at.x, at.y)
+  pen.rotate(at.angle_to(middle))
+  foot = Point { x: 0.0, y: 0.0 }
+  for edge in [-1.0, 1.0] {
+    line(pen, foot.shifted(0.0, 0.5 * edge), foot.shifted(12.0, 3.5 * edge), "#ffe2a866", 0.015)
+  }
+
+  body = pen.create_linear_gradient(-0.4, 0, 0.4, 0)
+  body.add_color_stop(0, "#c4ffd9")
+  body.add_color_stop(0.45, "#2f9c68")
+  body.add_color_stop(1, "#0b3a27")
+  pen.fill_style = body
+  pen.begin_path()
+  pen.arc(0, 0, 0.44, 0, math.tau)
+  pen.fill()
+  disc(pen, foot, 0.33, colors.pillar)
+  for edge in [-1.0, 1.0] {
+    tip = foot.shifted(0.0, 0.2 * edge)
+    for wing in [-0.09, 0.09] {
+      line(pen, tip, tip.shifted(wing, -0.1 * edge), "#0b3a27", 0.04)
+    }
+  }
+
+  pen.restore()
+}
+
+fn draw_lamp(pen: Pen, at: Point) {
+  glow = pen.create_radial_gradient(at.x, at.y, 0.05, at.x, at.y, 0.32)
+  glow.add_color_stop(0, "#ffd98acc")
+  glow.add_color_stop(1, "#ffd98a00")
+  pen.fill_style = glow
+  pen.fill_rect(at.x - 0.4, at.y - 0.4, 0.8, 0.8)
+  disc(pen, at, 0.1, "#fff6dc")
+}
+
+// A piece's color depends on nothing: not its side, its square or the shadow.
+fn draw_piece(pen: Pen, side: Side, at: Point, size: F64) {
+  disc(pen, at, piece_radius * size, colors.piece.css())
+  (arm, color, thickness) = (0.06 * size, colors.mark(side), 0.042 * size)
+  match side {
+    :rings => circle(pen, at, 0.07 * size, color, thickness)
+    :crosses => {
+      line(pen, at.shifted(-arm, -arm), at.shifted(arm, arm), color, thickness)
+      line(pen, at.shifted(-arm, arm), at.shifted(arm, -arm), color, thickness)
+    }
+  }
+}
+
+// The piece holds its size while the shadow arrives, and then goes in a ripple.
+fn draw_fallen(pen: Pen, sprite: Sprite) {
+  ripple = piece_radius + 0.6 * (1.0 - sprite.size)
+  circle(pen, sprite.at, ripple, "rgb(255 92 80 / {sprite.size})", 0.08 * sprite.size)
+  draw_piece(pen, sprite.side, sprite.at, min(1.0, 2.0 * sprite.size))
+}

@@ -1,0 +1,44 @@
+// Simple shapes on a canvas whose unit is one tile.
+import browser
+import math { tau }
+import ./geometry { Point }
+
+pub type Pen = CanvasRenderingContext2D
+
+pub fn disc(pen: Pen, at: Point, radius: F64, color: Str) {
+  pen.fill_style = color
+  pen.begin_path()
+  pen.arc(at.x, at.y, radius, 0, tau)
+  pen.fill()
+}
+
+pub fn circle(pen: Pen, at: Point, radius: F64, color: Str, thickness: F64) {
+  pen.stroke_style = color
+  pen.line_width = thickness
+  pen.begin_path()
+  pen.arc(at.x, at.y, radius, 0, tau)
+  pen.stroke()
+}
+
+pub fn line(pen: Pen, from: Point, to: Point, color: Str, thickness: F64) {
+  pen.stroke_style = color
+  pen.line_width = thickness
+  pen.line_cap = :round
+  pen.begin_path()
+  pen.move_to(from.x, from.y)
+  pen.line_to(to.x, to.y)
+  pen.stroke()
+}
+
+pub fn label(pen: Pen, text: Str, at: Point, height: F64, color: Str) {
+  // Browsers round very small fonts, so the text is set large and scaled down.
+  pen.save()
+  pen.translate(at.x, at.y)
+  pen.scale(height / 20.0, height / 20.0)
+  pen.font = "600 20px system-ui, sans-serif"
+  pen.text_align = :center
+  pen.text_baseline = :middle
+  pen.fill_style = color
+  pen.fill_text(text, 0, 0)
+  pen.restore()
+}
