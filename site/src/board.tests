@@ -11,7 +11,7 @@ test "only the stronger of two neighbors can take the other" {
 
 test "equal strengths never capture" {
   board = board_with("c4", "d4")
-  expect board.light.strength(at("c4")) == 20 and board.light.strength(at("d4")) == 20
+  expect board.light.strength(at("c4")) == 24 and board.light.strength(at("d4")) == 24
   expect not board.can_take(at("c4"), at("d4")) and not board.can_take(at("d4"), at("c4"))
   expect survivors(board) == ["c4", "d4"]
 }

@@ -6,7 +6,7 @@ pub data Rgb { red: F64, green: F64, blue: F64 }
 
 pub fn Rgb.css(self) -> Text { "rgb({@red.round()} {@green.round()} {@blue.round()})" }
 
-fn gray_level(tone: F64) -> F64 { 13.0 + 23.0 * tone }
+fn gray_level(tone: F64) -> F64 { 3.0 + 25.0 * tone }
 
 const piece_level = gray_level(F64(light.piece_tone))
 
@@ -19,7 +19,7 @@ pub const pillar = "#5fd39a"
 // a dark one. `shade` goes from 0 in the light to 1 in the shadow.
 pub fn tile(tone: F64, shade: F64) -> Rgb {
   level = gray_level(tone)
-  Rgb { red: level + 3.0 - 11.0 * shade, green: level, blue: level - 6.0 + 24.0 * shade }
+  Rgb { red: level + 4.0 - 8.0 * shade, green: level, blue: level - 7.0 + 19.0 * shade }
 }
 
 // A color that can be read on a tile of this tone.

@@ -4,14 +4,13 @@ import ./grid { Tile }
 // A tone is how light something is, from 0 for black to 10 for white.
 pub type Tone = Int where 0 <= it <= 10
 
-// No tile is painted 5, which is the pieces' tone, or 8, which the shadow would turn into 5. A
-// piece would vanish on such a tile.
-pub type Paint = Tone where it is 3 | 4 | 6 | 7 | 9 | 10
+// In the light every tile is lighter than a piece, and in the shadow every tile is darker.
+pub type Paint = Tone where 6 <= it <= 9
 
 pub table Floor | title: Str | description: Str {
-  vasarely      | "Vasarely" | "A bright diamond, with dark corners to lurk in."
+  vasarely      | "Vasarely" | "Diamonds that ripple out from the middle."
   adelson       | "Adelson"  | "A checkerboard, where only the shadow breaks a tie."
-  mach          | "Mach"     | "Bands that run from dusk to noon."
+  mach          | "Mach"     | "Bands that brighten, and then fall off a cliff."
   albers        | "Albers"   | "Squares within squares, with a dark well in the middle."
   klee          | "Klee"     | "A patchwork of hiding places."
 }
@@ -20,43 +19,43 @@ pub table Floor | title: Str | description: Str {
 type Pattern = [[Paint; 9]; 5]
 
 const diamond: Pattern = [
-  [3, 3, 4, 6, 7, 6, 4, 3, 3],
-  [3, 4, 6, 7, 9, 7, 6, 4, 3],
-  [4, 6, 7, 9, 10, 9, 7, 6, 4],
-  [6, 7, 9, 10, 9, 10, 9, 7, 6],
-  [7, 9, 10, 9, 10, 9, 10, 9, 7],
+  [9, 8, 7, 6, 7, 6, 7, 8, 9],
+  [8, 7, 6, 7, 8, 7, 6, 7, 8],
+  [7, 6, 7, 8, 9, 8, 7, 6, 7],
+  [6, 7, 8, 9, 8, 9, 8, 7, 6],
+  [7, 8, 9, 8, 7, 8, 9, 8, 7],
 ]
 
 const checkers: Pattern = [
-  [4, 7, 4, 7, 4, 7, 4, 7, 4],
-  [7, 4, 7, 4, 7, 4, 7, 4, 7],
-  [4, 7, 4, 7, 4, 7, 4, 7, 4],
-  [7, 4, 7, 4, 7, 4, 7, 4, 7],
-  [4, 7, 4, 7, 4, 7, 4, 7, 4],
+  [6, 8, 6, 8, 6, 8, 6, 8, 6],
+  [8, 6, 8, 6, 8, 6, 8, 6, 8],
+  [6, 8, 6, 8, 6, 8, 6, 8, 6],
+  [8, 6, 8, 6, 8, 6, 8, 6, 8],
+  [6, 8, 6, 8, 6, 8, 6, 8, 6],
 ]
 
 const bands: Pattern = [
-  [3, 3, 4, 6, 7, 9, 9, 10, 10],
-  [3, 3, 4, 6, 7, 9, 9, 10, 10],
-  [3, 3, 4, 6, 7, 9, 9, 10, 10],
-  [3, 3, 4, 6, 7, 9, 9, 10, 10],
-  [3, 3, 4, 6, 7, 9, 9, 10, 10],
+  [6, 7, 8, 9, 6, 7, 8, 9, 6],
+  [6, 7, 8, 9, 6, 7, 8, 9, 6],
+  [6, 7, 8, 9, 6, 7, 8, 9, 6],
+  [6, 7, 8, 9, 6, 7, 8, 9, 6],
+  [6, 7, 8, 9, 6, 7, 8, 9, 6],
 ]
 
 const well: Pattern = [
-  [10, 10, 10, 10, 10, 10, 10, 10, 10],
-  [10, 9, 9, 9, 9, 9, 9, 9, 10],
-  [10, 9, 7, 7, 7, 7, 7, 9, 10],
-  [10, 9, 7, 4, 4, 4, 7, 9, 10],
-  [10, 9, 7, 4, 3, 4, 7, 9, 10],
+  [6, 6, 6, 6, 6, 6, 6, 6, 6],
+  [6, 9, 9, 9, 9, 9, 9, 9, 6],
+  [6, 9, 8, 8, 8, 8, 8, 9, 6],
+  [6, 9, 8, 7, 7, 7, 8, 9, 6],
+  [6, 9, 8, 7, 6, 7, 8, 9, 6],
 ]
 
 const patchwork: Pattern = [
-  [9, 10, 9, 4, 3, 4, 7, 10, 9],
-  [10, 9, 7, 3, 4, 3, 9, 9, 10],
-  [7, 10, 9, 6, 3, 6, 10, 7, 6],
-  [4, 3, 6, 9, 10, 9, 7, 4, 3],
-  [3, 4, 4, 10, 9, 10, 6, 3, 4],
+  [9, 8, 9, 6, 7, 6, 8, 9, 9],
+  [9, 9, 8, 6, 6, 7, 9, 8, 9],
+  [8, 9, 9, 7, 6, 8, 8, 7, 6],
+  [7, 6, 8, 9, 8, 9, 7, 6, 7],
+  [6, 7, 7, 9, 9, 8, 6, 6, 6],
 ]
 
 // The tone of a tile in full light.

@@ -7,7 +7,7 @@ import ./shadow { Post }
 // The square with a name such as "c2".
 pub fn at(name: Str) -> Square { grid.tile_at(Int(name[0] - 'a') + 1, 8 - Int(name[1] - '0')) }
 
-// On the checkerboard, a piece's strength is -4, plus 3 for each shaded tile around it.
+// On the checkerboard, a piece's strength is -16, plus 5 for each shaded tile around it.
 pub fn board_with(rings: Str, crosses: Str, pillar: Post = shadow.west) -> Board {
   var made = Board { light: Light { floor: :adelson, pillar } }
   for name in rings.split(' ') { made.pieces[at(name)] = :rings }

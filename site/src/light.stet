@@ -5,11 +5,12 @@ import ./shadow { Post }
 
 // Every piece has this tone, whoever owns it and wherever the shadow falls.
 pub const piece_tone: Tone = 5
-pub const shadow_depth = 3
+pub const shadow_depth = 5
 
 pub data Light { floor: Floor, pillar: Post }
 
 pub fn Light.tone(self, tile: Tile) -> Tone {
+  // A piece would vanish on a tile of its own tone.
   claim result != piece_tone
 
   @floor.paint(tile) - (if shadow.covers(@pillar, tile) { shadow_depth } else { 0 })

@@ -3,19 +3,19 @@ import ./helpers { at }
 test "strength adds up the differences from the eight tiles around" {
   light = Light { floor: :mach, pillar: shadow.west }
 
-  // a1 has five tiles of tone 3 around it, and three of tone 4.
-  expect light.strength(at("a1")) == 5 * 2 + 3 * 1
+  // a1 has three tiles of tone 6 around it, two of 7 and three of 8.
+  expect light.strength(at("a1")) == 3 * -1 + 2 * -2 + 3 * -3
 
-  // g1 has three of tone 9 and five of tone 10, and the shadow covers the three above it.
-  expect light.strength(at("g1")) == 3 * -4 + 5 * -5 + 3 * 3
+  // g1 has three of tone 8, two of 9 and three of 6, and the shadow covers the three above it.
+  expect light.strength(at("g1")) == 3 * -3 + 2 * -4 + 3 * -1 + 3 * 5
 }
 
-test "each shaded tile around a piece adds three, and the one under it adds nothing" {
+test "each shaded tile around a piece adds five, and the one under it adds nothing" {
   light = Light { floor: :adelson, pillar: shadow.west }
-  expect light.strength(at("c1")) == -4
-  expect light.strength(at("c2")) == -4 + 3 * 3
-  expect light.strength(at("c3")) == -4 + 5 * 3
-  expect light.strength(at("c4")) == -4 + 8 * 3
+  expect light.strength(at("c1")) == -16
+  expect light.strength(at("c2")) == -16 + 3 * 5
+  expect light.strength(at("c3")) == -16 + 5 * 5
+  expect light.strength(at("c4")) == -16 + 8 * 5
 }
 
 test "with the pillar in the west, both halves of every floor are as strong" {

@@ -18,6 +18,6 @@ test "each tile is drawn in the tone that the rules count" {
   wait(100ms)
   light = rules.opening(:vasarely).board.light
   for tile in 0..grid.tile_count {
-    expect color(tab, geometry.center(tile).shifted(-0.42, -0.42)).g == 13 + 23 * light.tone(tile)
+    expect color(tab, geometry.center(tile).shifted(-0.42, -0.42)).g == 3 + 25 * light.tone(tile)
   }
 }
