@@ -1,6 +1,6 @@
 // Places on the drawing, in tiles from the floor's top left corner.
-import ./grid { Line, Tile }
-import ./shadow
+import ./grid { Line, Square, Tile }
+import ./shadow { Post }
 
 // The canvas leaves this much room round the floor, for the lamp.
 pub const margin = 0.6
@@ -22,6 +22,8 @@ pub fn center(tile: Tile) -> Point {
   Point { x: F64(grid.column(tile)) + 0.5, y: F64(grid.row(tile)) + 0.5 }
 }
 
+pub fn foot(post: Post) -> Point { center(shadow.tile_of(post)) }
+
 // Where a line from the middle through this point meets a square that reaches `reach` each way.
 pub fn Point.pushed_out(self, reach: F64) -> Point {
   extent = max((@x - middle.x).abs(), (@y - middle.y).abs())
@@ -31,7 +33,28 @@ pub fn Point.pushed_out(self, reach: F64) -> Point {
 // A place on the rim, which may be between two posts.
 pub fn along_rim(posts: F64) -> Point {
   whole = posts.floor().to_int() else panic("the pillar is nowhere")
-  behind = center(shadow.tile_of(whole.floor_mod(shadow.post_count)))
-  ahead = center(shadow.tile_of((whole + 1).floor_mod(shadow.post_count)))
+  behind = foot(whole.floor_mod(shadow.post_count))
+  ahead = foot((whole + 1).floor_mod(shadow.post_count))
   behind.toward(ahead, posts - posts.floor())
+}
+
+pub fn Point.tile(self) -> Tile? {
+  across = try Line.of(try @x.floor().to_int())
+  down = try Line.of(try @y.floor().to_int())
+  grid.tile_at(across, down)
+}
+
+pub fn Point.square(self) -> Square? { Square.of(try @tile()) }
+
+pub fn Point.is_on_rim(self) -> Bool { @tile() is some(tile) and not grid.is_square(tile) }
+
+// The post under this point, or else the one that lies in its direction from the middle.
+pub fn Point.nearest_post(self) -> Post {
+  aim = if @is_on_rim() { self } else { @pushed_out(4.0) }
+  var nearest: Post = 0
+  for post in 1..shadow.post_count {
+    if aim.distance(foot(post)) < aim.distance(foot(nearest)) { nearest = post }
+  }
+
+  nearest
 }

@@ -1,4 +1,5 @@
 import ./board { Board }
+import ./geometry { Point }
 import ./grid { Square }
 import ./light { Light }
 import ./rules { Move }
@@ -16,3 +17,4 @@ pub fn board_with(rings: Str, crosses: Str, pillar: Post = shadow.west) -> Board
 }
 
 pub fn step(from: Str, to: Str) -> Move { :step(at(from), at(to)) }
+pub fn spot(name: Str) -> Point { geometry.center(at(name)) }
