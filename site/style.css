@@ -7,8 +7,6 @@
   --board: min(100dvh - 1rem, 100vw - 27rem, 62rem);
 }
 
-body { background: #111216; }
-
 /* The board fills the window's height, with everything else in a column beside it. */
 main {
   display: grid;
@@ -24,11 +22,40 @@ main > header p { margin-top: 0.35rem; color: var(--muted-foreground); }
 h1 { font-size: 2.2rem; font-weight: 400; line-height: 1.1; letter-spacing: -0.01em; }
 h1 em { color: #808080; }
 
-#board { grid-area: board; position: sticky; top: 0.5rem; width: 100%; aspect-ratio: 1; }
+#board { grid-area: board; position: sticky; top: 0.5rem; width: 100%; aspect-ratio: 1; touch-action: none; }
+#board.can-grab { cursor: grab; }
+#board.dragging { cursor: grabbing; }
+
+aside { grid-area: side; display: flex; flex-direction: column; gap: 0.9rem; }
+
+.token { width: 1.15rem; height: 1.15rem; flex: none; }
+
+.scores { display: grid; grid-template-columns: 1fr 1fr; gap: 0.6rem; }
+.score {
+  display: grid;
+  grid-template-columns: auto 1fr;
+  align-items: center;
+  column-gap: 0.6rem;
+  padding: 0.55rem 0.7rem;
+  border: 1px solid var(--border);
+  border-radius: 0.6rem;
+  line-height: 1.3;
+  transition: background-color 0.3s, color 0.3s;
+}
+.score .token { grid-row: span 2; width: 2rem; height: 2rem; }
+.score small { color: inherit; opacity: 0.75; }
+
+/* The two cards are a contrast illusion of their own. */
+.score.to-move { background: #e8e4dd; color: #141519; }
+
+.news { min-height: 4.9rem; }
+.news h2 { font-size: 1.4rem; font-weight: 400; }
+.news p { margin-top: 0.2rem; }
 
 @media (max-width: 52rem) and (orientation: portrait), (max-width: 42rem) {
   main { grid-template: "header" auto "board" auto "side" 1fr / minmax(0, 44rem); padding: 0 0 1rem; }
   main > header { padding: 1rem 1.25rem 0; }
   h1 { font-size: 1.7rem; }
   #board { position: static; }
+  aside { padding: 0 1.25rem; }
 }

@@ -1,3 +1,4 @@
+import ./scoreboard { Scores, Status }
 import ./stage { Stage }
 
 view Page() {
@@ -7,5 +8,9 @@ view Page() {
       <p>"Every piece is the same gray. The one that looks lighter wins."</p>
     </header>
     <Stage/>
+    <aside>
+      <Scores/>
+      <Status/>
+    </aside>
   </main>
 }

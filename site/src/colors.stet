@@ -1,4 +1,4 @@
-// The drawing's colors. site/style.css has the same ones for the sides and the pillar.
+// The drawing's colors.
 import ./board { Side }
 import ./light
 
@@ -14,6 +14,9 @@ const piece_level = gray_level(F64(light.piece_tone))
 pub const piece = Rgb { red: piece_level, green: piece_level, blue: piece_level }
 
 pub const pillar = "#5fd39a"
+pub const pillar_edge = "#0b3a27"
+pub const selection = "#1fae6c"
+pub const danger = "#f0453a"
 
 // Lamplight is a little warm and the shadow a little cool, so that a shaded tile can be told from
 // a dark one. `shade` goes from 0 in the light to 1 in the shadow.

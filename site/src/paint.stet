@@ -3,20 +3,23 @@ import browser
 import math
 import ./board { Side }
 import ./colors
+import ./cues { Cues }
 import ./geometry { Point, canvas_span, margin, middle }
 import ./grid
+import ./paint_cues
 import ./scene { Scene, Sprite }
 import ./shapes { Pen, circle, disc, label, line }
 
 const piece_radius = 0.31
 
-pub fn draw(pen: Pen, pixels: F64, scene: Scene) {
+pub fn draw(pen: Pen, pixels: F64, scene: Scene, cues: Cues) {
   pen.reset()
   scale = pixels / canvas_span
   draw_tiles(pen, scale, scene)
   pen.scale(scale, scale)
   pen.translate(margin, margin)
   draw_rim(pen, scene)
+  paint_cues.draw(pen, scene, cues)
   draw_pillar(pen, geometry.along_rim(scene.pillar))
 
   // The pieces come last, so that nothing is ever laid over their gray.
@@ -78,7 +81,7 @@ fn draw_pillar(pen: Pen, at: Point) {
   body = pen.create_linear_gradient(-0.4, 0, 0.4, 0)
   body.add_color_stop(0, "#c4ffd9")
   body.add_color_stop(0.45, "#2f9c68")
-  body.add_color_stop(1, "#0b3a27")
+  body.add_color_stop(1, colors.pillar_edge)
   pen.fill_style = body
   pen.begin_path()
   pen.arc(0, 0, 0.44, 0, math.tau)
@@ -87,7 +90,7 @@ fn draw_pillar(pen: Pen, at: Point) {
   for edge in [-1.0, 1.0] {
     tip = foot.shifted(0.0, 0.2 * edge)
     for wing in [-0.09, 0.09] {
-      line(pen, tip, tip.shifted(wing, -0.1 * edge), "#0b3a27", 0.04)
+      line(pen, tip, tip.shifted(wing, -0.1 * edge), colors.pillar_edge, 0.04)
     }
   }
 

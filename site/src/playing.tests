@@ -15,3 +15,33 @@ pub fn color(tab: BrowserTab, point: Point) -> TestColor {
   (x, y) = pixel(tab, point)
   tab.color_at(canvas(), x, y)
 }
+
+pub fn point_at(tab: BrowserTab, point: Point) {
+  (x, y) = pixel(tab, point)
+  tab.point_at(canvas(), x, y)
+}
+
+// Picks something up and moves it, without letting go.
+pub fn carry(tab: BrowserTab, from: Point, to: Point) {
+  point_at(tab, from)
+  tab.pointer_down()
+  point_at(tab, to)
+}
+
+pub fn drag(tab: BrowserTab, from: Point, to: Point) {
+  carry(tab, from, to)
+  tab.pointer_up()
+}
+
+pub fn click(tab: BrowserTab, point: Point) { drag(tab, point, point) }
+
+pub fn has_piece(tab: BrowserTab, center: Point) -> Bool {
+  color(tab, center.shifted(-0.2, 0.0)) == piece_gray
+}
+
+// The tone that a tile is drawn in, near its top edge.
+pub fn tone(tab: BrowserTab, center: Point) -> F64 {
+  F64(color(tab, center.shifted(-0.26, -0.41)).g - 3) / 25.0
+}
+
+pub fn news(tab: BrowserTab) -> List<Text> { tab.texts(css(".news > *")) }

@@ -47,6 +47,13 @@ pub fn Scene.advance(edit self, board: Board, seconds: F64) {
   @fallen.retain(sprite => sprite.size > 0.0)
 }
 
+// Puts a piece that's being dragged under the pointer, and on top of the others.
+pub fn Scene.carry(edit self, square: Square, at: Point) {
+  index = @sprites.find_where(sprite => sprite.square == square) else return
+  carried = @sprites.remove(index)
+  @sprites.push(Sprite { ..carried, at })
+}
+
 // A value lands exactly on its goal, so that a scene comes to rest and needn't be drawn again.
 fn ease(edit value: F64, goal: F64, share: F64) {
   value += (goal - value) * share

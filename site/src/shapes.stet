@@ -42,3 +42,14 @@ pub fn label(pen: Pen, text: Str, at: Point, height: F64, color: Str) {
   pen.fill_text(text, 0, 0)
   pen.restore()
 }
+
+// Brackets in the four corners of the tile that's centered here.
+pub fn corners(pen: Pen, at: Point, color: Str) {
+  for x in [-1.0, 1.0] {
+    for y in [-1.0, 1.0] {
+      corner = at.shifted(0.46 * x, 0.46 * y)
+      line(pen, corner, corner.shifted(-0.13 * x, 0.0), color, 0.02)
+      line(pen, corner, corner.shifted(0.0, -0.13 * y), color, 0.02)
+    }
+  }
+}

@@ -1,34 +1,92 @@
-// The canvas, and the loop that keeps it drawn.
+// The canvas: the pointer on it, and the loop that keeps it drawn.
 import browser
+import ./cues { Cues }
+import ./geometry { Point, canvas_span, margin }
+import ./hand
 import ./paint
-import ./rules
 import ./scene { Scene }
+import ./session
+
+live shown_cues = Cues {
+  ..cues.for_hand(session.position, session.pointer),
+  last_move: session.current.turns.last().map(turn => cues.arrow(turn.before, turn.move)),
+}
+
+live can_grab = session.can_play
+  and session.pointer.at is some(point)
+  and hand.grip_at(session.position, point) is not none
 
 pub view Stage() {
-  <canvas id="board" role="img" aria-label="Board" on.mount={await animate(element)}></canvas>
+  // Only the first finger that comes down plays.
+  var pressing: Int? = none
+
+  fn press(event: PointerEvent) {
+    if event.button != 0 or (@pressing else event.id) != event.id { return }
+    @pressing = event.id
+    session.press(point_of(event))
+  }
+
+  fn release(event: PointerEvent) {
+    if @pressing != event.id { return }
+    @pressing = none
+    session.release(point_of(event))
+  }
+
+  fn cancel() {
+    @pressing = none
+    session.let_go()
+  }
+
+  <canvas
+    id="board"
+    role="img"
+    aria-label="Board"
+    class.can-grab={@can_grab}
+    class.dragging={session.pointer.is_dragging}
+    on.pointerdown={press(event)}
+    on.pointermove={if (@pressing else event.id) == event.id { session.hover(point_of(event)) }}
+    on.pointerup={release(event)}
+    on.pointercancel={cancel()}
+    on.pointerleave={if @pressing is none and not event.touch { session.hover(none) }}
+    on.mount={await animate(element)}
+  ></canvas>
+}
+
+fn point_of(event: PointerEvent) -> Point {
+  scale = canvas_span / event.width
+  Point { x: event.x * scale - margin, y: event.y * scale - margin }
 }
 
 fn animate(canvas: HTMLCanvasElement) {
   pen = canvas.get_context("2d") else return
-  board = rules.opening(:vasarely).board
-  var scene = Scene(board)
-  var drawn: (Scene, Int)? = none
+  var scene = Scene(session.shown_board)
+  var drawn: (Scene, Cues, Int)? = none
   var last_frame = await Window.next_frame()
   loop {
-    pixels = (F64(canvas.client_width) * window.device_pixel_ratio).round().to_int_clamped(1, 4096)
-    if drawn != (scene, pixels) {
-      if canvas.width != pixels {
-        canvas.width = pixels
-        canvas.height = pixels
-      }
-
-      paint.draw(pen, F64(pixels), scene)
-      drawn = (scene, pixels)
+    pixels = fit_to_screen(canvas)
+    if drawn != (scene, @shown_cues, pixels) {
+      paint.draw(pen, F64(pixels), scene, @shown_cues)
+      drawn = (scene, @shown_cues, pixels)
     }
 
     now = await Window.next_frame()
     is_still = Window.matches_media("(prefers-reduced-motion: reduce)")
-    scene.advance(board, if is_still { 60.0 } else { (now - last_frame) / 1000.0 })
+    scene.advance(session.shown_board, if is_still { 60.0 } else { (now - last_frame) / 1000.0 })
+    if @shown_cues.held is some(square) and @shown_cues.carried_to is some(point) {
+      scene.carry(square, point)
+    }
+
     last_frame = now
   }
+}
+
+// Gives the canvas one pixel for each of the screen's, and returns its width.
+fn fit_to_screen(canvas: HTMLCanvasElement) -> Int {
+  pixels = (F64(canvas.client_width) * window.device_pixel_ratio).round().to_int_clamped(1, 4096)
+  if canvas.width != pixels or canvas.height != pixels {
+    canvas.width = pixels
+    canvas.height = pixels
+  }
+
+  pixels
 }

@@ -1,7 +1,9 @@
 import test_tabs { open_tab, wait }
-import ./geometry
+import ./geometry { foot }
 import ./grid
-import ./playing { color, piece_gray }
+import ./helpers { spot }
+import ./playing { canvas, carry, click, color, drag, has_piece, news, piece_gray, pixel, tone }
+import ./rules
 
 with test_tabs
 
@@ -20,4 +22,49 @@ test "each tile is drawn in the tone that the rules count" {
   for tile in 0..grid.tile_count {
     expect color(tab, geometry.center(tile).shifted(-0.42, -0.42)).g == 3 + 25 * light.tone(tile)
   }
+}
+
+test "a piece is moved by a drag" {
+  tab = open_tab("/")
+  drag(tab, spot("d2"), spot("c3"))
+  expect news(tab) == ["Crosses to move.", "Rings moved d2 to c3."]
+  wait(500ms)
+  expect has_piece(tab, spot("c3")) and not has_piece(tab, spot("d2"))
+}
+
+test "a click marks where a piece can go, and a wrong move is explained" {
+  tab = open_tab("/")
+  click(tab, spot("a1"))
+  wait(100ms)
+  expect color(tab, spot("a2")).g == 0xd3 and color(tab, spot("c2")).g == 203
+  click(tab, spot("a3"))
+  expect news(tab)[1] == "A piece steps to an empty square, straight or diagonally forward."
+}
+
+test "the shadow follows the pillar anywhere, but goes back if it's let go too far away" {
+  tab = open_tab("/")
+  carry(tab, foot(28), foot(4))
+  wait(600ms)
+  expect tone(tab, spot("c6")) == 3.0 and tone(tab, spot("a4")) == 8.0
+  tab.pointer_up()
+  wait(600ms)
+  expect tone(tab, spot("c6")) == 8.0 and tone(tab, spot("a4")) == 3.0
+  expect news(tab) == ["Rings to move.", "The pillar goes at most 4 tiles in a turn."]
+}
+
+test "a touch that's interrupted moves nothing, and a second finger is ignored" {
+  tab = open_tab("/")
+  (from, to, other) = (pixel(tab, spot("d2")), pixel(tab, spot("d3")), pixel(tab, spot("e3")))
+  tab.finger_down(canvas(), from.0, from.1)
+  tab.finger_move(canvas(), to.0, to.1)
+  tab.cancel_touch()
+  wait(600ms)
+  expect has_piece(tab, spot("d2")) and not has_piece(tab, spot("d3"))
+
+  tab.finger_down(canvas(), from.0, from.1)
+  tab.finger_down(canvas(), other.0, other.1, finger: 2)
+  tab.finger_up(finger: 2)
+  tab.finger_move(canvas(), to.0, to.1)
+  tab.finger_up()
+  expect news(tab)[1] == "Rings moved d2 to d3."
 }

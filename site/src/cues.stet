@@ -1,0 +1,56 @@
+// What's drawn over the floor to help a person play.
+import ./game { Turn }
+import ./geometry { Point }
+import ./grid { Square, Tile }
+import ./hand { Grip, Hand }
+import ./rules { Move, Position }
+import ./shadow
+
+pub data Arrow { from: Tile, to: Tile }
+
+pub data Cues {
+  held: Square? = none,
+  carried_to: Point? = none,
+  // Where the held piece or pillar may go.
+  targets: List<Tile> = [],
+  // From each hunter to the piece that it would take.
+  strikes: List<Arrow> = [],
+  last_move: Arrow? = none,
+}
+
+pub fn for_hand(position: Position, hand: Hand) -> Cues {
+  grip = hand.grip else return Cues {}
+  arrows =
+    position.moves().filter(move => grip_for(move) == grip).map(move => arrow(position, move))
+  targets = arrows.map(found => found.to)
+  match grip {
+    :piece(held) => Cues {
+      held,
+      carried_to: if hand.is_dragging { hand.at } else { none },
+      targets,
+      strikes: arrows.filter(found => position.board.pieces[found.to] is not none),
+    }
+    :pillar => Cues { targets, strikes: ambush_strikes(position, hand.aim(position)) }
+  }
+}
+
+fn grip_for(move: Move) -> Grip {
+  if move is :step(from, _) { :piece(from) } else { :pillar }
+}
+
+pub fn arrow(position: Position, move: Move) -> Arrow {
+  match move {
+    :step(from, to) => Arrow { from, to }
+    :pillar(to) => Arrow {
+      from: shadow.tile_of(position.board.light.pillar),
+      to: shadow.tile_of(to),
+    }
+  }
+}
+
+fn ambush_strikes(position: Position, aim: Move?) -> List<Arrow> {
+  some(:pillar(post)) = aim else return []
+  if not position.can_move_pillar(post) { return [] }
+  relit = position.board.relit(post)
+  relit.occupied().filter_map(prey => relit.hunter_of(prey).map(from => Arrow { from, to: prey }))
+}

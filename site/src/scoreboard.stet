@@ -1,0 +1,54 @@
+// The score, and what has just happened.
+import ./board { Side }
+import ./colors
+import ./rules
+import ./session
+import ./words
+
+live headline = match session.outcome {
+  some(outcome) => words.verdict(outcome, session.is_against_page)
+  none => "{words.player(session.position.turn, false)} to move."
+}
+
+live detail = match session.current.turns.last() {
+  some(turn) => words.report(turn, session.is_against_page)
+  none => "Step a ring forward, or drag the green pillar."
+}
+
+// A pillar that's held out of bounds is complained of before it's let go.
+live complaint = if session.aim is some(:pillar(to)) and not session.position.can_move_pillar(to) {
+  some(words.refusal(session.position, :pillar(to)))
+} else {
+  session.complaint
+}
+
+pub view Status() {
+  <div class="news" role="status">
+    <h2>{@headline}</h2>
+    <p class.warning={@complaint is not none}>{@complaint else @detail}</p>
+  </div>
+}
+
+pub view Scores() {
+  <div class="scores">
+    for side in Side.all {
+      captures = session.position.player(side).captures
+      <div class="score" class.to-move={session.outcome is none and session.position.turn == side}>
+        <Token side={side}/>
+        <strong>{words.player(side, session.is_against_page)}</strong>
+        <small>"{captures} of {rules.captures_to_win} captures"</small>
+      </div>
+    }
+  </div>
+}
+
+// A piece, for use beside text.
+pub view Token(side: Side) {
+  <svg class="token" viewBox="-10 -10 20 20" role="img" aria-label={side.name}>
+    <circle r="10" fill="gray"/>
+    match side {
+      :rings => <circle r="3" fill="none" stroke={colors.mark(side)} stroke-width="1.7"/>
+      :crosses => <path d="M-3-3 3 3M-3 3 3-3" stroke={colors.mark(side)} stroke-width="1.8"/>
+    }
+  </svg>
+}

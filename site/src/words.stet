@@ -1,0 +1,80 @@
+// The sentences that tell a person what's going on.
+import ./board { Board, Side }
+import ./game { Turn }
+import ./grid { Square, name }
+import ./recheck
+import ./rules { Move, Outcome, Position }
+
+pub fn signed(number: Int) -> Text {
+  if number > 0 { "+{number}" } else if number < 0 { "−{-number}" } else { "0" }
+}
+
+pub table player(side: Side, is_against_page: Bool) -> Str {
+  :rings   | true  => "You"
+  :crosses | true  => "The page"
+  :rings   | false => "Rings"
+  :crosses | false => "Crosses"
+}
+
+pub fn report(turn: Turn, is_against_page: Bool) -> Text {
+  mover = turn.before.turn
+  deed = match turn.move {
+    :step(from, to) if turn.captures(mover) == 0 => "moved {name(from)} to {name(to)}"
+    :step(from, to) => "took {name(to)} with {name(from)}, {duel(turn.before.board, from, to)}"
+    :pillar(to) => shadow_report(recheck.effects(turn.before.board, to), mover)
+  }
+
+  "{player(mover, is_against_page)} {deed}."
+}
+
+fn duel(board: Board, from: Square, to: Square) -> Text {
+  "{signed(board.light.strength(from))} against {signed(board.light.strength(to))}"
+}
+
+fn shadow_report(effects: [recheck.Effect], mover: Side) -> Text {
+  (won, lost) = (fallen(effects, mover.other()), fallen(effects, mover))
+  deed = if won.is_empty() { "moved the shadow" } else { "ambushed {listed(won)}" }
+  if lost.is_empty() { deed } else { "{deed}, but lost {listed(lost)}" }
+}
+
+fn fallen(effects: [recheck.Effect], side: Side) -> List<Square> {
+  effects.filter(effect => effect.falls and effect.side == side).map(effect => effect.square)
+}
+
+pub fn listed(squares: [Square]) -> Text {
+  var names = squares.map(name)
+  last = names.pop() else return ""
+  if names.is_empty() { last } else { "{names.join(", ")} and {last}" }
+}
+
+// Why the rules don't allow a move.
+pub fn refusal(position: Position, move: Move) -> Text {
+  :step(from, to) = move else return pillar_refusal(position)
+  board = position.board
+  if not board.are_enemies(from, to) or not grid.touches(from, to) {
+    return "A piece steps to an empty square, straight or diagonally forward."
+  }
+
+  is_tie = board.light.strength(from) == board.light.strength(to)
+  rule = if is_tie { "Equal strengths never capture" } else { "Only a stronger piece captures" }
+  "{rule}: it's {duel(board, from, to)}."
+}
+
+fn pillar_refusal(position: Position) -> Text {
+  if position.player(position.turn).is_resting {
+    "You moved the pillar last turn, so move a piece."
+  } else {
+    "The pillar goes at most {rules.pillar_reach} tiles in a turn."
+  }
+}
+
+pub fn verdict(outcome: Outcome, is_against_page: Bool) -> Text {
+  :won(side, victory) = outcome else return "It's a draw, with the captures equal."
+  how = match victory {
+    :captures => "on captures"
+    :crossing => "by reaching the far row"
+    :blockade => "by blocking every move"
+  }
+
+  "{player(side, is_against_page)} won {how}."
+}

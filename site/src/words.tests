@@ -1,0 +1,31 @@
+import ./helpers { board_with, step }
+
+fn told(board: Board, move: Move) -> Text {
+  before = Position { board }
+  report(Turn { before, move, after: before.after(move) }, true)
+}
+
+expect [signed(3), signed(0), signed(-12)] == ["+3", "0", "−12"]
+
+test "a report says who took what" {
+  expect told(board_with("c4", "c3"), step("c4", "c3")) == "You took c3 with c4, +24 against +9."
+  expect told(board_with("a1", "g7"), :pillar(29)) == "You moved the shadow."
+  expect told(board_with("f3", "e2", pillar: 1), :pillar(4)) == "You moved the shadow, but lost f3."
+  expect told(board_with("c2 f3", "b3 b2 b1 e2", pillar: 1), :pillar(4))
+    == "You ambushed b3, b2 and b1, but lost f3."
+}
+
+test "a refusal gives the rule that was broken" {
+  position = Position { board: board_with("c4 c3", "d4") }
+  expect refusal(position, step("c4", "d4"))
+    == "Equal strengths never capture: it's +24 against +24."
+  expect refusal(position, step("c3", "d4"))
+    == "Only a stronger piece captures: it's +9 against +24."
+  expect refusal(position, step("c3", "c2")).starts_with("A piece steps")
+}
+
+test "a verdict names the winner and the way" {
+  expect verdict(:won(:crosses, :crossing), true) == "The page won by reaching the far row."
+  expect verdict(:won(:rings, :blockade), false) == "Rings won by blocking every move."
+  expect verdict(:drawn, true) == "It's a draw, with the captures equal."
+}
