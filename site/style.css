@@ -52,6 +52,14 @@ aside { grid-area: side; display: flex; flex-direction: column; gap: 0.9rem; }
 .news h2 { font-size: 1.4rem; font-weight: 400; }
 .news p { margin-top: 0.2rem; }
 
+.commands { display: flex; gap: 0.4rem; }
+.commands button { flex: auto; padding-inline: 0.5rem; }
+
+.choices { display: grid; grid-template-columns: repeat(auto-fit, minmax(5rem, 1fr)); gap: 0.4rem; }
+.choices button { flex-direction: column; height: auto; padding: 0.45rem; }
+.choices button[aria-pressed="true"] { border-color: var(--primary); color: var(--primary-text); }
+.choices svg { width: 100%; height: auto; border-radius: 0.2rem; }
+
 @media (max-width: 52rem) and (orientation: portrait), (max-width: 42rem) {
   main { grid-template: "header" auto "board" auto "side" 1fr / minmax(0, 44rem); padding: 0 0 1rem; }
   main > header { padding: 1rem 1.25rem 0; }

@@ -1,16 +1,33 @@
+import icons { Icon }
+import ./new_game { NewGame }
 import ./scoreboard { Scores, Status }
+import ./session
 import ./stage { Stage }
+
+var is_setting_up = false
 
 view Page() {
   <main class="dark">
     <header>
       <h1>"Lighter " <em>"by"</em> " Comparison"</h1>
-      <p>"Every piece is the same gray. The one that looks lighter wins."</p>
+      <p>"Every piece is the same gray. Dark company makes it strong."</p>
     </header>
     <Stage/>
     <aside>
       <Scores/>
       <Status/>
+      <div class="commands">
+        <button disabled={not session.can_undo} on.click={session.undo()}>
+          <Icon name={icons.undo_2}/>"Undo"
+        </button>
+        <button disabled={not session.can_play} on.click={session.find_hint()}>
+          <Icon name={icons.lightbulb}/>"Hint"
+        </button>
+        <button class.primary={session.outcome is not none} on.click={@is_setting_up = true}>
+          "New game"
+        </button>
+      </div>
     </aside>
+    if @is_setting_up { <NewGame on.close={@is_setting_up = false}/> }
   </main>
 }

@@ -16,6 +16,7 @@ pub const piece = Rgb { red: piece_level, green: piece_level, blue: piece_level 
 pub const pillar = "#5fd39a"
 pub const pillar_edge = "#0b3a27"
 pub const selection = "#1fae6c"
+pub const hint = "#2f8cff"
 pub const danger = "#f0453a"
 
 // Lamplight is a little warm and the shadow a little cool, so that a shaded tile can be told from

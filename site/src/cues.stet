@@ -1,5 +1,4 @@
 // What's drawn over the floor to help a person play.
-import ./game { Turn }
 import ./geometry { Point }
 import ./grid { Square, Tile }
 import ./hand { Grip, Hand }
@@ -16,10 +15,12 @@ pub data Cues {
   // From each hunter to the piece that it would take.
   strikes: List<Arrow> = [],
   last_move: Arrow? = none,
+  hint: Arrow? = none,
 }
 
-pub fn for_hand(position: Position, hand: Hand) -> Cues {
-  grip = hand.grip else return Cues {}
+// `aim` is the move that's about to be made, which may be the page's and not this hand's.
+pub fn for_hand(position: Position, hand: Hand, aim: Move?) -> Cues {
+  grip = hand.grip else return Cues { strikes: ambush_strikes(position, aim) }
   arrows =
     position.moves().filter(move => grip_for(move) == grip).map(move => arrow(position, move))
   targets = arrows.map(found => found.to)
@@ -30,7 +31,7 @@ pub fn for_hand(position: Position, hand: Hand) -> Cues {
       targets,
       strikes: arrows.filter(found => position.board.pieces[found.to] is not none),
     }
-    :pillar => Cues { targets, strikes: ambush_strikes(position, hand.aim(position)) }
+    :pillar => Cues { targets, strikes: ambush_strikes(position, aim) }
   }
 }
 

@@ -18,6 +18,10 @@ pub fn draw(pen: Pen, scene: Scene, cues: Cues) {
     disc(pen, center(tile), 0.095, colors.pillar)
   }
 
+  if cues.hint is some(move) {
+    for tile in [move.from, move.to] { circle(pen, center(tile), 0.42, colors.hint, 0.06) }
+  }
+
   for strike in cues.strikes { draw_strike(pen, strike) }
   if cues.held is some(square) { circle(pen, center(square), 0.37, colors.selection, 0.05) }
 }

@@ -1,6 +1,7 @@
 // Helpers for the page's tests, which work the board as a person would.
 import test_tabs { BrowserTab, TestColor, css }
 import ./geometry { Point }
+import ./helpers { spot }
 
 pub const piece_gray = TestColor { r: 128, g: 128, b: 128, a: 255 }
 
@@ -45,3 +46,12 @@ pub fn tone(tab: BrowserTab, center: Point) -> F64 {
 }
 
 pub fn news(tab: BrowserTab) -> List<Text> { tab.texts(css(".news > *")) }
+
+// Drags pieces, as in "d2-d3 d6-d5".
+pub fn steps(tab: BrowserTab, moves: Str) {
+  for move in moves.split(' ') { drag(tab, spot(move[..2]), spot(move[3..])) }
+}
+
+pub fn start_game(tab: BrowserTab, opponent: Str, floor: Str) {
+  for button in ["New game", opponent, floor, "Start"] { tab.click(button) }
+}

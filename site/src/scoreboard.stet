@@ -7,6 +7,9 @@ import ./words
 
 live headline = match session.outcome {
   some(outcome) => words.verdict(outcome, session.is_against_page)
+  none if session.is_pages_turn and session.aim is not none => "The page is moving the shadow…"
+  none if session.is_pages_turn => "The page is thinking…"
+  none if session.is_against_page => "Your move."
   none => "{words.player(session.position.turn, false)} to move."
 }
 
@@ -25,7 +28,9 @@ live complaint = if session.aim is some(:pillar(to)) and not session.position.ca
 pub view Status() {
   <div class="news" role="status">
     <h2>{@headline}</h2>
-    <p class.warning={@complaint is not none}>{@complaint else @detail}</p>
+    <p class.warning={@complaint is not none}>
+      {@complaint else session.hint.map(words.advice) else @detail}
+    </p>
   </div>
 }
 

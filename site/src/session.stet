@@ -1,27 +1,47 @@
-// The game that's on the screen, and the hand that's playing it.
+// The game that's on the screen, and the hands that are playing it.
+import worker
 import ./game { Game }
 import ./geometry { Point }
 import ./hand { Hand }
-import ./rules { Move }
+import ./opponent { Level }
+import ./rules { Move, Position }
+import ./setup { Setup }
 import ./words
 
-pub var current = Game(rules.opening(:vasarely))
+pub var choices = setup.usual
+pub var current = Game(rules.opening(setup.usual.floor))
 pub var pointer = Hand()
+pub var hint: Move? = none
 
 // Why the latest try was refused.
 pub var complaint: Text? = none
 
+// A pillar move that the page is showing before it makes it.
+var intent: Move? = none
+
 pub live position = @current.position
 pub live outcome = @position.outcome()
-pub live is_against_page = false
-pub live can_play = @outcome is none
-pub live aim = @pointer.aim(@position)
+pub live is_against_page = @choices.level is not none
+pub live is_pages_turn = @is_against_page and @position.turn == :crosses and @outcome is none
+pub live can_play = @outcome is none and not @is_pages_turn
+pub live can_undo = not @current.turns.is_empty()
+pub live aim = if @is_pages_turn { @intent } else { @pointer.aim(@position) }
 
 // While the pillar is held, the shadow follows it.
-pub live shown_board = if @aim is some(:pillar(to)) {
-  @position.board.relit(to)
-} else {
-  @position.board
+pub live shown_board = match @aim {
+  some(:pillar(to)) => @position.board.relit(to)
+  else => @position.board
+}
+
+pub fn start(next: Setup) {
+  @choices = next
+  @current = Game(rules.opening(next.floor))
+  forget_position()
+}
+
+pub fn undo() {
+  @current.take_back(if @is_against_page { :rings } else { @position.turn.other() })
+  forget_position()
 }
 
 pub fn hover(point: Point?) { @pointer.hover(point) }
@@ -41,5 +61,42 @@ pub fn release(point: Point) {
 }
 
 fn play(move: Move) {
-  if not @current.play(move) { @complaint = words.refusal(@position, move) }
+  if @current.play(move) { forget_position() } else { @complaint = words.refusal(@position, move) }
+}
+
+// Drops everything that was about the position before a change.
+fn forget_position() {
+  let_go()
+  find_hint.stop()
+  @hint = none
+  @intent = none
+}
+
+task reply {
+  run while @is_pages_turn
+  restart on @position
+
+  level = @choices.level else return
+  await sleep(500ms)
+  move = await think(@position, level) else return
+
+  // The page holds the pillar for a moment, so that a person can see the ambush before it's over.
+  if move is :pillar(_) {
+    @intent = move
+    await sleep(1200ms)
+  }
+
+  play(move)
+}
+
+pub action find_hint() {
+  skip if running
+
+  if @can_play { @hint = await think(@position, :unblinking) }
+}
+
+// If no worker can be started, the page thinks on its own thread.
+fn think(from: Position, level: Level) -> Move? {
+  seed = Random.below(1_000_000)
+  await worker.run(() => opponent.choose(from, level, seed)) else opponent.choose(from, level, seed)
 }

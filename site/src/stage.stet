@@ -8,7 +8,8 @@ import ./scene { Scene }
 import ./session
 
 live shown_cues = Cues {
-  ..cues.for_hand(session.position, session.pointer),
+  ..cues.for_hand(session.position, session.pointer, session.aim),
+  hint: session.hint.map(move => cues.arrow(session.position, move)),
   last_move: session.current.turns.last().map(turn => cues.arrow(turn.before, turn.move)),
 }
 

@@ -27,7 +27,7 @@ test "each tile is drawn in the tone that the rules count" {
 test "a piece is moved by a drag" {
   tab = open_tab("/")
   drag(tab, spot("d2"), spot("c3"))
-  expect news(tab) == ["Crosses to move.", "Rings moved d2 to c3."]
+  expect news(tab) == ["The page is thinking…", "You moved d2 to c3."]
   wait(500ms)
   expect has_piece(tab, spot("c3")) and not has_piece(tab, spot("d2"))
 }
@@ -49,7 +49,7 @@ test "the shadow follows the pillar anywhere, but goes back if it's let go too f
   tab.pointer_up()
   wait(600ms)
   expect tone(tab, spot("c6")) == 8.0 and tone(tab, spot("a4")) == 3.0
-  expect news(tab) == ["Rings to move.", "The pillar goes at most 4 tiles in a turn."]
+  expect news(tab) == ["Your move.", "The pillar goes at most 4 tiles in a turn."]
 }
 
 test "a touch that's interrupted moves nothing, and a second finger is ignored" {
@@ -66,5 +66,5 @@ test "a touch that's interrupted moves nothing, and a second finger is ignored" 
   tab.finger_up(finger: 2)
   tab.finger_move(canvas(), to.0, to.1)
   tab.finger_up()
-  expect news(tab)[1] == "Rings moved d2 to d3."
+  expect news(tab)[1] == "You moved d2 to d3."
 }

@@ -47,6 +47,13 @@ pub fn listed(squares: [Square]) -> Text {
   if names.is_empty() { last } else { "{names.join(", ")} and {last}" }
 }
 
+pub fn advice(move: Move) -> Text {
+  match move {
+    :step(from, to) => "Try {name(from)} to {name(to)}."
+    :pillar(_) => "Try moving the pillar to the circled tile."
+  }
+}
+
 // Why the rules don't allow a move.
 pub fn refusal(position: Position, move: Move) -> Text {
   :step(from, to) = move else return pillar_refusal(position)

@@ -1,0 +1,80 @@
+// The dialog that starts a game.
+import widgets/dialog
+import ./colors
+import ./floors { Floor }
+import ./grid
+import ./opponent { Level }
+import ./session
+
+pub view NewGame(on.close) {
+  var draft = session.choices
+
+  fn begin() {
+    session.start(@draft)
+    on.close()
+  }
+
+  <dialog.Dialog aria-label="Set up a game" on.close={on.close()}>
+    <form on.submit={begin()}>
+      <h2>"Set up a game"</h2>
+      <fieldset>
+        <legend>"Opponent"</legend>
+        <div class="choices">
+          for level in Level.all {
+            <button
+              type="button"
+              aria-pressed={@draft.level == level}
+              on.click={@draft.level = level}
+            >
+              {level.title}
+            </button>
+          }
+          <button type="button" aria-pressed={@draft.level is none} on.click={@draft.level = none}>
+            "A friend"
+          </button>
+        </div>
+        <small>
+          match @draft.level {
+            some(level) => "The page looks {level.depth.with_noun("move", "moves")} ahead."
+            none => "Two people take turns on this device."
+          }
+        </small>
+      </fieldset>
+      <fieldset>
+        <legend>"Floor"</legend>
+        <div class="choices">
+          for floor in Floor.all {
+            <button
+              type="button"
+              aria-pressed={@draft.floor == floor}
+              on.click={@draft.floor = floor}
+            >
+              <Swatch floor={floor}/>
+              {floor.title}
+            </button>
+          }
+        </div>
+        <small>{@draft.floor.description}</small>
+      </fieldset>
+      <footer>
+        <button type="button" on.click={on.close()}>"Cancel"</button>
+        <button class="primary" autofocus>"Start"</button>
+      </footer>
+    </form>
+  </dialog.Dialog>
+}
+
+view Swatch(floor: Floor) {
+  <svg viewBox="0 0 9 9" shape-rendering="crispEdges" aria-hidden="true">
+    for tile in 0..grid.tile_count {
+      color = colors.tile(F64(floor.paint(tile)), 0.0)
+      <rect
+        x={grid.column(tile)}
+        y={grid.row(tile)}
+        width="1"
+        height="1"
+        fill="rgb({color.red} {color.green} {color.blue})"
+      />
+    }
+  </svg>
+}

@@ -1,0 +1,65 @@
+import test_tabs { becomes_true, css, open_tab, wait }
+import ./geometry { foot }
+import ./playing { drag, news, start_game, steps }
+
+with test_tabs
+
+test "the page answers a move, and its pieces can't be moved for it meanwhile" {
+  tab = open_tab("/")
+  steps(tab, "d2-d3 d6-d5")
+  expect news(tab) == ["The page is thinking…", "You moved d2 to d3."]
+  expect becomes_true(10s, () => news(tab)[0] == "Your move.")
+  expect news(tab)[1].starts_with("The page moved")
+}
+
+test "Undo takes back a move at any point in the page's reply, which then never comes" {
+  tab = open_tab("/")
+  expect tab.is_disabled("Undo")
+  steps(tab, "d2-d3")
+  wait(each(100ms, 505ms, 3s))
+  tab.click("Undo")
+  wait(3s)
+  expect news(tab) == ["Your move.", "Step a ring forward, or drag the green pillar."]
+  expect tab.is_disabled("Undo")
+}
+
+test "a capture is reported and scored" {
+  tab = open_tab("/")
+  start_game(tab, "A friend", "Adelson")
+  steps(tab, "d2-d3 d6-d5 d3-d4 b6-a5")
+  steps(tab, "d4-d5")
+  expect news(tab)[1] == "Rings took d5 with d4, +24 against +9."
+  expect tab.texts(css(".score")) == ["Rings 1 of 4 captures", "Crosses 0 of 4 captures"]
+}
+
+test "between friends, Undo takes back one move, and the pillar can't be moved twice running" {
+  tab = open_tab("/")
+  start_game(tab, "A friend", "Mach")
+  drag(tab, foot(28), foot(30))
+  steps(tab, "d6-d5")
+  drag(tab, foot(30), foot(31))
+  expect news(tab) == ["Rings to move.", "You moved the pillar last turn, so move a piece."]
+  tab.click("Undo")
+  expect news(tab) == ["Crosses to move.", "Rings moved the shadow."]
+}
+
+test "a hint finds a win at the far row, and nothing moves after that" {
+  tab = open_tab("/")
+  start_game(tab, "A friend", "Adelson")
+  steps(tab, "b2-a3 a7-a6 a3-a4 b6-c5 a4-a5 d6-d5 a5-b6 f6-f5")
+  tab.click("Hint")
+  wins = ["Try b6 to a7.", "Try b6 to b7.", "Try b6 to c7."]
+  expect becomes_true(10s, () => wins.has(news(tab)[1]))
+  steps(tab, "b6-a7 f5-f4")
+  expect news(tab) == ["Rings won by reaching the far row.", "Rings moved b6 to a7."]
+}
+
+test "canceling the setup leaves the game as it was" {
+  tab = open_tab("/")
+  tab.click("New game")
+  tab.click("A friend")
+  tab.click("Cancel")
+  expect tab.texts(css(".score strong")) == ["You", "The page"]
+  tab.click("New game")
+  expect tab.attribute("Watchful", "aria-pressed") == "true"
+}
