@@ -19,7 +19,7 @@ main {
 
 main > header { grid-area: header; padding: 2rem 0 0.75rem; }
 main > header p { margin-top: 0.35rem; color: var(--muted-foreground); }
-h1 { font-size: 2.2rem; font-weight: 400; line-height: 1.1; letter-spacing: -0.01em; }
+h1 { margin: 0; font-size: 2.2rem; font-weight: 400; line-height: 1.1; letter-spacing: -0.01em; }
 h1 em { color: #808080; }
 
 #board { grid-area: board; position: sticky; top: 0.5rem; width: 100%; aspect-ratio: 1; touch-action: none; }
@@ -48,17 +48,42 @@ aside { grid-area: side; display: flex; flex-direction: column; gap: 0.9rem; }
 /* The two cards are a contrast illusion of their own. */
 .score.to-move { background: #e8e4dd; color: #141519; }
 
-.news { min-height: 4.9rem; }
-.news h2 { font-size: 1.4rem; font-weight: 400; }
-.news p { margin-top: 0.2rem; }
+.news { min-height: 5.8rem; }
+.news h2 { margin: 0; font: 1.45rem / 1.3 var(--font-heading); }
+.news p { margin: 0; }
 
 .commands { display: flex; gap: 0.4rem; }
 .commands button { flex: auto; padding-inline: 0.5rem; }
 
-.choices { display: grid; grid-template-columns: repeat(auto-fit, minmax(5rem, 1fr)); gap: 0.4rem; }
-.choices button { flex-direction: column; height: auto; padding: 0.45rem; }
-.choices button[aria-pressed="true"] { border-color: var(--primary); color: var(--primary-text); }
+.choices { display: grid; grid-auto-flow: column; grid-auto-columns: 1fr; gap: 0.4rem; }
+.choices button { flex-direction: column; height: auto; padding: 0.4rem 0.3rem; font-size: 0.8rem; }
+.choices button[aria-pressed="true"] { box-shadow: 0 0 0 2px var(--primary); color: var(--primary-text); }
 .choices svg { width: 100%; height: auto; border-radius: 0.2rem; }
+
+/* Its height is fixed, so that the buttons below it stay put as its content changes. */
+.inspector {
+  height: 11.5rem;
+  overflow-y: auto;
+  padding: 0.8rem;
+  border: 1px solid var(--border);
+  border-radius: 0.6rem;
+}
+.inspector h3 { font: 600 0.85rem var(--font-sans); color: var(--muted-foreground); }
+.inspector ul { margin: 0; padding: 0; list-style: none; color: var(--muted-foreground); }
+.inspector li { margin: 0; }
+.inspector b { color: var(--foreground); }
+
+.primer { display: grid; gap: 0.3rem; align-content: space-evenly; min-height: 100%; }
+
+.lens { display: grid; grid-template-columns: 9rem 1fr; align-items: center; gap: 1rem; height: 100%; }
+.lens .ring { display: grid; grid-template: repeat(3, 3rem) / repeat(3, 3rem); outline: 2px solid #e8a627; }
+.lens .ring > div { display: grid; place-items: center; font-weight: 600; }
+.lens .token { width: 2rem; height: 2rem; }
+.lens .total { margin: 0; font: 2.8rem / 1.2 var(--font-heading); }
+
+.inspector .effects { display: grid; grid-template-columns: repeat(auto-fill, minmax(6.6rem, 1fr)); margin-top: 0.4rem; }
+.effects li { display: flex; align-items: center; gap: 0.25rem; padding: 0.1rem; font-size: 0.75rem; white-space: nowrap; }
+.effects .falls { border-radius: 1rem; background: #a3261e; color: white; }
 
 @media (max-width: 52rem) and (orientation: portrait), (max-width: 42rem) {
   main { grid-template: "header" auto "board" auto "side" 1fr / minmax(0, 44rem); padding: 0 0 1rem; }

@@ -1,4 +1,5 @@
 import icons { Icon }
+import ./inspector { Inspector }
 import ./new_game { NewGame }
 import ./scoreboard { Scores, Status }
 import ./session
@@ -10,12 +11,13 @@ view Page() {
   <main class="dark">
     <header>
       <h1>"Lighter " <em>"by"</em> " Comparison"</h1>
-      <p>"Every piece is the same gray. Dark company makes it strong."</p>
+      <p>"All the same gray, and stronger in dark company."</p>
     </header>
     <Stage/>
     <aside>
       <Scores/>
       <Status/>
+      <Inspector/>
       <div class="commands">
         <button disabled={not session.can_undo} on.click={session.undo()}>
           <Icon name={icons.undo_2}/>"Undo"

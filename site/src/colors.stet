@@ -17,6 +17,7 @@ pub const pillar = "#5fd39a"
 pub const pillar_edge = "#0b3a27"
 pub const selection = "#1fae6c"
 pub const hint = "#2f8cff"
+pub const lens = "#e8a627"
 pub const danger = "#f0453a"
 
 // Lamplight is a little warm and the shadow a little cool, so that a shaded tile can be told from

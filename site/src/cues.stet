@@ -1,4 +1,5 @@
 // What's drawn over the floor to help a person play.
+import ./board { Board }
 import ./geometry { Point }
 import ./grid { Square, Tile }
 import ./hand { Grip, Hand }
@@ -16,6 +17,9 @@ pub data Cues {
   strikes: List<Arrow> = [],
   last_move: Arrow? = none,
   hint: Arrow? = none,
+  inspected: Square? = none,
+  endangered: List<Square> = [],
+  strengths: List<(Square, Int)> = [],
 }
 
 // `aim` is the move that's about to be made, which may be the page's and not this hand's.
@@ -54,4 +58,8 @@ fn ambush_strikes(position: Position, aim: Move?) -> List<Arrow> {
   if not position.can_move_pillar(post) { return [] }
   relit = position.board.relit(post)
   relit.occupied().filter_map(prey => relit.hunter_of(prey).map(from => Arrow { from, to: prey }))
+}
+
+pub fn strengths_on(board: Board) -> List<(Square, Int)> {
+  board.occupied().map(square => (square, board.light.strength(square)))
 }

@@ -68,3 +68,13 @@ pub fn Hand.aim(self, position: Position) -> Move? {
     }
   }
 }
+
+// The square whose strength is of interest: a piece's, or any that a held piece is over.
+pub fn Hand.inspected(self, position: Position) -> Square? {
+  square = try (try @at).square()
+  match @grip {
+    some(:piece(_)) => square
+    none if position.board.pieces[square] is not none => square
+    else => none
+  }
+}

@@ -18,8 +18,11 @@ pub fn draw(pen: Pen, pixels: F64, scene: Scene, cues: Cues) {
   draw_tiles(pen, scale, scene)
   pen.scale(scale, scale)
   pen.translate(margin, margin)
-  draw_rim(pen, scene)
-  paint_cues.draw(pen, scene, cues)
+
+  // Text takes more of a tile on a small screen, so that it can still be read.
+  text_height = (9.5 * window.device_pixel_ratio / scale).clamp(0.18, 0.26)
+  draw_rim(pen, scene, text_height)
+  paint_cues.draw(pen, scene, cues, text_height)
   draw_pillar(pen, geometry.along_rim(scene.pillar))
 
   // The pieces come last, so that nothing is ever laid over their gray.
@@ -37,7 +40,7 @@ fn draw_tiles(pen: Pen, scale: F64, scene: Scene) {
   }
 }
 
-fn draw_rim(pen: Pen, scene: Scene) {
+fn draw_rim(pen: Pen, scene: Scene, text_height: F64) {
   pen.stroke_style = "#111216"
   pen.line_width = 0.04
   pen.stroke_rect(1, 1, 7, 7)
@@ -46,21 +49,10 @@ fn draw_rim(pen: Pen, scene: Scene) {
   pen.stroke_rect(0, 0, 9, 9)
   for i in 1..=7 {
     (square, below, beside) = (grid.tile_at(i, i), grid.tile_at(i, 8), grid.tile_at(0, i))
-    (letter, rank) = ("{grid.letter(square)}", "{grid.rank(square)}")
-    label(
-      pen,
-      letter,
-      geometry.center(below).shifted(0.0, -0.32),
-      0.18,
-      colors.ink(scene.tone(below)),
-    )
-    label(
-      pen,
-      rank,
-      geometry.center(beside).shifted(0.37, 0.0),
-      0.18,
-      colors.ink(scene.tone(beside)),
-    )
+    under = geometry.center(below).shifted(0.0, -0.3)
+    left = geometry.center(beside).shifted(0.36, 0.0)
+    label(pen, "{grid.letter(square)}", under, text_height, colors.ink(scene.tone(below)))
+    label(pen, "{grid.rank(square)}", left, text_height, colors.ink(scene.tone(beside)))
   }
 }
 

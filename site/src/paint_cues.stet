@@ -3,10 +3,12 @@ import browser
 import ./colors
 import ./cues { Arrow, Cues }
 import ./geometry { center }
+import ./grid { Square }
 import ./scene { Scene }
-import ./shapes { Pen, circle, corners, disc, line }
+import ./shapes { Pen, circle, corners, disc, label, line }
+import ./words
 
-pub fn draw(pen: Pen, scene: Scene, cues: Cues) {
+pub fn draw(pen: Pen, scene: Scene, cues: Cues, text_height: F64) {
   if cues.last_move is some(move) {
     for tile in [move.from, move.to] {
       corners(pen, center(tile), "{colors.ink(scene.tone(tile))}88")
@@ -22,8 +24,13 @@ pub fn draw(pen: Pen, scene: Scene, cues: Cues) {
     for tile in [move.from, move.to] { circle(pen, center(tile), 0.42, colors.hint, 0.06) }
   }
 
+  if cues.inspected is some(square) { draw_lens(pen, square) }
+  for square in cues.endangered { draw_warning(pen, square) }
   for strike in cues.strikes { draw_strike(pen, strike) }
   if cues.held is some(square) { circle(pen, center(square), 0.37, colors.selection, 0.05) }
+  for (square, strength) in cues.strengths {
+    draw_strength(pen, scene, square, strength, text_height)
+  }
 }
 
 fn draw_strike(pen: Pen, strike: Arrow) {
@@ -31,4 +38,25 @@ fn draw_strike(pen: Pen, strike: Arrow) {
   gap = 0.39 / hunter.distance(prey)
   line(pen, hunter.toward(prey, gap), prey.toward(hunter, gap), colors.danger, 0.07)
   circle(pen, prey, 0.37, colors.danger, 0.06)
+}
+
+// The figure has a halo of its tile's own color, which hides any circle that passes behind it.
+fn draw_strength(pen: Pen, scene: Scene, square: Square, strength: Int, height: F64) {
+  at = center(square).shifted(0.24, 0.28 + height / 2.0)
+  halo = colors.tile(scene.tone(square), scene.shade[square]).css()
+  label(pen, words.signed(strength), at, height, colors.ink(scene.tone(square)), halo: halo)
+}
+
+fn draw_warning(pen: Pen, square: Square) {
+  at = center(square).shifted(0.33, -0.33)
+  disc(pen, at, 0.12, colors.danger)
+  label(pen, "!", at.shifted(0.0, 0.01), 0.19, "white")
+}
+
+// Frames the eight tiles that count toward a square's strength.
+fn draw_lens(pen: Pen, square: Square) {
+  corner = center(square).shifted(-1.5, -1.5)
+  pen.stroke_style = colors.lens
+  pen.line_width = 0.035
+  pen.stroke_rect(corner.x, corner.y, 3, 3)
 }

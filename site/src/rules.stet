@@ -109,6 +109,15 @@ pub proof fn only_the_weaker_fall(position: Position, move: Move, prey: Square, 
   }
 }
 
+// The pieces of the side to move that the other side could take, if it were to move now instead.
+pub fn Position.endangered(self) -> List<Square> {
+  theirs = Position { ..self, turn: @turn.other() }
+  results = theirs.moves().map(move => theirs.after(move).board)
+  @board.occupied().filter(
+    square => @board.pieces[square] == @turn and results.any(next => next.pieces[square] != @turn)
+  )
+}
+
 // It's none while the game goes on.
 pub fn Position.outcome(self) -> Outcome? {
   (rings, crosses) = (@player(:rings).captures, @player(:crosses).captures)

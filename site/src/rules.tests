@@ -75,6 +75,13 @@ test "a player who can move neither a piece nor the pillar loses" {
   expect position.outcome() == :won(:crosses, :blockade)
 }
 
+test "a piece is in danger from an ambush only if the enemy may move the pillar" {
+  var position = Position { board: board_with("b3 g1", "c2") }
+  expect position.endangered() == [at("b3")]
+  position.players[1].is_resting = true
+  expect position.endangered().is_empty()
+}
+
 fn count_allowed(position: Position) -> Int {
   var count = 0
   for from in 0..grid.tile_count {

@@ -31,6 +31,9 @@ pub view Status() {
     <p class.warning={@complaint is not none}>
       {@complaint else session.hint.map(words.advice) else @detail}
     </p>
+    if not session.endangered.is_empty() {
+      <p class="danger">"In danger: {words.listed(session.endangered)}."</p>
+    }
   </div>
 }
 

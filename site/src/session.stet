@@ -2,6 +2,7 @@
 import worker
 import ./game { Game }
 import ./geometry { Point }
+import ./grid { Square }
 import ./hand { Hand }
 import ./opponent { Level }
 import ./rules { Move, Position }
@@ -26,6 +27,9 @@ pub live is_pages_turn = @is_against_page and @position.turn == :crosses and @ou
 pub live can_play = @outcome is none and not @is_pages_turn
 pub live can_undo = not @current.turns.is_empty()
 pub live aim = if @is_pages_turn { @intent } else { @pointer.aim(@position) }
+
+pub live inspected = @pointer.inspected(@position)
+pub live endangered: List<Square> = if @can_play { @position.endangered() } else { [] }
 
 // While the pillar is held, the shadow follows it.
 pub live shown_board = match @aim {

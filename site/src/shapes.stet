@@ -30,7 +30,7 @@ pub fn line(pen: Pen, from: Point, to: Point, color: Str, thickness: F64) {
   pen.stroke()
 }
 
-pub fn label(pen: Pen, text: Str, at: Point, height: F64, color: Str) {
+pub fn label(pen: Pen, text: Str, at: Point, height: F64, color: Str, halo: Str = "transparent") {
   // Browsers round very small fonts, so the text is set large and scaled down.
   pen.save()
   pen.translate(at.x, at.y)
@@ -38,6 +38,10 @@ pub fn label(pen: Pen, text: Str, at: Point, height: F64, color: Str) {
   pen.font = "600 20px system-ui, sans-serif"
   pen.text_align = :center
   pen.text_baseline = :middle
+  pen.stroke_style = halo
+  pen.line_width = 4
+  pen.line_join = :round
+  pen.stroke_text(text, 0, 0)
   pen.fill_style = color
   pen.fill_text(text, 0, 0)
   pen.restore()

@@ -9,6 +9,9 @@ import ./session
 
 live shown_cues = Cues {
   ..cues.for_hand(session.position, session.pointer, session.aim),
+  inspected: session.inspected,
+  endangered: if session.aim is some(:pillar(_)) { [] } else { session.endangered },
+  strengths: cues.strengths_on(session.shown_board),
   hint: session.hint.map(move => cues.arrow(session.position, move)),
   last_move: session.current.turns.last().map(turn => cues.arrow(turn.before, turn.move)),
 }

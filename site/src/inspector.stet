@@ -1,0 +1,82 @@
+// The panel that shows the arithmetic: one piece's sum, or what the shadow does to every piece.
+import ./board { Board }
+import ./colors
+import ./grid { Square, Tile }
+import ./light { Light }
+import ./recheck { Effect }
+import ./scoreboard { Token }
+import ./session
+import ./shadow
+import ./words { signed }
+
+pub view Inspector() {
+  <section class="inspector" aria-label="Strengths">
+    if session.aim is some(:pillar(to)) {
+      <Effects title="With the shadow here" effects={recheck.effects(session.position.board, to)}/>
+    } else if session.inspected is some(square) {
+      <Lens board={session.shown_board} square={square}/>
+    } else if session.current.turns.last() is some(turn) and turn.move is :pillar(to) {
+      <Effects title="Rechecked for that shadow" effects={recheck.effects(turn.before.board, to)}/>
+    } else {
+      <Primer/>
+    }
+  </section>
+}
+
+view Primer() {
+  <ul class="primer">
+    <li><b>"Step"</b> " forward, or onto a weaker neighbor to take it."</li>
+    <li><b>"Drag the pillar"</b> " to ambush: every piece left beside a stronger enemy falls."</li>
+    <li><b>"Win"</b> " with four captures, or by reaching the far row."</li>
+    <li><b>"Point"</b> " at a piece to see its strength add up."</li>
+  </ul>
+}
+
+view Lens(board: Board, square: Square) {
+  <div class="lens">
+    <div class="ring">
+      for i, tile in grid.around(square) key i {
+        if i == 4 {
+          <div class="center">
+            if board.pieces[square] is some(side) { <Token side={side}/> }
+          </div>
+        }
+        <Term lit={board.light} tile={tile}/>
+      }
+    </div>
+    <div>
+      <h3>"Strength on {grid.name(square)}"</h3>
+      <p class="total">{signed(board.light.strength(square))}</p>
+      <small>"How much lighter a piece is than each tile around it, added up."</small>
+    </div>
+  </div>
+}
+
+view Term(lit: Light, tile: Tile) {
+  live tone = F64(lit.tone(tile))
+  live color = colors.tile(@tone, if shadow.covers(lit.pillar, tile) { 1.0 } else { 0.0 })
+
+  <div
+    class="term"
+    style.background-color="rgb({@color.red} {@color.green} {@color.blue})"
+    style.color={colors.ink(@tone)}
+  >
+    {signed(lit.contrast(tile))}
+  </div>
+}
+
+view Effects(title: Str, effects: List<Effect>) {
+  <h3>{title}</h3>
+  if effects.is_empty() { <small>"No piece is affected."</small> }
+  <ul class="effects">
+    for effect in effects {
+      <li class.falls={effect.falls}>
+        <Token side={effect.side}/>
+        <span>
+          "{grid.name(effect.square)} {signed(effect.before)}→" <b>{signed(effect.after)}</b>
+          if effect.falls { <span class="sr-only">" falls"</span> }
+        </span>
+      </li>
+    }
+  </ul>
+}

@@ -1,0 +1,39 @@
+import test_tabs { BrowserTab, css, open_tab, wait }
+import ./geometry { foot }
+import ./helpers { spot }
+import ./playing { carry, color, has_piece, news, point_at, start_game, steps }
+
+with test_tabs
+
+fn is_marked_red(tab: BrowserTab, name: Str) -> Bool {
+  found = color(tab, spot(name).shifted(-0.37, 0.0))
+  found.r > 200 and found.g < 100
+}
+
+test "pointing at a piece shows its eight terms and their sum" {
+  tab = open_tab("/")
+  point_at(tab, spot("f2"))
+
+  // The tiles are painted 9 8 7, 8 6 and 7 6 7. The top three and the right one are shaded.
+  expect tab.texts(css(".term")) == ["+1", "+2", "+3", "−3", "+4", "−2", "−1", "−2"]
+  expect tab.texts(css(".lens h3, .total")) == ["Strength on f2", "+2"]
+}
+
+test "a held pillar shows who would fall, and letting go takes just those" {
+  tab = open_tab("/")
+  start_game(tab, "A friend", "Adelson")
+  steps(tab, "d2-d3 d6-c5 d3-d4")
+  expect news(tab)[2] == "In danger: c5."
+  steps(tab, "b6-a5")
+  carry(tab, foot(28), foot(27))
+  wait(600ms)
+  expect tab.texts(css(".falls")) == ["c5 +9→+4 falls"]
+  expect is_marked_red(tab, "c5") and not is_marked_red(tab, "a5")
+  previewed = tab.texts(css(".effects li"))
+
+  tab.pointer_up()
+  wait(1s)
+  expect news(tab)[1] == "Rings ambushed c5."
+  expect not has_piece(tab, spot("c5")) and has_piece(tab, spot("a5"))
+  expect tab.texts(css(".effects li")) == previewed
+}
