@@ -85,6 +85,8 @@ aside { grid-area: side; display: flex; flex-direction: column; gap: 0.9rem; }
 .effects li { display: flex; align-items: center; gap: 0.25rem; padding: 0.1rem; font-size: 0.75rem; white-space: nowrap; }
 .effects .falls { border-radius: 1rem; background: #a3261e; color: white; }
 
+.strip { min-height: 2.6rem; touch-action: none; user-select: none; -webkit-user-select: none; }
+
 @media (max-width: 52rem) and (orientation: portrait), (max-width: 42rem) {
   main { grid-template: "header" auto "board" auto "side" 1fr / minmax(0, 44rem); padding: 0 0 1rem; }
   main > header { padding: 1rem 1.25rem 0; }

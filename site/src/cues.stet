@@ -22,6 +22,12 @@ pub data Cues {
   strengths: List<(Square, Int)> = [],
 }
 
+// Leaves out whatever would tell which of two pieces is the stronger.
+pub fn Cues.by_eye(self) -> Cues {
+  targets = @targets.filter(tile => not @strikes.any(strike => strike.to == tile))
+  Cues { held: @held, carried_to: @carried_to, targets, last_move: @last_move, hint: @hint }
+}
+
 // `aim` is the move that's about to be made, which may be the page's and not this hand's.
 pub fn for_hand(position: Position, hand: Hand, aim: Move?) -> Cues {
   grip = hand.grip else return Cues { strikes: ambush_strikes(position, aim) }

@@ -1,6 +1,7 @@
 // The panel that shows the arithmetic: one piece's sum, or what the shadow does to every piece.
 import ./board { Board }
 import ./colors
+import ./display
 import ./grid { Square, Tile }
 import ./light { Light }
 import ./recheck { Effect }
@@ -11,7 +12,9 @@ import ./words { signed }
 
 pub view Inspector() {
   <section class="inspector" aria-label="Strengths">
-    if session.aim is some(:pillar(to)) {
+    if not display.shows_strengths {
+      <Primer/>
+    } else if session.aim is some(:pillar(to)) {
       <Effects title="With the shadow here" effects={recheck.effects(session.position.board, to)}/>
     } else if session.inspected is some(square) {
       <Lens board={session.shown_board} square={square}/>
@@ -28,7 +31,11 @@ view Primer() {
     <li><b>"Step"</b> " forward, or onto a weaker neighbor to take it."</li>
     <li><b>"Drag the pillar"</b> " to ambush: every piece left beside a stronger enemy falls."</li>
     <li><b>"Win"</b> " with four captures, or by reaching the far row."</li>
-    <li><b>"Point"</b> " at a piece to see its strength add up."</li>
+    if display.shows_strengths {
+      <li><b>"Point"</b> " at a piece to see its strength add up."</li>
+    } else {
+      <li><b>"Trust your eyes:"</b> " darker company means more strength."</li>
+    }
   </ul>
 }
 

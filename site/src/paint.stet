@@ -24,6 +24,7 @@ pub fn draw(pen: Pen, pixels: F64, scene: Scene, cues: Cues) {
   draw_rim(pen, scene, text_height)
   paint_cues.draw(pen, scene, cues, text_height)
   draw_pillar(pen, geometry.along_rim(scene.pillar))
+  if scene.bareness > 0.0 { strip(pen, scene.bareness) }
 
   // The pieces come last, so that nothing is ever laid over their gray.
   for sprite in scene.fallen { draw_fallen(pen, sprite) }
@@ -96,6 +97,20 @@ fn draw_lamp(pen: Pen, at: Point) {
   pen.fill_style = glow
   pen.fill_rect(at.x - 0.4, at.y - 0.4, 0.8, 0.8)
   disc(pen, at, 0.1, "#fff6dc")
+}
+
+// Wipes away what has been drawn so far, from left to right.
+fn strip(pen: Pen, bareness: F64) {
+  pen.clear_rect(-margin, -margin, canvas_span * bareness, canvas_span)
+  if bareness == 1.0 {
+    label(
+      pen,
+      "Every piece is this gray, and always was.",
+      middle.shifted(0.0, 4.0),
+      0.3,
+      colors.piece.css(),
+    )
+  }
 }
 
 // A piece's color depends on nothing: not its side, its square or the shadow.

@@ -12,6 +12,8 @@ pub data Scene {
   paint: [F64; grid.tile_count] = [0.0; grid.tile_count],
   shade: [F64; grid.tile_count] = [0.0; grid.tile_count],
   pillar: F64 = 0.0,
+  // How much of the background has been stripped away, from 0 to 1.
+  bareness: F64 = 0.0,
   sprites: List<Sprite> = [],
   // A piece that's taken shrinks away. It doesn't fade, since that would change its gray.
   fallen: List<Sprite> = [],
@@ -45,6 +47,11 @@ pub fn Scene.advance(edit self, board: Board, seconds: F64) {
 
   for edit sprite in @fallen { sprite.size -= seconds / 0.8 }
   @fallen.retain(sprite => sprite.size > 0.0)
+}
+
+// This is slower than a move, so that the eye can see that the pieces don't change.
+pub fn Scene.strip(edit self, is_bare: Bool, seconds: F64) {
+  @bareness = (@bareness + (if is_bare { seconds } else { -seconds }) / 0.45).clamp(0.0, 1.0)
 }
 
 // Puts a piece that's being dragged under the pointer, and on top of the others.

@@ -1,6 +1,7 @@
 // The score, and what has just happened.
 import ./board { Side }
 import ./colors
+import ./display
 import ./rules
 import ./session
 import ./words
@@ -31,7 +32,7 @@ pub view Status() {
     <p class.warning={@complaint is not none}>
       {@complaint else session.hint.map(words.advice) else @detail}
     </p>
-    if not session.endangered.is_empty() {
+    if display.shows_strengths and not session.endangered.is_empty() {
       <p class="danger">"In danger: {words.listed(session.endangered)}."</p>
     }
   </div>

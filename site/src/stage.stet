@@ -1,13 +1,14 @@
 // The canvas: the pointer on it, and the loop that keeps it drawn.
 import browser
 import ./cues { Cues }
+import ./display
 import ./geometry { Point, canvas_span, margin }
 import ./hand
 import ./paint
 import ./scene { Scene }
 import ./session
 
-live shown_cues = Cues {
+live all_cues = Cues {
   ..cues.for_hand(session.position, session.pointer, session.aim),
   inspected: session.inspected,
   endangered: if session.aim is some(:pillar(_)) { [] } else { session.endangered },
@@ -15,6 +16,8 @@ live shown_cues = Cues {
   hint: session.hint.map(move => cues.arrow(session.position, move)),
   last_move: session.current.turns.last().map(turn => cues.arrow(turn.before, turn.move)),
 }
+
+live shown_cues = if display.shows_strengths { @all_cues } else { @all_cues.by_eye() }
 
 live can_grab = session.can_play
   and session.pointer.at is some(point)
@@ -74,13 +77,18 @@ fn animate(canvas: HTMLCanvasElement) {
     }
 
     now = await Window.next_frame()
-    is_still = Window.matches_media("(prefers-reduced-motion: reduce)")
-    scene.advance(session.shown_board, if is_still { 60.0 } else { (now - last_frame) / 1000.0 })
-    if @shown_cues.held is some(square) and @shown_cues.carried_to is some(point) {
-      scene.carry(square, point)
-    }
-
+    advance(edit scene, (now - last_frame) / 1000.0)
     last_frame = now
+  }
+}
+
+fn advance(edit scene: Scene, elapsed: F64) {
+  // A minute is long enough for everything to have come to rest.
+  seconds = if Window.matches_media("(prefers-reduced-motion: reduce)") { 60.0 } else { elapsed }
+  scene.advance(session.shown_board, seconds)
+  scene.strip(display.is_bare, seconds)
+  if @shown_cues.held is some(square) and @shown_cues.carried_to is some(point) {
+    scene.carry(square, point)
   }
 }
 

@@ -1,0 +1,73 @@
+import test_tabs { BrowserTab, css, open_tab, wait }
+import ./geometry { foot }
+import ./grid
+import ./helpers { spot }
+import ./playing { carry, color, has_piece, news, point_at, start_game, steps }
+import ./rules
+
+with test_tabs
+
+fn is_stripped(tab: BrowserTab) -> Bool {
+  wait(1.5s)
+  color(tab, spot("b4")).a == 0
+}
+
+test "holding B leaves nothing of the floor, and the pieces as they were" {
+  tab = open_tab("/")
+  tab.key_down("b")
+  tab.key_repeat("b")
+  expect is_stripped(tab)
+  for tile in 0..grid.tile_count by 4 {
+    if 3 <= grid.row(tile) <= 5 { expect color(tab, geometry.center(tile)).a == 0 }
+  }
+
+  for square in rules.opening(:vasarely).board.occupied() {
+    expect has_piece(tab, geometry.center(square))
+  }
+
+  tab.key_up("b")
+  expect not is_stripped(tab) and color(tab, spot("b4")).a == 255
+}
+
+test "the button strips the background until it's let go, even somewhere else" {
+  tab = open_tab("/")
+  tab.hover("Hold to strip the background")
+  tab.pointer_down()
+  expect is_stripped(tab)
+  point_at(tab, spot("d4"))
+  tab.pointer_up()
+  expect not is_stripped(tab)
+
+  tab.key_down("space")
+  expect is_stripped(tab)
+  tab.key_up("space")
+  expect not is_stripped(tab)
+}
+
+test "the floor comes back if B is let go in a dialog or in another tab" {
+  tab = open_tab("/")
+  tab.key_down("b")
+  tab.click("New game")
+  tab.key_up("b")
+  tab.click("Cancel")
+  expect not is_stripped(tab)
+
+  tab.key_down("b")
+  expect is_stripped(tab)
+  tab.hide()
+  tab.show()
+  expect not is_stripped(tab)
+}
+
+test "with strengths off, nothing gives away who would fall" {
+  tab = open_tab("/")
+  start_game(tab, "A friend", "Adelson")
+  steps(tab, "d2-d3 d6-c5 d3-d4")
+  expect news(tab).has("In danger: c5.") and tab.count(css(".total")) == 1
+  tab.click("Show strengths")
+  point_at(tab, spot("d4"))
+  expect not news(tab).has("In danger: c5.") and tab.count(css(".total")) == 0
+  carry(tab, foot(28), foot(27))
+  wait(600ms)
+  expect tab.count(css(".effects")) == 0 and color(tab, spot("c5").shifted(-0.37, 0.0)).r < 128
+}
