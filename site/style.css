@@ -87,6 +87,9 @@ aside { grid-area: side; display: flex; flex-direction: column; gap: 0.9rem; }
 
 .strip { min-height: 2.6rem; touch-action: none; user-select: none; -webkit-user-select: none; }
 
+dialog.help { width: min(38rem, 100vw - 2rem); }
+.help h2 { outline: none; }
+
 @media (max-width: 52rem) and (orientation: portrait), (max-width: 42rem) {
   main { grid-template: "header" auto "board" auto "side" 1fr / minmax(0, 44rem); padding: 0 0 1rem; }
   main > header { padding: 1rem 1.25rem 0; }

@@ -1,6 +1,8 @@
-// The controls for how the board is shown.
+// The buttons and switches beside the board.
 import icons { Icon }
+import ./commands
 import ./display
+import ./session
 
 pub view StripButton() {
   <button
@@ -32,4 +34,21 @@ pub view Switches() {
     />
     "Show strengths"
   </label>
+}
+
+pub view Buttons() {
+  <div class="commands">
+    <button disabled={not session.can_undo} on.click={commands.run(:undo)}>
+      <Icon name={icons.undo_2}/>
+      "Undo"
+    </button>
+    <button disabled={not session.can_play} on.click={commands.run(:hint)}>
+      <Icon name={icons.lightbulb}/>
+      "Hint"
+    </button>
+    <button on.click={commands.run(:help)}>"Rules"</button>
+    <button class.primary={session.outcome is not none} on.click={commands.run(:new_game)}>
+      "New game"
+    </button>
+  </div>
 }

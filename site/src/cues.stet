@@ -17,6 +17,7 @@ pub data Cues {
   strikes: List<Arrow> = [],
   last_move: Arrow? = none,
   hint: Arrow? = none,
+  cursor: Tile? = none,
   inspected: Square? = none,
   endangered: List<Square> = [],
   strengths: List<(Square, Int)> = [],
@@ -25,7 +26,7 @@ pub data Cues {
 // Leaves out whatever would tell which of two pieces is the stronger.
 pub fn Cues.by_eye(self) -> Cues {
   targets = @targets.filter(tile => not @strikes.any(strike => strike.to == tile))
-  Cues { held: @held, carried_to: @carried_to, targets, last_move: @last_move, hint: @hint }
+  Cues { ..self, targets, strikes: [], inspected: none, endangered: [], strengths: [] }
 }
 
 // `aim` is the move that's about to be made, which may be the page's and not this hand's.

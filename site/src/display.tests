@@ -1,8 +1,8 @@
-import test_tabs { BrowserTab, css, open_tab, wait }
+import test_tabs { BrowserTab, css, wait }
 import ./geometry { foot }
 import ./grid
 import ./helpers { spot }
-import ./playing { carry, color, has_piece, news, point_at, start_game, steps }
+import ./playing { carry, color, has_piece, news, open_page, point_at, start_game, steps }
 import ./rules
 
 with test_tabs
@@ -13,7 +13,7 @@ fn is_stripped(tab: BrowserTab) -> Bool {
 }
 
 test "holding B leaves nothing of the floor, and the pieces as they were" {
-  tab = open_tab("/")
+  tab = open_page()
   tab.key_down("b")
   tab.key_repeat("b")
   expect is_stripped(tab)
@@ -30,7 +30,7 @@ test "holding B leaves nothing of the floor, and the pieces as they were" {
 }
 
 test "the button strips the background until it's let go, even somewhere else" {
-  tab = open_tab("/")
+  tab = open_page()
   tab.hover("Hold to strip the background")
   tab.pointer_down()
   expect is_stripped(tab)
@@ -45,7 +45,7 @@ test "the button strips the background until it's let go, even somewhere else" {
 }
 
 test "the floor comes back if B is let go in a dialog or in another tab" {
-  tab = open_tab("/")
+  tab = open_page()
   tab.key_down("b")
   tab.click("New game")
   tab.key_up("b")
@@ -60,7 +60,7 @@ test "the floor comes back if B is let go in a dialog or in another tab" {
 }
 
 test "with strengths off, nothing gives away who would fall" {
-  tab = open_tab("/")
+  tab = open_page()
   start_game(tab, "A friend", "Adelson")
   steps(tab, "d2-d3 d6-c5 d3-d4")
   expect news(tab).has("In danger: c5.") and tab.count(css(".total")) == 1

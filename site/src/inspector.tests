@@ -1,7 +1,7 @@
-import test_tabs { BrowserTab, css, open_tab, wait }
+import test_tabs { BrowserTab, css, wait }
 import ./geometry { foot }
 import ./helpers { spot }
-import ./playing { carry, color, has_piece, news, point_at, start_game, steps }
+import ./playing { carry, color, has_piece, news, open_page, point_at, start_game, steps }
 
 with test_tabs
 
@@ -11,7 +11,7 @@ fn is_marked_red(tab: BrowserTab, name: Str) -> Bool {
 }
 
 test "pointing at a piece shows its eight terms and their sum" {
-  tab = open_tab("/")
+  tab = open_page()
   point_at(tab, spot("f2"))
 
   // The tiles are painted 9 8 7, 8 6 and 7 6 7. The top three and the right one are shaded.
@@ -20,7 +20,7 @@ test "pointing at a piece shows its eight terms and their sum" {
 }
 
 test "a held pillar shows who would fall, and letting go takes just those" {
-  tab = open_tab("/")
+  tab = open_page()
   start_game(tab, "A friend", "Adelson")
   steps(tab, "d2-d3 d6-c5 d3-d4")
   expect news(tab)[2] == "In danger: c5."

@@ -5,7 +5,7 @@ import ./cues { Arrow, Cues }
 import ./geometry { center }
 import ./grid { Square }
 import ./scene { Scene }
-import ./shapes { Pen, circle, corners, disc, label, line }
+import ./shapes { Pen, circle, corners, disc, frame, label, line }
 import ./words
 
 pub fn draw(pen: Pen, scene: Scene, cues: Cues, text_height: F64) {
@@ -24,8 +24,9 @@ pub fn draw(pen: Pen, scene: Scene, cues: Cues, text_height: F64) {
     for tile in [move.from, move.to] { circle(pen, center(tile), 0.42, colors.hint, 0.06) }
   }
 
-  if cues.inspected is some(square) { draw_lens(pen, square) }
+  if cues.inspected is some(square) { frame(pen, center(square), 3.0, colors.lens, 0.035) }
   for square in cues.endangered { draw_warning(pen, square) }
+  if cues.cursor is some(tile) { frame(pen, center(tile), 0.94, colors.hint, 0.06) }
   for strike in cues.strikes { draw_strike(pen, strike) }
   if cues.held is some(square) { circle(pen, center(square), 0.37, colors.selection, 0.05) }
   for (square, strength) in cues.strengths {
@@ -51,12 +52,4 @@ fn draw_warning(pen: Pen, square: Square) {
   at = center(square).shifted(0.33, -0.33)
   disc(pen, at, 0.12, colors.danger)
   label(pen, "!", at.shifted(0.0, 0.01), 0.19, "white")
-}
-
-// Frames the eight tiles that count toward a square's strength.
-fn draw_lens(pen: Pen, square: Square) {
-  corner = center(square).shifted(-1.5, -1.5)
-  pen.stroke_style = colors.lens
-  pen.line_width = 0.035
-  pen.stroke_rect(corner.x, corner.y, 3, 3)
 }

@@ -1,9 +1,16 @@
 // Helpers for the page's tests, which work the board as a person would.
-import test_tabs { BrowserTab, TestColor, css }
+import test_tabs { BrowserTab, TestColor, css, open_tab }
 import ./geometry { Point }
 import ./helpers { spot }
 
 pub const piece_gray = TestColor { r: 128, g: 128, b: 128, a: 255 }
+
+// Each frame takes a test real time, so there are fewer than on a screen.
+pub fn open_page() -> BrowserTab {
+  tab = open_tab("/")
+  tab.set_frame_rate(10)
+  tab
+}
 
 pub fn canvas() -> Text { css("#board") }
 

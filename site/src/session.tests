@@ -1,11 +1,11 @@
-import test_tabs { becomes_true, css, open_tab, wait }
+import test_tabs { becomes_true, css, wait }
 import ./geometry { foot }
-import ./playing { drag, news, start_game, steps }
+import ./playing { drag, news, open_page, start_game, steps }
 
 with test_tabs
 
 test "the page answers a move, and its pieces can't be moved for it meanwhile" {
-  tab = open_tab("/")
+  tab = open_page()
   steps(tab, "d2-d3 d6-d5")
   expect news(tab) == ["The page is thinking…", "You moved d2 to d3."]
   expect becomes_true(10s, () => news(tab)[0] == "Your move.")
@@ -13,7 +13,7 @@ test "the page answers a move, and its pieces can't be moved for it meanwhile" {
 }
 
 test "Undo takes back a move at any point in the page's reply, which then never comes" {
-  tab = open_tab("/")
+  tab = open_page()
   expect tab.is_disabled("Undo")
   steps(tab, "d2-d3")
   wait(each(100ms, 505ms, 3s))
@@ -24,7 +24,7 @@ test "Undo takes back a move at any point in the page's reply, which then never 
 }
 
 test "a capture is reported and scored" {
-  tab = open_tab("/")
+  tab = open_page()
   start_game(tab, "A friend", "Adelson")
   steps(tab, "d2-d3 d6-d5 d3-d4 b6-a5")
   steps(tab, "d4-d5")
@@ -33,7 +33,7 @@ test "a capture is reported and scored" {
 }
 
 test "between friends, Undo takes back one move, and the pillar can't be moved twice running" {
-  tab = open_tab("/")
+  tab = open_page()
   start_game(tab, "A friend", "Mach")
   drag(tab, foot(28), foot(30))
   steps(tab, "d6-d5")
@@ -44,7 +44,7 @@ test "between friends, Undo takes back one move, and the pillar can't be moved t
 }
 
 test "a hint finds a win at the far row, and nothing moves after that" {
-  tab = open_tab("/")
+  tab = open_page()
   start_game(tab, "A friend", "Adelson")
   steps(tab, "b2-a3 a7-a6 a3-a4 b6-c5 a4-a5 d6-d5 a5-b6 f6-f5")
   tab.click("Hint")
@@ -55,7 +55,7 @@ test "a hint finds a win at the far row, and nothing moves after that" {
 }
 
 test "canceling the setup leaves the game as it was" {
-  tab = open_tab("/")
+  tab = open_page()
   tab.click("New game")
   tab.click("A friend")
   tab.click("Cancel")

@@ -20,6 +20,12 @@ pub fn circle(pen: Pen, at: Point, radius: F64, color: Str, thickness: F64) {
   pen.stroke()
 }
 
+pub fn frame(pen: Pen, at: Point, side: F64, color: Str, thickness: F64) {
+  pen.stroke_style = color
+  pen.line_width = thickness
+  pen.stroke_rect(at.x - side / 2.0, at.y - side / 2.0, side, side)
+}
+
 pub fn line(pen: Pen, from: Point, to: Point, color: Str, thickness: F64) {
   pen.stroke_style = color
   pen.line_width = thickness

@@ -3,16 +3,22 @@ import browser
 import ./cues { Cues }
 import ./display
 import ./geometry { Point, canvas_span, margin }
+import ./grid { Tile }
 import ./hand
 import ./paint
 import ./scene { Scene }
 import ./session
+import ./words
+
+// The tile that the arrow keys are on, while they and not the pointer are in use.
+var cursor: Tile? = none
 
 live all_cues = Cues {
   ..cues.for_hand(session.position, session.pointer, session.aim),
   inspected: session.inspected,
   endangered: if session.aim is some(:pillar(_)) { [] } else { session.endangered },
   strengths: cues.strengths_on(session.shown_board),
+  cursor: @cursor,
   hint: session.hint.map(move => cues.arrow(session.position, move)),
   last_move: session.current.turns.last().map(turn => cues.arrow(turn.before, turn.move)),
 }
@@ -30,7 +36,14 @@ pub view Stage() {
   fn press(event: PointerEvent) {
     if event.button != 0 or (@pressing else event.id) != event.id { return }
     @pressing = event.id
+    @cursor = none
     session.press(point_of(event))
+  }
+
+  fn follow(event: PointerEvent) {
+    if (@pressing else event.id) != event.id { return }
+    @cursor = none
+    session.hover(point_of(event))
   }
 
   fn release(event: PointerEvent) {
@@ -46,17 +59,51 @@ pub view Stage() {
 
   <canvas
     id="board"
-    role="img"
-    aria-label="Board"
+    role="application"
+    tabindex="0"
+    aria-label="Board. Use the arrow keys to move, and Enter to pick up and put down."
     class.can-grab={@can_grab}
     class.dragging={session.pointer.is_dragging}
     on.pointerdown={press(event)}
-    on.pointermove={if (@pressing else event.id) == event.id { session.hover(point_of(event)) }}
+    on.pointermove={follow(event)}
     on.pointerup={release(event)}
     on.pointercancel={cancel()}
     on.pointerleave={if @pressing is none and not event.touch { session.hover(none) }}
+    on.keydown={if @pressing is none { steer(event) }}
+    on.blur={@cursor = none}
     on.mount={await animate(element)}
   ></canvas>
+  <p id="cursor" class="sr-only" aria-live="polite">
+    if @cursor is some(tile) { {words.place(session.position.board, tile)} }
+  </p>
+}
+
+fn steer(event: KeyEvent) {
+  match event.key {
+    "ArrowLeft" => move_cursor(-1, 0)
+    "ArrowRight" => move_cursor(1, 0)
+    "ArrowUp" => move_cursor(0, -1)
+    "ArrowDown" => move_cursor(0, 1)
+    "Enter" | " " => if @cursor is some(tile) and not event.repeat {
+      session.press(geometry.center(tile))
+      session.release(geometry.center(tile))
+    }
+    else => return
+  }
+
+  event.prevent_default()
+}
+
+// The first press only shows the cursor, on d2.
+fn move_cursor(across: Int, down: Int) {
+  tile = match @cursor {
+    some(from) =>
+      grid.tile_at((grid.column(from) + across).clamp(0, 8), (grid.row(from) + down).clamp(0, 8))
+    none => grid.tile_at(4, 6)
+  }
+
+  @cursor = tile
+  session.hover(geometry.center(tile))
 }
 
 fn point_of(event: PointerEvent) -> Point {

@@ -1,23 +1,25 @@
-import test_tabs { open_tab, wait }
+import test_tabs { wait }
 import ./geometry { foot }
 import ./grid
 import ./helpers { spot }
-import ./playing { canvas, carry, click, color, drag, has_piece, news, piece_gray, pixel, tone }
+import ./playing {
+  canvas, carry, click, color, drag, has_piece, news, open_page, piece_gray, pixel, tone,
+}
 import ./rules
 
 with test_tabs
 
 test "all twenty pieces are painted exactly the same gray" {
-  tab = open_tab("/")
-  wait(100ms)
+  tab = open_page()
+  wait(200ms)
   for square in rules.opening(:vasarely).board.occupied() {
     expect color(tab, geometry.center(square).shifted(-0.2, 0.0)) == piece_gray
   }
 }
 
 test "each tile is drawn in the tone that the rules count" {
-  tab = open_tab("/")
-  wait(100ms)
+  tab = open_page()
+  wait(200ms)
   light = rules.opening(:vasarely).board.light
   for tile in 0..grid.tile_count {
     expect color(tab, geometry.center(tile).shifted(-0.42, -0.42)).g == 3 + 25 * light.tone(tile)
@@ -25,7 +27,7 @@ test "each tile is drawn in the tone that the rules count" {
 }
 
 test "a piece is moved by a drag" {
-  tab = open_tab("/")
+  tab = open_page()
   drag(tab, spot("d2"), spot("c3"))
   expect news(tab) == ["The page is thinking…", "You moved d2 to c3."]
   wait(500ms)
@@ -33,16 +35,16 @@ test "a piece is moved by a drag" {
 }
 
 test "a click marks where a piece can go, and a wrong move is explained" {
-  tab = open_tab("/")
+  tab = open_page()
   click(tab, spot("a1"))
-  wait(100ms)
+  wait(200ms)
   expect color(tab, spot("a2")).g == 0xd3 and color(tab, spot("c2")).g == 203
   click(tab, spot("a3"))
   expect news(tab)[1] == "A piece steps to an empty square, straight or diagonally forward."
 }
 
 test "the shadow follows the pillar anywhere, but goes back if it's let go too far away" {
-  tab = open_tab("/")
+  tab = open_page()
   carry(tab, foot(28), foot(4))
   wait(600ms)
   expect tone(tab, spot("c6")) == 3.0 and tone(tab, spot("a4")) == 8.0
@@ -53,7 +55,7 @@ test "the shadow follows the pillar anywhere, but goes back if it's let go too f
 }
 
 test "a touch that's interrupted moves nothing, and a second finger is ignored" {
-  tab = open_tab("/")
+  tab = open_page()
   (from, to, other) = (pixel(tab, spot("d2")), pixel(tab, spot("d3")), pixel(tab, spot("e3")))
   tab.finger_down(canvas(), from.0, from.1)
   tab.finger_move(canvas(), to.0, to.1)

@@ -1,9 +1,10 @@
 // The sentences that tell a person what's going on.
 import ./board { Board, Side }
 import ./game { Turn }
-import ./grid { Square, name }
+import ./grid { Square, Tile, name }
 import ./recheck
 import ./rules { Move, Outcome, Position }
+import ./shadow
 
 pub fn signed(number: Int) -> Text {
   if number > 0 { "+{number}" } else if number < 0 { "−{-number}" } else { "0" }
@@ -84,4 +85,13 @@ pub fn verdict(outcome: Outcome, is_against_page: Bool) -> Text {
   }
 
   "{player(side, is_against_page)} won {how}."
+}
+
+// What a screen reader says of a tile.
+pub fn place(board: Board, tile: Tile) -> Text {
+  if tile == shadow.tile_of(board.light.pillar) { return "The pillar" }
+  square =
+    Square.of(tile) else return "The rim, row {grid.row(tile) + 1}, column {grid.column(tile) + 1}"
+  owner = board.pieces[square]?.name else "empty"
+  "{name(square)}: {owner}, strength {signed(board.light.strength(square))}"
 }

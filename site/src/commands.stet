@@ -1,0 +1,48 @@
+// The page's shortcuts, and the dialogs that they open.
+import widgets/shortcuts { Command }
+import ./display
+import ./session
+
+pub type Action = undo | hint | new_game | strengths | help | put_down
+pub type Popup = new_game | help
+
+pub var popup: Popup? = none
+var listener = shortcuts.Listener()
+
+pub live all = [
+  Command { id: Action.undo, label: "Undo", keys: "u" },
+  Command { id: Action.hint, label: "Hint", keys: "h" },
+  Command { id: Action.new_game, label: "New game", keys: "n" },
+  Command { id: Action.strengths, label: "Show or hide strengths", keys: "s" },
+  Command { id: Action.put_down, label: "Put back what you're holding", keys: "escape" },
+  Command { id: Action.help, label: "Rules", keys: "?" },
+]
+
+pub fn run(action: Action) {
+  match action {
+    :undo => session.undo()
+    :hint => session.find_hint()
+    :new_game => open(:new_game)
+    :strengths => display.toggle_strengths()
+    :help => open(:help)
+    :put_down => session.let_go()
+  }
+}
+
+fn open(next: Popup) {
+  session.let_go()
+  @popup = next
+}
+
+pub fn close() { @popup = none }
+
+pub fn key_down(event: KeyEvent) {
+  if is_strip_key(event) and not (event.ctrl or event.meta) { display.hold(:key) }
+  if @listener.press(event, @all) is some(action) { run(action) }
+}
+
+pub fn key_up(event: KeyEvent) {
+  if is_strip_key(event) { display.release(:key) }
+}
+
+fn is_strip_key(event: KeyEvent) -> Bool { event.key is "b" | "B" }

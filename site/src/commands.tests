@@ -1,0 +1,35 @@
+import test_tabs { css }
+import ./helpers { spot }
+import ./playing { canvas, carry, news, open_page }
+
+with test_tabs
+
+test "a piece and the pillar can both be moved by keys alone" {
+  tab = open_page()
+  tab.press_in(canvas(), "up")
+  expect tab.texts(css("#cursor")) == ["d2: rings, strength −9"]
+  for key in ["enter", "up", "left", "enter"] { tab.press(key) }
+  expect news(tab)[1] == "You moved d2 to c3."
+
+  for key in ["u", "up", "left", "left", "left", "left"] { tab.press(key) }
+  expect tab.texts(css("#cursor")) == ["The pillar"]
+  for key in ["enter", "up", "enter"] { tab.press(key) }
+  expect news(tab)[1] == "You moved the shadow."
+}
+
+test "Escape, or a dialog that opens, ends a drag without a move" {
+  tab = open_page()
+  carry(tab, spot("d2"), spot("d3"))
+  tab.press(each("escape", "n"))
+  tab.pointer_up()
+  tab.press("escape")
+  expect news(tab)[0] == "Your move."
+}
+
+test "the rules open and close" {
+  tab = open_page()
+  tab.click("Rules")
+  expect tab.is_visible(css("h2", text: "How to play"))
+  tab.click("Got it")
+  expect not tab.is_visible(css("h2", text: "How to play"))
+}

@@ -1,0 +1,42 @@
+// The rules in full.
+import widgets/dialog
+import widgets/shortcuts
+import ./commands
+
+pub view Help(on.close) {
+  <dialog.Dialog class="help" aria-label="How to play" on.close={on.close()}>
+    <h2 tabindex="-1" autofocus>"How to play"</h2>
+    <h3>"Strength"</h3>
+    <p>
+      "On a scale from black, 0, to white, 10, every piece is a 5. Lit tiles run from 6 to 9, and "
+      "the shadow takes 5 off each tile whose center it covers. A piece's strength is how much "
+      "lighter it is than each of the eight tiles around it, added up. The rim counts, and so do "
+      "tiles under other pieces. The tile under the piece itself doesn't, whatever your eyes say."
+    </p>
+    <h3>"On your turn, do one of these"</h3>
+    <ul>
+      <li><b>"Step"</b> " a piece to an empty square, straight or diagonally forward."</li>
+      <li>
+        <b>"Take"</b>
+        " a weaker neighbor in any direction, by stepping onto it. Equal strengths never capture."
+      </li>
+      <li>
+        <b>"Move the pillar"</b>
+        " up to four tiles along the rim. Then every piece that's beside a stronger enemy falls at "
+        "once, yours too. You can't move it on two of your turns in a row."
+      </li>
+    </ul>
+    <h3>"Winning"</h3>
+    <p>
+      "Make four captures, reach the far row, or leave the other side with no move. If one ambush "
+      "brings both sides to four or more, the higher score wins, and a tie is a draw."
+    </p>
+    <h3>"Keys"</h3>
+    <p>
+      "Hold " <kbd>"B"</kbd> " to strip the background away. With the board in focus, the arrow "
+      "keys move a cursor, and " <kbd>"Enter"</kbd> " picks up and puts down."
+    </p>
+    <shortcuts.Sheet commands={commands.all}/>
+    <footer><button class="primary" on.click={on.close()}>"Got it"</button></footer>
+  </dialog.Dialog>
+}
