@@ -1,14 +1,23 @@
 // What a person has chosen to see.
+import json { Json }
+import storage
+
+data Preferences { shows_strengths: Bool = true }
+Preferences is Json
+
+live preferences = storage.slot("preferences", Preferences {})
 
 // With this off there are no figures or warnings, and strength has to be judged by eye.
-pub var shows_strengths = true
+pub live shows_strengths = @preferences.value.shows_strengths
 
 // The background is stripped away for as long as any of these is held.
 pub type Hold = key | button
 var holds = Set<Hold>()
 pub live is_bare = not @holds.is_empty()
 
-pub fn toggle_strengths() { @shows_strengths = not @shows_strengths }
+pub fn toggle_strengths() {
+  @preferences.change(it => it.shows_strengths = not it.shows_strengths)
+}
 
 pub fn hold(what: Hold) { @holds.add(what) }
 pub fn release(what: Hold) { @holds.swap_remove(what) }

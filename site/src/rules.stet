@@ -1,4 +1,5 @@
 // Turns: which moves are allowed, what they do, and how a game ends.
+import json { Json }
 import ./board { Board, Side }
 import ./floors { Floor }
 import ./grid { Square }
@@ -9,6 +10,7 @@ pub const pillar_reach = 4
 pub const captures_to_win = 4
 
 pub type Move = step(from: Square, to: Square) | pillar(to: Post)
+pub Move is Json
 
 pub type Victory = captures | crossing | blockade
 pub type Outcome = won(Side, Victory) | drawn

@@ -1,4 +1,5 @@
 // The game that's on the screen, and the hands that are playing it.
+import storage
 import worker
 import ./game { Game }
 import ./geometry { Point }
@@ -6,11 +7,15 @@ import ./grid { Square }
 import ./hand { Hand }
 import ./opponent { Level }
 import ./rules { Move, Position }
+import ./saving
 import ./setup { Setup }
 import ./words
 
-pub var choices = setup.usual
-pub var current = Game(rules.opening(setup.usual.floor))
+// It's read only when the page opens, so two tabs don't play in each other's games.
+live saved = storage.slot("game", saving.fresh)
+
+pub var choices = @saved.value.choices
+pub var current = @saved.value.replay()
 pub var pointer = Hand()
 pub var hint: Move? = none
 
@@ -40,12 +45,12 @@ pub live shown_board = match @aim {
 pub fn start(next: Setup) {
   @choices = next
   @current = Game(rules.opening(next.floor))
-  forget_position()
+  after_change()
 }
 
 pub fn undo() {
   @current.take_back(if @is_against_page { :rings } else { @position.turn.other() })
-  forget_position()
+  after_change()
 }
 
 pub fn hover(point: Point?) { @pointer.hover(point) }
@@ -65,15 +70,16 @@ pub fn release(point: Point) {
 }
 
 fn play(move: Move) {
-  if @current.play(move) { forget_position() } else { @complaint = words.refusal(@position, move) }
+  if @current.play(move) { after_change() } else { @complaint = words.refusal(@position, move) }
 }
 
-// Drops everything that was about the position before a change.
-fn forget_position() {
+// Saves the game, and drops everything that was about the position before.
+fn after_change() {
   let_go()
   find_hint.stop()
   @hint = none
   @intent = none
+  @saved.set(saving.record(@choices, @current))
 }
 
 task reply {

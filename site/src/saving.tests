@@ -1,0 +1,37 @@
+import test_tabs { becomes_true, wait }
+import ./helpers { spot, step }
+import ./playing { has_piece, news, open_page, start_game, steps, tone }
+
+test "a replay stops at the first move that isn't allowed" {
+  saved = Saved { ..fresh, moves: [step("d2", "d3"), step("d6", "d1"), step("d6", "d5")] }
+  expect saved.replay().turns.size == 1
+}
+
+test "a reload keeps the game, its floor, its history and the switches" with test_tabs {
+  tab = open_page()
+  start_game(tab, "A friend", "Albers")
+  steps(tab, "d2-d3 b6-b5")
+  tab.click("Show strengths")
+  tab.reload()
+  wait(200ms)
+  expect has_piece(tab, spot("b5")) and tone(tab, spot("a1")) == 9.0
+  expect not tab.is_checked("Show strengths")
+  tab.click("Undo")
+  tab.reload()
+  expect news(tab) == ["Crosses to move.", "Rings moved d2 to d3."]
+}
+
+test "the page still answers after a reload in its turn" with test_tabs {
+  tab = open_page()
+  steps(tab, "d2-d3")
+  tab.reload()
+  expect becomes_true(10s, () => news(tab)[1].starts_with("The page moved"))
+}
+
+test "a save that can't be read gives a new game" with test_tabs {
+  tab = open_page()
+  steps(tab, "d2-d3")
+  tab.store(:local, "game", "\{nonsense")
+  tab.reload()
+  expect news(tab)[0] == "Your move." and tab.is_disabled("Undo")
+}
