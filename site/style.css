@@ -22,7 +22,8 @@ main > header p { margin-top: 0.35rem; color: var(--muted-foreground); }
 h1 { margin: 0; font-size: 2.2rem; font-weight: 400; line-height: 1.1; letter-spacing: -0.01em; }
 h1 em { color: #808080; }
 
-#board { grid-area: board; position: sticky; top: 0.5rem; width: 100%; aspect-ratio: 1; touch-action: none; }
+.stage { grid-area: board; position: sticky; top: 0.5rem; align-self: start; }
+#board { display: block; width: 100%; aspect-ratio: 1; touch-action: none; }
 #board.can-grab { cursor: grab; }
 #board.dragging { cursor: grabbing; }
 
@@ -90,10 +91,32 @@ aside { grid-area: side; display: flex; flex-direction: column; gap: 0.9rem; }
 dialog.help { width: min(38rem, 100vw - 2rem); }
 .help h2 { outline: none; }
 
+[role="tabpanel"] { display: grid; gap: 0.75rem; margin: 0; padding: 0; }
+
+.ending {
+  position: absolute;
+  inset: 2.5% 0 auto;
+  display: flex;
+  align-items: center;
+  gap: 1rem;
+  width: fit-content;
+  max-width: 92%;
+  margin-inline: auto;
+  padding: 0.6rem 0.7rem 0.6rem 1.2rem;
+  border: 1px solid var(--primary);
+  border-radius: 0.8rem;
+  background: var(--background);
+  animation: arrive 0.4s;
+}
+.ending strong { font: clamp(1rem, 3vw, 1.5rem) / 1.15 var(--font-heading); }
+.ending button { flex: none; }
+
+@keyframes arrive { from { opacity: 0; } }
+
 @media (max-width: 52rem) and (orientation: portrait), (max-width: 42rem) {
   main { grid-template: "header" auto "board" auto "side" 1fr / minmax(0, 44rem); padding: 0 0 1rem; }
   main > header { padding: 1rem 1.25rem 0; }
   h1 { font-size: 1.7rem; }
-  #board { position: static; }
+  .stage { position: relative; top: 0; }
   aside { padding: 0 1.25rem; }
 }

@@ -3,8 +3,10 @@ import ./commands
 import ./controls { Buttons, StripButton, Switches }
 import ./help { Help }
 import ./inspector { Inspector }
+import ./modes { Modes }
 import ./new_game { NewGame }
-import ./scoreboard { Scores, Status }
+import ./scoreboard { Ending }
+import ./session
 import ./stage { Stage }
 
 view Page() {
@@ -13,10 +15,12 @@ view Page() {
       <h1>"Lighter " <em>"by"</em> " Comparison"</h1>
       <p>"All the same gray, and stronger in dark company."</p>
     </header>
-    <Stage/>
+    <div class="stage">
+      <Stage/>
+      if session.is_over { <Ending/> }
+    </div>
     <aside>
-      <Scores/>
-      <Status/>
+      <Modes/>
       <StripButton/>
       <Inspector/>
       <Buttons/>

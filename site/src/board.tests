@@ -1,4 +1,5 @@
-import ./helpers { at, board_with }
+import ./grid { at }
+import ./helpers { board_with }
 
 fn survivors(board: Board) -> List<Text> { board.after_ambush().occupied().map(grid.name) }
 

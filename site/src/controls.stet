@@ -47,8 +47,6 @@ pub view Buttons() {
       "Hint"
     </button>
     <button on.click={commands.run(:help)}>"Rules"</button>
-    <button class.primary={session.outcome is not none} on.click={commands.run(:new_game)}>
-      "New game"
-    </button>
+    <button on.click={commands.run(:new_game)}>"New game"</button>
   </div>
 }

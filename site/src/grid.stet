@@ -33,3 +33,6 @@ pub fn around(square: Square) -> [Tile; 8] {
 pub fn name(square: Square) -> Text { "{letter(square)}{rank(square)}" }
 pub fn letter(square: Square) -> Char { Char("abcdefg"[column(square) - 1]) }
 pub fn rank(square: Square) -> Int { 8 - row(square) }
+
+// The square with a name such as "c2".
+pub fn at(text: Str) -> Square { tile_at(Int(text[0] - 'a') + 1, 8 - Int(text[1] - '0')) }

@@ -1,5 +1,3 @@
-import ./helpers { at }
-
 expect name(tile_at(1, 7)) == "a1"
 expect name(tile_at(7, 1)) == "g7"
 expect name(tile_at(3, 6)) == "c2"

@@ -1,12 +1,9 @@
 import ./board { Board }
 import ./geometry { Point }
-import ./grid { Square }
+import ./grid { at }
 import ./light { Light }
 import ./rules { Move }
 import ./shadow { Post }
-
-// The square with a name such as "c2".
-pub fn at(name: Str) -> Square { grid.tile_at(Int(name[0] - 'a') + 1, 8 - Int(name[1] - '0')) }
 
 // On the checkerboard, a piece's strength is -16, plus 5 for each shaded tile around it.
 pub fn board_with(rings: Str, crosses: Str, pillar: Post = shadow.west) -> Board {

@@ -1,4 +1,4 @@
-import ./helpers { at }
+import ./grid { at }
 
 test "strength adds up the differences from the eight tiles around" {
   light = Light { floor: :mach, pillar: shadow.west }

@@ -1,5 +1,6 @@
 import ./floors { Floor }
-import ./helpers { at, board_with, step }
+import ./grid { at }
+import ./helpers { board_with, step }
 import ./rules { Player }
 
 fn reply(position: Position, level: Level, seed: Int) -> Position {

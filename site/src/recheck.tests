@@ -1,4 +1,5 @@
-import ./helpers { at, board_with }
+import ./grid { at }
+import ./helpers { board_with }
 
 test "pieces that the shadow leaves are rechecked, as well as those that it reaches" {
   expect effects(board_with("c2", "a4 a7"), shadow.north) == [

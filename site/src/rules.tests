@@ -1,5 +1,6 @@
 import random
-import ./helpers { at, board_with, step }
+import ./grid { at }
+import ./helpers { board_with, step }
 
 fn destinations(position: Position) -> List<Text> {
   position.moves().filter_map(move => if move is :step(_, to) { some(grid.name(to)) } else { none })

@@ -1,4 +1,5 @@
-import ./helpers { at, board_with }
+import ./grid { at }
+import ./helpers { board_with }
 
 test "a capturing piece slides onto its prey, which shrinks away, and then all is still" {
   var scene = Scene(board_with("c4", "c3 g7"))

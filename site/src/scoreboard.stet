@@ -2,21 +2,34 @@
 import ./board { Side }
 import ./colors
 import ./display
+import ./puzzles
 import ./rules
 import ./session
 import ./words
 
-live headline = match session.outcome {
-  some(outcome) => words.verdict(outcome, session.is_against_page)
-  none if session.is_pages_turn and session.aim is not none => "The page is moving the shadow…"
-  none if session.is_pages_turn => "The page is thinking…"
-  none if session.is_against_page => "Your move."
-  none => "{words.player(session.position.turn, false)} to move."
+fn headline() -> Text {
+  if session.is_pages_turn {
+    return if session.aim is none {
+      "The page is thinking…"
+    } else {
+      "The page is moving the shadow…"
+    }
+  }
+
+  if session.puzzle is some(puzzle) and session.moves_left is some(left) {
+    if session.is_solved { return "Solved!" }
+    if session.is_over { return "Not quite." }
+    return "{puzzle.title}: win in {left.with_noun("move", "moves")}."
+  }
+
+  if session.outcome is some(outcome) { return words.verdict(outcome, session.is_against_page) }
+  if session.is_against_page { return "Your move." }
+  "{words.player(session.position.turn, false)} to move."
 }
 
 live detail = match session.current.turns.last() {
   some(turn) => words.report(turn, session.is_against_page)
-  none => "Step a ring forward, or drag the green pillar."
+  none => session.puzzle.map(puzzles.brief) else "Step a ring forward, or drag the green pillar."
 }
 
 // A pillar that's held out of bounds is complained of before it's let go.
@@ -28,7 +41,7 @@ live complaint = if session.aim is some(:pillar(to)) and not session.position.ca
 
 pub view Status() {
   <div class="news" role="status">
-    <h2>{@headline}</h2>
+    <h2>{headline()}</h2>
     <p class.warning={@complaint is not none}>
       {@complaint else session.hint.map(words.advice) else @detail}
     </p>
@@ -42,7 +55,7 @@ pub view Scores() {
   <div class="scores">
     for side in Side.all {
       captures = session.position.player(side).captures
-      <div class="score" class.to-move={session.outcome is none and session.position.turn == side}>
+      <div class="score" class.to-move={not session.is_over and session.position.turn == side}>
         <Token side={side}/>
         <strong>{words.player(side, session.is_against_page)}</strong>
         <small>"{captures} of {rules.captures_to_win} captures"</small>
@@ -60,4 +73,27 @@ pub view Token(side: Side) {
       :crosses => <path d="M-3-3 3 3M-3 3 3-3" stroke={colors.mark(side)} stroke-width="1.8"/>
     }
   </svg>
+}
+
+// Lies over the edge of the board once play has stopped, and offers what to do next.
+pub view Ending() {
+  <div class="ending">
+    <strong>{headline()}</strong>
+    match session.puzzle {
+      none => <button class="primary" on.click={session.start(session.choices)}>
+        "Play again"
+      </button>
+      some(puzzle) if not session.is_solved => <button
+        class="primary"
+        on.click={session.start_puzzle(puzzle)}
+      >
+        "Try again"
+      </button>
+      some(puzzle) => if puzzle.next() is some(next) {
+        <button class="primary" on.click={session.start_puzzle(next)}>"Next puzzle"</button>
+      } else {
+        <button class="primary" on.click={session.resume_game()}>"Play a game"</button>
+      }
+    }
+  </div>
 }

@@ -6,6 +6,7 @@ import ./geometry { Point }
 import ./grid { Square }
 import ./hand { Hand }
 import ./opponent { Level }
+import ./puzzles { Puzzle }
 import ./rules { Move, Position }
 import ./saving
 import ./setup { Setup }
@@ -13,11 +14,17 @@ import ./words
 
 // It's read only when the page opens, so two tabs don't play in each other's games.
 live saved = storage.slot("game", saving.fresh)
+live progress = storage.slot("solved", List<Puzzle>())
+pub live solved = @progress.value
 
 pub var choices = @saved.value.choices
 pub var current = @saved.value.replay()
 pub var pointer = Hand()
 pub var hint: Move? = none
+
+// While a puzzle is on the screen, the game waits in `set_aside`.
+pub var puzzle: Puzzle? = none
+var set_aside: Game? = none
 
 // Why the latest try was refused.
 pub var complaint: Text? = none
@@ -27,9 +34,14 @@ var intent: Move? = none
 
 pub live position = @current.position
 pub live outcome = @position.outcome()
-pub live is_against_page = @choices.level is not none
-pub live is_pages_turn = @is_against_page and @position.turn == :crosses and @outcome is none
-pub live can_play = @outcome is none and not @is_pages_turn
+pub live moves_left = @puzzle.map(open => open.moves - @current.turns.size.ceil_div(2))
+pub live is_over = @outcome is not none or @moves_left == 0
+pub live is_solved = @puzzle is not none and @outcome is some(:won(:rings, _))
+
+live page_level = if @puzzle is none { @choices.level } else { some(Level.unblinking) }
+pub live is_against_page = @page_level is not none
+pub live is_pages_turn = @is_against_page and @position.turn == :crosses and not @is_over
+pub live can_play = not @is_over and not @is_pages_turn
 pub live can_undo = not @current.turns.is_empty()
 pub live aim = if @is_pages_turn { @intent } else { @pointer.aim(@position) }
 
@@ -44,7 +56,22 @@ pub live shown_board = match @aim {
 
 pub fn start(next: Setup) {
   @choices = next
+  @puzzle = none
+  @set_aside = none
   @current = Game(rules.opening(next.floor))
+  after_change()
+}
+
+pub fn start_puzzle(next: Puzzle) {
+  if @puzzle is none { @set_aside = @current }
+  @puzzle = next
+  @current = Game(next.start())
+  after_change()
+}
+
+pub fn resume_game() {
+  @current = @set_aside.take() else return
+  @puzzle = none
   after_change()
 }
 
@@ -79,14 +106,21 @@ fn after_change() {
   find_hint.stop()
   @hint = none
   @intent = none
-  @saved.set(saving.record(@choices, @current))
+  save()
+}
+
+fn save() {
+  match @puzzle {
+    none => @saved.set(saving.record(@choices, @current))
+    some(open) => if @is_solved and not @solved.has(open) { @progress.change(it => it.push(open)) }
+  }
 }
 
 task reply {
   run while @is_pages_turn
   restart on @position
 
-  level = @choices.level else return
+  level = @page_level else return
   await sleep(500ms)
   move = await think(@position, level) else return
 

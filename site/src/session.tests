@@ -44,6 +44,7 @@ test "between friends, Undo takes back one move, and the pillar can't be moved t
 }
 
 test "a hint finds a win at the far row, and nothing moves after that" {
+  set_time_limit(120s)
   tab = open_page()
   start_game(tab, "A friend", "Adelson")
   steps(tab, "b2-a3 a7-a6 a3-a4 b6-c5 a4-a5 d6-d5 a5-b6 f6-f5")
@@ -52,6 +53,8 @@ test "a hint finds a win at the far row, and nothing moves after that" {
   expect becomes_true(10s, () => wins.has(news(tab)[1]))
   steps(tab, "b6-a7 f5-f4")
   expect news(tab) == ["Rings won by reaching the far row.", "Rings moved b6 to a7."]
+  tab.click("Play again")
+  expect news(tab)[0] == "Rings to move." and tab.is_disabled("Undo")
 }
 
 test "canceling the setup leaves the game as it was" {

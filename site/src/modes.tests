@@ -1,0 +1,46 @@
+import test_tabs { becomes_true, wait }
+import ./geometry { foot }
+import ./playing { drag, news, open_page, start_game, steps }
+
+with test_tabs
+
+test "a tie is refused, a solved puzzle stays ticked, and the game waits meanwhile" {
+  set_time_limit(120s)
+  tab = open_page()
+  start_game(tab, "A friend", "Klee")
+  steps(tab, "d2-d3")
+  tab.click("Puzzles")
+  expect news(tab)[0] == "Dark company: win in 1 move."
+  steps(tab, "c4-d4")
+  expect news(tab)[1] == "Equal strengths never capture: it's +24 against +24."
+  steps(tab, "c4-b5")
+  expect news(tab) == ["Solved!", "You took b5 with c4, +24 against +4."]
+  tab.click("Next puzzle")
+  expect news(tab)[0] == "The ambush: win in 1 move."
+
+  tab.click("Game")
+  expect news(tab) == ["Crosses to move.", "Rings moved d2 to d3."]
+  tab.click("Puzzles")
+  tab.reload()
+  expect news(tab) == ["Crosses to move.", "Rings moved d2 to d3."]
+  tab.click("Puzzles")
+  expect tab.is_visible("Dark company, solved") and news(tab)[0] == "The ambush: win in 1 move."
+}
+
+test "a wrong answer stops the puzzle until it's undone" {
+  tab = open_page()
+  for button in ["Puzzles", "The ambush"] { tab.click(button) }
+  steps(tab, "c3-c4")
+  wait(2s)
+  expect news(tab) == ["Not quite.", "You moved c3 to c4."]
+  tab.click("Undo")
+  drag(tab, foot(17), foot(20))
+  expect news(tab)[0] == "Solved!"
+}
+
+test "the page defends in a longer puzzle" {
+  tab = open_page()
+  for button in ["Puzzles", "Lying in wait"] { tab.click(button) }
+  steps(tab, "g4-f5")
+  expect becomes_true(10s, () => news(tab)[0] == "Lying in wait: win in 1 move.")
+}
