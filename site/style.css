@@ -43,27 +43,30 @@ aside { grid-area: side; display: flex; flex-direction: column; gap: 0.9rem; }
   line-height: 1.3;
   transition: background-color 0.3s, color 0.3s;
 }
-.score .token { grid-row: span 2; width: 2rem; height: 2rem; }
-.score small { color: inherit; opacity: 0.75; }
+.score .token { grid-row: span 3; width: 1.9rem; height: 1.9rem; }
+.score small { color: inherit; opacity: 0.8; }
+.score .pillar { font-size: 0.72rem; color: #5fd39a; opacity: 1; }
+.score.to-move .pillar { color: #0d6b41; }
+.score .pillar.resting { color: inherit; opacity: 0.65; }
 
 /* The two cards are a contrast illusion of their own. */
 .score.to-move { background: #e8e4dd; color: #141519; }
 
-.news { min-height: 5.8rem; }
+.news { min-height: 5.6rem; }
 .news h2 { margin: 0; font: 1.45rem / 1.3 var(--font-heading); }
 .news p { margin: 0; }
 
 .commands { display: flex; gap: 0.4rem; }
 .commands button { flex: auto; padding-inline: 0.5rem; }
 
-.choices { display: grid; grid-auto-flow: column; grid-auto-columns: 1fr; gap: 0.4rem; }
+.choices { display: grid; grid-auto-flow: column; grid-auto-columns: minmax(0, 1fr); gap: 0.4rem; }
 .choices button { flex-direction: column; height: auto; padding: 0.4rem 0.3rem; font-size: 0.8rem; }
 .choices button[aria-pressed="true"] { box-shadow: 0 0 0 2px var(--primary); color: var(--primary-text); }
 .choices svg { width: 100%; height: auto; border-radius: 0.2rem; }
 
 /* Its height is fixed, so that the buttons below it stay put as its content changes. */
 .inspector {
-  height: 11.5rem;
+  height: 12rem;
   overflow-y: auto;
   padding: 0.8rem;
   border: 1px solid var(--border);
@@ -82,13 +85,15 @@ aside { grid-area: side; display: flex; flex-direction: column; gap: 0.9rem; }
 .lens .token { width: 2rem; height: 2rem; }
 .lens .total { margin: 0; font: 2.8rem / 1.2 var(--font-heading); }
 
-.inspector .effects { display: grid; grid-template-columns: repeat(auto-fill, minmax(6.6rem, 1fr)); margin-top: 0.4rem; }
-.effects li { display: flex; align-items: center; gap: 0.25rem; padding: 0.1rem; font-size: 0.75rem; white-space: nowrap; }
+.inspector .effects { display: grid; grid-template-columns: repeat(auto-fill, minmax(6.5rem, 1fr)); gap: 1px 0.25rem; margin-top: 0.3rem; }
+.effects li { display: flex; align-items: center; gap: 0.25rem; font-size: 0.75rem; line-height: 1; white-space: nowrap; }
 .effects .falls { border-radius: 1rem; background: #a3261e; color: white; }
 
 .strip { min-height: 2.6rem; touch-action: none; user-select: none; -webkit-user-select: none; }
+.strip kbd { background: #e8e4dd; color: #141519; font-size: inherit; font-weight: 600; margin: 0 0.15rem; padding: 0.15rem 0.4rem; opacity: 1; }
 
 dialog.help { width: min(38rem, 100vw - 2rem); }
+.help dl.shortcuts { display: grid; grid-template-columns: 1fr 1fr; column-gap: 1.5rem; }
 .help h2 { outline: none; }
 
 [role="tabpanel"] { display: grid; gap: 0.75rem; margin: 0; padding: 0; }
@@ -119,4 +124,7 @@ dialog.help { width: min(38rem, 100vw - 2rem); }
   h1 { font-size: 1.7rem; }
   .stage { position: relative; top: 0; }
   aside { padding: 0 1.25rem; }
+
+  /* The board has to stay in view while this is held. */
+  .strip { order: -1; }
 }

@@ -19,8 +19,7 @@ pub view StripButton() {
     on.contextmenu={event.prevent_default()}
   >
     <Icon name={icons.eye}/>
-    "Hold to strip the background"
-    <kbd class="wide-only">"B"</kbd>
+    <span>"Hold " <kbd class="wide-only">"B"</kbd> " to strip the background"</span>
   </button>
 }
 

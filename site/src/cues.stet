@@ -1,5 +1,6 @@
 // What's drawn over the floor to help a person play.
 import ./board { Board }
+import ./game { Turn }
 import ./geometry { Point }
 import ./grid { Square, Tile }
 import ./hand { Grip, Hand }
@@ -16,6 +17,7 @@ pub data Cues {
   // From each hunter to the piece that it would take.
   strikes: List<Arrow> = [],
   last_move: Arrow? = none,
+  ambushed: List<Square> = [],
   hint: Arrow? = none,
   cursor: Tile? = none,
   inspected: Square? = none,
@@ -69,4 +71,9 @@ fn ambush_strikes(position: Position, aim: Move?) -> List<Arrow> {
 
 pub fn strengths_on(board: Board) -> List<(Square, Int)> {
   board.occupied().map(square => (square, board.light.strength(square)))
+}
+
+pub fn ambushed_in(turn: Turn) -> List<Square> {
+  if turn.move is not :pillar(_) { return [] }
+  turn.before.board.occupied().filter(square => turn.after.board.pieces[square] is none)
 }

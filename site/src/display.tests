@@ -63,6 +63,7 @@ test "with strengths off, nothing gives away who would fall" {
   tab = open_page()
   start_game(tab, "A friend", "Adelson")
   steps(tab, "d2-d3 d6-c5 d3-d4")
+  point_at(tab, spot("c5"))
   expect news(tab).has("In danger: c5.") and tab.count(css(".total")) == 1
   tab.click("Show strengths")
   point_at(tab, spot("d4"))

@@ -28,14 +28,14 @@ pub view Inspector() {
 
 view Primer() {
   <ul class="primer">
+    <li>
+      <b>"Strength"</b>
+      " is how much lighter a piece is than the eight tiles around it. "
+      if display.shows_strengths { "Point at one to see." } else { "Judge it by eye." }
+    </li>
     <li><b>"Step"</b> " forward, or onto a weaker neighbor to take it."</li>
     <li><b>"Drag the pillar"</b> " to ambush: every piece left beside a stronger enemy falls."</li>
     <li><b>"Win"</b> " with four captures, or by reaching the far row."</li>
-    if display.shows_strengths {
-      <li><b>"Point"</b> " at a piece to see its strength add up."</li>
-    } else {
-      <li><b>"Trust your eyes:"</b> " darker company means more strength."</li>
-    }
   </ul>
 }
 

@@ -1,4 +1,4 @@
-// Draws the cues. They stay clear of the pieces, whose gray is never covered or tinted.
+// Draws the cues. They lie under the pieces, whose gray is never covered or tinted.
 import browser
 import ./colors
 import ./cues { Arrow, Cues }
@@ -15,6 +15,7 @@ pub fn draw(pen: Pen, scene: Scene, cues: Cues, text_height: F64) {
     }
   }
 
+  for square in cues.ambushed { circle(pen, center(square), 0.29, "{colors.danger}99", 0.02) }
   for tile in cues.targets {
     disc(pen, center(tile), 0.12, colors.pillar_edge)
     disc(pen, center(tile), 0.095, colors.pillar)
@@ -43,7 +44,7 @@ fn draw_strike(pen: Pen, strike: Arrow) {
 
 // The figure has a halo of its tile's own color, which hides any circle that passes behind it.
 fn draw_strength(pen: Pen, scene: Scene, square: Square, strength: Int, height: F64) {
-  at = center(square).shifted(0.24, 0.28 + height / 2.0)
+  at = center(square).shifted(0.2, 0.28 + height / 2.0)
   halo = colors.tile(scene.tone(square), scene.shade[square]).css()
   label(pen, words.signed(strength), at, height, colors.ink(scene.tone(square)), halo: halo)
 }

@@ -3,7 +3,6 @@ import ./board { Side }
 import ./colors
 import ./display
 import ./puzzles
-import ./rules
 import ./session
 import ./words
 
@@ -54,11 +53,14 @@ pub view Status() {
 pub view Scores() {
   <div class="scores">
     for side in Side.all {
-      captures = session.position.player(side).captures
+      player = session.position.player(side)
       <div class="score" class.to-move={not session.is_over and session.position.turn == side}>
         <Token side={side}/>
         <strong>{words.player(side, session.is_against_page)}</strong>
-        <small>"{captures} of {rules.captures_to_win} captures"</small>
+        <small>{words.score(player.captures)}</small>
+        <small class="pillar" class.resting={player.is_resting}>
+          if player.is_resting { "Must move a piece" } else { "May move the pillar" }
+        </small>
       </div>
     }
   </div>

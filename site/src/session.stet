@@ -102,7 +102,8 @@ fn play(move: Move) {
 
 // Saves the game, and drops everything that was about the position before.
 fn after_change() {
-  let_go()
+  @pointer = Hand()
+  @complaint = none
   find_hint.stop()
   @hint = none
   @intent = none

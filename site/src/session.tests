@@ -29,7 +29,8 @@ test "a capture is reported and scored" {
   steps(tab, "d2-d3 d6-d5 d3-d4 b6-a5")
   steps(tab, "d4-d5")
   expect news(tab)[1] == "Rings took d5 with d4, +24 against +9."
-  expect tab.texts(css(".score")) == ["Rings 1 of 4 captures", "Crosses 0 of 4 captures"]
+  expect tab.texts(css(".score > :not(.pillar, svg)"))
+    == ["Rings", "1 of 4 captures", "Crosses", "0 of 4 captures"]
 }
 
 test "between friends, Undo takes back one move, and the pillar can't be moved twice running" {
@@ -37,6 +38,7 @@ test "between friends, Undo takes back one move, and the pillar can't be moved t
   start_game(tab, "A friend", "Mach")
   drag(tab, foot(28), foot(30))
   steps(tab, "d6-d5")
+  expect tab.texts(css(".pillar")) == ["Must move a piece", "May move the pillar"]
   drag(tab, foot(30), foot(31))
   expect news(tab) == ["Rings to move.", "You moved the pillar last turn, so move a piece."]
   tab.click("Undo")

@@ -19,6 +19,7 @@ live all_cues = Cues {
   endangered: if session.aim is some(:pillar(_)) { [] } else { session.endangered },
   strengths: cues.strengths_on(session.shown_board),
   cursor: @cursor,
+  ambushed: session.current.turns.last().map(cues.ambushed_in) else [],
   hint: session.hint.map(move => cues.arrow(session.position, move)),
   last_move: session.current.turns.last().map(turn => cues.arrow(turn.before, turn.move)),
 }

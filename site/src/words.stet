@@ -17,6 +17,11 @@ pub table player(side: Side, is_against_page: Bool) -> Str {
   :crosses | false => "Crosses"
 }
 
+pub fn score(captures: Int) -> Text {
+  if captures >= rules.captures_to_win { return "{captures} captures" }
+  "{captures} of {rules.captures_to_win} captures"
+}
+
 pub fn report(turn: Turn, is_against_page: Bool) -> Text {
   mover = turn.before.turn
   deed = match turn.move {

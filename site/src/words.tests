@@ -7,6 +7,8 @@ fn told(board: Board, move: Move) -> Text {
 
 expect [signed(3), signed(0), signed(-12)] == ["+3", "0", "−12"]
 
+expect [score(3), score(5)] == ["3 of 4 captures", "5 captures"]
+
 test "a report says who took what" {
   expect told(board_with("c4", "c3"), step("c4", "c3")) == "You took c3 with c4, +24 against +9."
   expect told(board_with("a1", "g7"), :pillar(29)) == "You moved the shadow."
