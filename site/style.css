@@ -29,6 +29,8 @@ h1 em { color: #808080; }
 
 aside { grid-area: side; display: flex; flex-direction: column; gap: 0.9rem; }
 
+aside .row { --gap: 1.5rem; }
+
 .token { width: 1.15rem; height: 1.15rem; flex: none; }
 
 .scores { display: grid; grid-template-columns: 1fr 1fr; gap: 0.6rem; }

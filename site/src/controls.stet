@@ -33,6 +33,15 @@ pub view Switches() {
     />
     "Show strengths"
   </label>
+  <label>
+    <input
+      type="checkbox"
+      role="switch"
+      checked={display.has_sound}
+      on.change={display.toggle_sound()}
+    />
+    "Sound"
+  </label>
 }
 
 pub view Buttons() {

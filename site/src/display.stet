@@ -1,14 +1,15 @@
-// What a person has chosen to see.
+// What a person has chosen to see and hear.
 import json { Json }
 import storage
 
-data Preferences { shows_strengths: Bool = true }
+data Preferences { shows_strengths: Bool = true, has_sound: Bool = true }
 Preferences is Json
 
 live preferences = storage.slot("preferences", Preferences {})
 
 // With this off there are no figures or warnings, and strength has to be judged by eye.
 pub live shows_strengths = @preferences.value.shows_strengths
+pub live has_sound = @preferences.value.has_sound
 
 // The background is stripped away for as long as any of these is held.
 pub type Hold = key | button
@@ -18,6 +19,8 @@ pub live is_bare = not @holds.is_empty()
 pub fn toggle_strengths() {
   @preferences.change(it => it.shows_strengths = not it.shows_strengths)
 }
+
+pub fn toggle_sound() { @preferences.change(it => it.has_sound = not it.has_sound) }
 
 pub fn hold(what: Hold) { @holds.add(what) }
 pub fn release(what: Hold) { @holds.swap_remove(what) }

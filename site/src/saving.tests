@@ -15,7 +15,7 @@ test "a reload keeps the game, its floor, its history and the switches" with tes
   tab.reload()
   wait(200ms)
   expect has_piece(tab, spot("b5")) and tone(tab, spot("a1")) == 9.0
-  expect not tab.is_checked("Show strengths")
+  expect not tab.is_checked("Show strengths") and tab.is_checked("Sound")
   tab.click("Undo")
   tab.reload()
   expect news(tab) == ["Crosses to move.", "Rings moved d2 to d3."]

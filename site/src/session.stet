@@ -1,6 +1,8 @@
 // The game that's on the screen, and the hands that are playing it.
 import storage
 import worker
+import ./chimes
+import ./display
 import ./game { Game }
 import ./geometry { Point }
 import ./grid { Square }
@@ -97,7 +99,13 @@ pub fn release(point: Point) {
 }
 
 fn play(move: Move) {
-  if @current.play(move) { after_change() } else { @complaint = words.refusal(@position, move) }
+  if not @current.play(move) {
+    @complaint = words.refusal(@position, move)
+    return
+  }
+
+  after_change()
+  if display.has_sound and @current.turns.last() is some(turn) { chimes.play(turn) }
 }
 
 // Saves the game, and drops everything that was about the position before.
