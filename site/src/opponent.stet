@@ -19,6 +19,7 @@ const unbounded = 2 * win_value
 
 pub fn choose(position: Position, level: Level, seed: Int) -> Move? {
   claim if result is some(move) { position.allows(move) }
+  claim (result is none) == position.moves().is_empty()
 
   var rng = random.new(seed)
   var best: Move? = none
@@ -26,7 +27,7 @@ pub fn choose(position: Position, level: Level, seed: Int) -> Move? {
   for move in promising_first(position) {
     bonus = contrast_gain(position, move) + rng.below(level.whim + 1)
     score = bonus - search(position.after(move), level.depth - 1, -unbounded, bonus - best_score)
-    if score > best_score {
+    if best is none or score > best_score {
       best = move
       best_score = score
     }

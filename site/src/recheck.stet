@@ -15,6 +15,12 @@ pub fn effects(board: Board, pillar: Post) -> List<Effect> {
     is_affected == result.any(effect => effect.square == square)
   }
 
+  claim every effect in result {
+    effect.before == board.light.strength(effect.square)
+      and effect.after == board.relit(pillar).light.strength(effect.square)
+      and effect.falls == (board.relit(pillar).after_ambush().pieces[effect.square] is none)
+  }
+
   board.occupied().filter_map(square => effect_on(board, pillar, square))
 }
 

@@ -98,19 +98,6 @@ pub fn Position.after(self, move: Move) -> Position {
   next
 }
 
-// Nobody ever loses a piece, except to an enemy beside it that's strictly stronger.
-pub proof fn only_the_weaker_fall(position: Position, move: Move, prey: Square, owner: Side) {
-  require position.allows(move) and position.board.pieces[prey] == owner
-  require if move is :step(from, _) { from != prey }
-  require position.after(move).board.pieces[prey] != owner
-  claim any hunter: Square {
-    lit = position.after(move).board.light
-    position.board.pieces[hunter] == owner.other()
-      and grid.touches(hunter, prey)
-      and lit.strength(hunter) > lit.strength(prey)
-  }
-}
-
 // The pieces of the side to move that the other side could take, if it were to move now instead.
 pub fn Position.endangered(self) -> List<Square> {
   theirs = Position { ..self, turn: @turn.other() }

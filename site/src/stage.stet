@@ -119,9 +119,10 @@ fn animate(canvas: HTMLCanvasElement) {
   var last_frame = await Window.next_frame()
   loop {
     pixels = fit_to_screen(canvas)
-    if drawn != (scene, @shown_cues, pixels) {
+    picture = (copy scene, @shown_cues, pixels)
+    if drawn != picture {
       paint.draw(pen, F64(pixels), scene, @shown_cues)
-      drawn = (scene, @shown_cues, pixels)
+      drawn = picture
     }
 
     now = await Window.next_frame()
