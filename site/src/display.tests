@@ -59,6 +59,19 @@ test "the floor comes back if B is let go in a dialog or in another tab" {
   expect not is_stripped(tab)
 }
 
+// Whether any ink crosses the place where a piece's strength is written, on a lit tile.
+fn has_figure(tab: BrowserTab, name: Str) -> Bool {
+  wait(200ms)
+  [0.1, 0.13, 0.16, 0.22, 0.25, 0.28].any(x => color(tab, spot(name).shifted(x, 0.37)).g < 128)
+}
+
+test "the switch takes the figures off the board" {
+  tab = open_page()
+  expect has_figure(tab, "d2")
+  tab.click("Show strengths")
+  expect not has_figure(tab, "d2")
+}
+
 test "with strengths off, nothing gives away who would fall" {
   tab = open_page()
   start_game(tab, "A friend", "Adelson")

@@ -1,5 +1,7 @@
+import json
 import test_tabs { becomes_true, css, wait }
 import ./geometry { foot }
+import ./helpers { step }
 import ./playing { drag, news, open_page, start_game, steps }
 
 with test_tabs
@@ -10,6 +12,20 @@ test "the page answers a move, and its pieces can't be moved for it meanwhile" {
   expect news(tab) == ["The page is thinking…", "You moved d2 to d3."]
   expect becomes_true(10s, () => news(tab)[0] == "Your move.")
   expect news(tab)[1].starts_with("The page moved")
+}
+
+test "the page shows its recheck before it springs an ambush" {
+  tab = open_page()
+  moves = [step("b2", "c3"), step("d6", "d5"), step("f2", "e3"), step("d5", "d4")]
+  chosen = Setup { floor: :adelson, level: :drowsy }
+  tab.store(:local, "game", json.encode(saving.Saved { choices: chosen, moves }))
+  tab.reload()
+  expect news(tab)[2] == "In danger: c3 and e3."
+  steps(tab, "a1-a2")
+  wait(1s)
+  expect news(tab)[0] == "The page is moving the shadow…" and tab.count(css(".falls")) == 2
+  wait(1s)
+  expect news(tab) == ["Your move.", "The page ambushed c3 and e3."]
 }
 
 test "Undo takes back a move at any point in the page's reply, which then never comes" {
