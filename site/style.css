@@ -102,7 +102,7 @@ dialog.help { width: min(38rem, 100vw - 2rem); }
 
 .ending {
   position: absolute;
-  inset: 2.5% 0 auto;
+  inset: auto 0 88%;
   display: flex;
   align-items: center;
   gap: 1rem;
@@ -126,6 +126,9 @@ dialog.help { width: min(38rem, 100vw - 2rem); }
   h1 { font-size: 1.7rem; }
   .stage { position: relative; top: 0; }
   aside { padding: 0 1.25rem; }
+  .score { column-gap: 0.4rem; padding-inline: 0.5rem; }
+  .score .token { width: 1.5rem; height: 1.5rem; }
+  .inspector { height: 13.5rem; }
 
   /* The board has to stay in view while this is held. */
   .strip { order: -1; }
