@@ -1,8 +1,8 @@
 import json
 import test_tabs { becomes_true, css, wait }
 import ./geometry { foot }
-import ./helpers { step }
-import ./playing { drag, news, open_page, start_game, steps }
+import ./helpers { spot, step }
+import ./playing { carry, drag, news, open_page, start_game, steps }
 
 with test_tabs
 
@@ -26,6 +26,8 @@ test "the page shows its recheck before it springs an ambush" {
   expect news(tab)[0] == "The page is moving the shadow…" and tab.count(css(".falls")) == 2
   wait(1s)
   expect news(tab) == ["Your move.", "The page ambushed c3 and e3."]
+  steps(tab, "a2-a3")
+  expect news(tab)[0] == "The page is thinking…"
 }
 
 test "Undo takes back a move at any point in the page's reply, which then never comes" {
@@ -37,6 +39,17 @@ test "Undo takes back a move at any point in the page's reply, which then never 
   wait(3s)
   expect news(tab) == ["Your move.", "Step a ring forward, or drag the green pillar."]
   expect tab.is_disabled("Undo")
+}
+
+test "Undo drops a piece that's being dragged, and a hint that's on its way" {
+  tab = open_page()
+  steps(tab, "d2-d3")
+  wait(2s)
+  carry(tab, spot("b2"), spot("b3"))
+  for key in ["h", "u"] { tab.press(key) }
+  tab.pointer_up()
+  wait(500ms)
+  expect news(tab) == ["Your move.", "Step a ring forward, or drag the green pillar."]
 }
 
 test "a capture is reported and scored" {

@@ -1,9 +1,10 @@
-import test_tabs { wait }
+import test_tabs { BrowserTab, TestColor, wait }
 import ./geometry { foot }
 import ./grid
 import ./helpers { spot }
 import ./playing {
-  canvas, carry, click, color, drag, has_piece, news, open_page, piece_gray, pixel, tone,
+  canvas, carry, click, color, drag, has_piece, news, open_page, piece_gray, pixel, start_game,
+  tone,
 }
 import ./rules
 
@@ -15,6 +16,13 @@ test "all twenty pieces are painted exactly the same gray" {
   for square in rules.opening(:vasarely).board.occupied() {
     expect color(tab, geometry.center(square).shifted(-0.2, 0.0)) == piece_gray
   }
+}
+
+test "a gold ring marks the near side's pieces, and a violet cross the far side's" {
+  tab = open_page()
+  wait(200ms)
+  expect color(tab, spot("d2")) == piece_gray and color(tab, spot("d2").shifted(0.07, 0.0)).r > 220
+  expect color(tab, spot("d6")) == TestColor { r: 0x2b, g: 0x10, b: 0x65, a: 255 }
 }
 
 test "each tile is drawn in the tone that the rules count" {
@@ -52,6 +60,20 @@ test "the shadow follows the pillar anywhere, but goes back if it's let go too f
   wait(600ms)
   expect tone(tab, spot("c6")) == 8.0 and tone(tab, spot("a4")) == 3.0
   expect news(tab) == ["Your move.", "The pillar goes at most 4 tiles in a turn."]
+}
+
+fn figure_pixels(tab: BrowserTab) -> List<TestColor> {
+  wait(1s)
+  [0.05, 0.12, 0.2, 0.28, 0.35].map(x => color(tab, spot("b1").shifted(x, 0.36)))
+}
+
+test "the figures under a held shadow are those that it will leave" {
+  tab = open_page()
+  start_game(tab, "A friend", "Vasarely")
+  carry(tab, foot(28), foot(25))
+  previewed = figure_pixels(tab)
+  tab.pointer_up()
+  expect figure_pixels(tab) == previewed
 }
 
 test "a touch that's interrupted moves nothing, and a second finger is ignored" {
