@@ -77,6 +77,9 @@ pub fn Position.after(self, move: Move) -> Position {
 
   // A turn moves a piece or the pillar, and never both.
   claim (result.board.light == @board.light) == (move is :step(_, _))
+  claim if move is :step(from, to) {
+    result.board.pieces[from] is none and result.board.pieces[to] == @turn
+  }
 
   var next = self
   match move {
