@@ -1,9 +1,30 @@
-// What a player can rely on about captures. These are proved, and are never run.
+// What a player can rely on in the rules. These are proved, and are never run.
 import ./board { Side }
 import ./grid { Square }
 import ./light { Light }
 import ./rules { Move, Position }
 import ./shadow { Post }
+
+// A player steps only their own piece, to a square beside it that no friend is on. If that square
+// is empty, the step is allowed exactly when it's forward: up for rings, and down for crosses.
+pub proof fn where_a_piece_may_go(position: Position, from: Square, to: Square) {
+  spec pieces = position.board.pieces
+  spec is_in_reach = pieces[from] == position.turn and grid.touches(from, to)
+  spec is_forward =
+    grid.rank(to) - grid.rank(from) == (if position.turn == :rings { 1 } else { -1 })
+  claim if position.allows(:step(from, to)) { is_in_reach and pieces[to] != position.turn }
+  claim if pieces[to] is none {
+    position.allows(:step(from, to)) == (is_in_reach and is_forward)
+  }
+}
+
+// A player who isn't resting may move the pillar one to four posts either way, and no further.
+pub proof fn where_the_pillar_may_go(position: Position, to: Post) {
+  spec clockwise = (to - position.board.light.pillar + 32) % 32
+  spec is_in_reach = 1 <= clockwise <= 4 or 28 <= clockwise
+  claim position.allows(:pillar(to))
+    == (is_in_reach and not position.player(position.turn).is_resting)
+}
 
 // Nobody ever loses a piece, except to an enemy beside it that's strictly stronger.
 pub proof fn only_the_weaker_fall(position: Position, move: Move, prey: Square, owner: Side) {

@@ -55,20 +55,45 @@ pub fn Position.allows(self, move: Move) -> Bool {
 
 pub fn Position.moves(self) -> List<Move> {
   claim every move in result { @allows(move) }
+  claim every move: Move {
+    if @allows(move) { result.has(move) }
+  }
 
   var found = List<Move>()
-  for from in @board.occupied() {
+  squares = @board.occupied()
+  for i, from in squares {
+    invariant @lists_steps_from(squares[..i], found)
+
     if @board.pieces[from] != @turn { continue }
-    for to in grid.around(from) {
+    neighbors = grid.around(from)
+    for j, to in neighbors {
+      invariant @lists_steps_from(squares[..i], found)
+      invariant every seen: Square {
+        if neighbors[..j].has(seen) and @can_step(from, seen) { found.has(:step(from, seen)) }
+      }
+
       if grid.is_square(to) and @can_step(from, to) { found.push(:step(from, to)) }
     }
   }
 
   for to in 0..shadow.post_count {
+    invariant @lists_steps_from(squares, found)
+    invariant every seen: Post {
+      if seen < to and @can_move_pillar(seen) { found.has(:pillar(seen)) }
+    }
+
     if @can_move_pillar(to) { found.push(:pillar(to)) }
   }
 
   found
+}
+
+spec fn Position.lists_steps_from(self, squares: [Square], listed: [Move]) -> Bool {
+  every from in squares {
+    every to: Square {
+      if @can_step(from, to) { listed.has(:step(from, to)) }
+    }
+  }
 }
 
 pub fn Position.after(self, move: Move) -> Position {
