@@ -30,7 +30,11 @@ pub fn Board.occupied(self) -> List<Square> {
   found
 }
 
-pub fn Board.count(self, side: Side) -> Int { @pieces.count(piece => piece == side) }
+pub fn Board.count(self, side: Side) -> Int {
+  claim result == @pieces.filter(piece => piece == side).size
+
+  @pieces.count(piece => piece == side)
+}
 
 pub fn Board.are_enemies(self, a: Tile, b: Tile) -> Bool {
   @pieces[a] is some(one) and @pieces[b] is some(other) and one != other
@@ -61,6 +65,8 @@ pub fn Board.hunter_of(self, prey: Square) -> Square? {
 
 // The same pieces, with the shadow cast from another post.
 pub fn Board.relit(self, pillar: Post) -> Board {
+  claim result.pieces == @pieces and result.light == Light { floor: @light.floor, pillar }
+
   Board { ..self, light: Light { ..@light, pillar } }
 }
 
@@ -68,6 +74,8 @@ pub fn Board.relit(self, pillar: Post) -> Board {
 // piece that falls still takes its own weaker neighbors with it.
 pub fn Board.after_ambush(self) -> Board {
   claim result.light == @light
+  claim every side: Side { result.count(side) <= @count(side) }
+  claim every tile: Tile { grid.is_square(tile) or result.pieces[tile] == @pieces[tile] }
   claim every prey: Square {
     result.pieces[prey] == (if @hunter_of(prey) is none { @pieces[prey] } else { none })
   }
@@ -75,6 +83,8 @@ pub fn Board.after_ambush(self) -> Board {
   var pieces = @pieces
   squares = @occupied()
   for i, prey in squares {
+    invariant every side: Side { pieces.count(piece => piece == side) <= @count(side) }
+    invariant every tile: Tile { grid.is_square(tile) or pieces[tile] == @pieces[tile] }
     invariant every square: Square {
       has_fallen = squares[..i].has(square) and @hunter_of(square) is not none
       pieces[square] == (if has_fallen { none } else { @pieces[square] })

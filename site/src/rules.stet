@@ -2,7 +2,7 @@
 import json { Json }
 import ./board { Board, Side }
 import ./floors { Floor }
-import ./grid { Square }
+import ./grid { Square, Tile }
 import ./light { Light }
 import ./shadow { Post }
 
@@ -105,6 +105,25 @@ pub fn Position.after(self, move: Move) -> Position {
   claim if move is :step(from, to) {
     result.board.pieces[from] is none and result.board.pieces[to] == @turn
   }
+
+  claim if move is :pillar(to) { result.board == @board.relit(to).after_ambush() }
+
+  // No piece appears or changes sides. A step touches two squares, and an ambush only removes.
+  claim every tile: Tile {
+    result.board.pieces[tile] == @board.pieces[tile] or match move {
+      :step(from, to) => tile == from or tile == to
+      :pillar(_) => result.board.pieces[tile] is none
+    }
+  }
+
+  // Each side scores one for each piece that the other loses, whoever moved.
+  claim every side: Side {
+    lost = @board.count(side.other()) - result.board.count(side.other())
+    lost >= 0 and result.player(side).captures == @player(side).captures + lost
+  }
+
+  claim result.player(@turn).is_resting == (move is :pillar(_))
+  claim result.player(result.turn).is_resting == @player(result.turn).is_resting
 
   var next = self
   match move {
