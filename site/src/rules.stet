@@ -156,6 +156,28 @@ pub fn Position.endangered(self) -> List<Square> {
 
 // It's none while the game goes on.
 pub fn Position.outcome(self) -> Outcome? {
+  spec is_below_four = every side: Side { @player(side).captures < 4 }
+  claim (result == :drawn) == (4 <= @player(:rings).captures == @player(:crosses).captures)
+  claim every side: Side {
+    (own, theirs) = (@player(side).captures, @player(side.other()).captures)
+    (result == :won(side, :captures)) == (own >= 4 and own > theirs)
+  }
+
+  claim every side: Side {
+    (result == :won(side, :crossing)) == (is_below_four and side != @turn and @is_on_far_row(side))
+  }
+
+  claim every side: Side {
+    (result == :won(side, :blockade))
+      == (is_below_four and side != @turn and not @is_on_far_row(side) and @moves().is_empty())
+  }
+
+  // Nobody is left waiting in a game that they can't move in.
+  claim if result is none { not @moves().is_empty() }
+
+  // A player who isn't resting can always move the pillar, so only a resting one can be blocked.
+  prove @player(@turn).is_resting or @allows(:pillar((@board.light.pillar + 1) % shadow.post_count))
+
   (rings, crosses) = (@player(:rings).captures, @player(:crosses).captures)
 
   // One ambush can bring both sides to the target.
@@ -170,7 +192,15 @@ pub fn Position.outcome(self) -> Outcome? {
   none
 }
 
+spec fn Position.is_on_far_row(self, side: Side) -> Bool {
+  any square: Square {
+    @board.pieces[square] == side and grid.rank(square) == (if side == :rings { 7 } else { 1 })
+  }
+}
+
 fn Position.has_crossed(self, side: Side) -> Bool {
+  claim result == @is_on_far_row(side)
+
   first = grid.tile_at(1, side.goal_row)
   @board.pieces[first..first + 7].has(side)
 }

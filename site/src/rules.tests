@@ -62,6 +62,16 @@ test "an ambush scores for both sides, and the higher score wins or else it's a 
   expect scored(board, 3, 3).after(ambush).outcome() == :drawn
 }
 
+test "five captures beat four, whichever side sprang the ambush" {
+  (turn, ambush) = (each(Side.all), Move.pillar(shadow.north))
+  for_rings = Position { ..scored(board_with("c2 f3", "b3 b2 e2", pillar: 1), 3, 3), turn }
+  expect for_rings.after(ambush).players.map(player => player.captures) == [5, 4]
+  expect for_rings.after(ambush).outcome() == :won(:rings, :captures)
+
+  for_crosses = Position { ..scored(board_with("b3 b2 e2", "c2 f3", pillar: 1), 3, 3), turn }
+  expect for_crosses.after(ambush).outcome() == :won(:crosses, :captures)
+}
+
 test "reaching the far row wins" {
   board = board_with("g6", "a2")
   expect Position { board }.after(step("g6", "g7")).outcome() == :won(:rings, :crossing)
