@@ -70,6 +70,12 @@ fn ambush_strikes(position: Position, aim: Move?) -> List<Arrow> {
 }
 
 pub fn strengths_on(board: Board) -> List<(Square, Int)> {
+  claim every square: Square {
+    result.any(figure => figure.0 == square) == (board.pieces[square] is not none)
+  }
+
+  claim every figure in result { figure.1 == board.light.strength(figure.0) }
+
   board.occupied().map(square => (square, board.light.strength(square)))
 }
 

@@ -16,7 +16,8 @@ pub fn effects(board: Board, pillar: Post) -> List<Effect> {
   }
 
   claim every effect in result {
-    effect.before == board.light.strength(effect.square)
+    board.pieces[effect.square] == effect.side
+      and effect.before == board.light.strength(effect.square)
       and effect.after == board.relit(pillar).light.strength(effect.square)
       and effect.falls == (board.relit(pillar).after_ambush().pieces[effect.square] is none)
   }

@@ -147,6 +147,12 @@ pub fn Position.after(self, move: Move) -> Position {
 
 // The pieces of the side to move that the other side could take, if it were to move now instead.
 pub fn Position.endangered(self) -> List<Square> {
+  spec passed = Position { ..self, turn: @turn.other() }
+  claim every square: Square {
+    is_lost = any move in passed.moves() { passed.after(move).board.pieces[square] != @turn }
+    result.has(square) == (@board.pieces[square] == @turn and is_lost)
+  }
+
   theirs = Position { ..self, turn: @turn.other() }
   results = theirs.moves().map(move => theirs.after(move).board)
   @board.occupied().filter(
