@@ -8,14 +8,34 @@ pub fn Turn.captures(self, side: Side) -> Int {
   @after.player(side).captures - @before.player(side).captures
 }
 
+pub spec fn Turn.is_legal(self) -> Bool {
+  @before.outcome() is none and @before.allows(@move) and @after == @before.after(@move)
+}
+
 // Other files can't write these fields, so the only way forward is by a legal move.
 pub type Game { pub readonly position: Position, pub readonly turns: List<Turn> = [] }
+  // The sides take turns at legal moves, which lead without a gap to the position.
+  claim every turn in @turns { turn.is_legal() and turn.after.turn != turn.before.turn }
+  claim every i in 1..@turns.size { @turns[i].before == @turns[i - 1].after }
+  claim if @turns.last() is some(latest) { latest.after == @position }
 
-pub fn Game.new(start: Position) -> Game { Game { position: start } }
+pub fn Game.new(start: Position) -> Game {
+  claim result.position == start and result.turns.is_empty()
+
+  Game { position: start }
+}
+
+// The position after this many of the game's turns.
+pub spec fn Game.position_at(self, count: Int) -> Position {
+  if 0 <= count < @turns.size { @turns[count].before } else { @position }
+}
 
 pub fn Game.play(edit self, move: Move) -> Bool {
   claim result == (old @position.outcome() is none and old @position.allows(move))
   claim if result { @position == old @position.after(move) } else { identical(self, old self) }
+  claim if result {
+    @turns == old @turns + [Turn { before: old @position, move, after: @position }]
+  }
 
   if @position.outcome() is not none or not @position.allows(move) { return false }
   after = @position.after(move)
@@ -26,6 +46,16 @@ pub fn Game.play(edit self, move: Move) -> Bool {
 
 // Takes back a side's latest move, and any reply to it.
 pub fn Game.take_back(edit self, side: Side) {
+  spec earlier = old @turns
+  claim @turns.is_prefix_of(earlier) and @position == (old self).position_at(@turns.size)
+  claim (@turns.size == earlier.size) == every turn in earlier { turn.before.turn != side }
+  claim every i in @turns.size..earlier.size {
+    (earlier[i].before.turn == side) == (i == @turns.size)
+  }
+
+  // One press never costs a player more of the game than a move and its reply.
+  claim @turns.size >= earlier.size - 2
+
   index = @turns.find_last_where(turn => turn.before.turn == side) else return
   @position = @turns[index].before
   @turns.truncate(index)
