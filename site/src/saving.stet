@@ -14,11 +14,44 @@ pub fn record(choices: Setup, played: Game) -> Saved {
   Saved { choices, moves: played.turns.map(turn => turn.move) }
 }
 
+spec fn Saved.begins_with(self, played: Game) -> Bool {
+  played.position_at(0) == rules.opening(@choices.floor)
+    and played.turns.size <= @moves.size
+    and every i, turn in played.turns { turn.move == @moves[i] }
+}
+
 pub fn Saved.replay(self) -> Game {
+  claim @begins_with(result)
+
+  // It stops short only at a move that can't be played.
+  claim if @moves.get(result.turns.size) is some(refused) {
+    result.position.outcome() is not none or not result.position.allows(refused)
+  }
+
   var played = Game(rules.opening(@choices.floor))
-  for move in @moves {
+  for count, move in @moves {
+    invariant played.turns.size == count and @begins_with(played)
+
     if not played.play(move) { break }
   }
 
   played
+}
+
+// A game comes back with the same position and the same history, so Undo still works.
+pub proof fn comes_back_the_same(choices: Setup, played: Game) {
+  require played.position_at(0) == rules.opening(choices.floor)
+  claim record(choices, played).choices == choices
+  claim record(choices, played).replay() == played
+
+  spec restored = record(choices, played).replay()
+  prove every count in 0..=restored.turns.size {
+    restored.position_at(count) == played.position_at(count)
+  }
+
+  prove restored.turns.size == played.turns.size
+}
+
+pub proof fn survives_as_text(saved: Saved) {
+  claim json.try_decode<Saved>(json.encode(saved)) == saved
 }

@@ -28,6 +28,19 @@ test "the page still answers after a reload in its turn" with test_tabs {
   expect becomes_true(10s, () => news(tab)[1].starts_with("The page moved"))
 }
 
+test "a save that names a square on the rim, or no post at all, gives a new game" with test_tabs {
+  tab = open_page()
+  friends = Setup { floor: :mach, level: none }
+  text = json.encode(Saved { choices: friends, moves: [:step(58, 49), :pillar(30)] })
+  tab.store(:local, "game", text)
+  tab.reload()
+  expect news(tab)[1] == "Crosses moved the shadow."
+
+  tab.store(:local, "game", each(text.replace("49", "0"), text.replace("30", "32")))
+  tab.reload()
+  expect news(tab)[0] == "Your move." and tab.is_disabled("Undo")
+}
+
 test "a save that can't be read gives a new game" with test_tabs {
   tab = open_page()
   steps(tab, "d2-d3")
