@@ -4,7 +4,7 @@ import ./board { Board }
 import ./floors { Floor }
 import ./grid
 import ./light { Light }
-import ./rules { Player, Position }
+import ./rules { Player, Position, Score }
 import ./shadow { Post }
 
 pub table Puzzle | title: Str          | moves: Int {
@@ -40,7 +40,7 @@ pub fn Puzzle.start(self) -> Position {
 
 pub fn Puzzle.next(self) -> Puzzle? { Puzzle.all.get(Int(self) + 1) }
 
-fn ending(floor: Floor, pillar: Post, rings: Str, crosses: Str, score: (Int, Int)) -> Position {
+fn ending(floor: Floor, pillar: Post, rings: Str, crosses: Str, score: (Score, Score)) -> Position {
   var made = Board { light: Light { floor, pillar } }
   for name in rings.split(' ') { made.pieces[grid.at(name)] = :rings }
   for name in crosses.split(' ') { made.pieces[grid.at(name)] = :crosses }

@@ -22,10 +22,15 @@ pub fn effects(board: Board, pillar: Post) -> List<Effect> {
       and effect.falls == (board.relit(pillar).after_ambush().pieces[effect.square] is none)
   }
 
+  claim result.size <= grid.tile_count
+  claim every effect in result { -40 <= effect.after - effect.before <= 40 }
+
   board.occupied().filter_map(square => effect_on(board, pillar, square))
 }
 
 fn effect_on(board: Board, pillar: Post, square: Square) -> Effect? {
+  claim if result is some(effect) { -40 <= effect.after - effect.before <= 40 }
+
   side = try board.pieces[square]
   relit = board.relit(pillar)
   (before, after) = (board.light.strength(square), relit.light.strength(square))

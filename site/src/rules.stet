@@ -12,12 +12,13 @@ pub const captures_to_win = 4
 pub type Move = step(from: Square, to: Square) | pillar(to: Post)
 pub Move is Json
 
+pub type Score = Int where it >= 0
 pub type Victory = captures | crossing | blockade
 pub type Outcome = won(Side, Victory) | drawn
 
 // A player who moved the pillar on their last turn is resting, and has to move a piece. Since a
 // piece only goes backward to capture, that brings every game to an end.
-pub data Player { captures: Int = 0, is_resting: Bool = false }
+pub data Player { captures: Score = 0, is_resting: Bool = false }
 
 pub data Position { board: Board, turn: Side = :rings, players: [Player; 2] = [Player {}; 2] }
 

@@ -6,7 +6,7 @@ fn destinations(position: Position) -> List<Text> {
   position.moves().filter_map(move => if move is :step(_, to) { some(grid.name(to)) } else { none })
 }
 
-fn scored(board: Board, rings: Int, crosses: Int) -> Position {
+fn scored(board: Board, rings: Score, crosses: Score) -> Position {
   Position { board, players: [Player { captures: rings }, Player { captures: crosses }] }
 }
 
