@@ -15,3 +15,14 @@ pub fn board_with(rings: Str, crosses: Str, pillar: Post = shadow.west) -> Board
 
 pub fn step(from: Str, to: Str) -> Move { :step(at(from), at(to)) }
 pub fn spot(name: Str) -> Point { geometry.center(at(name)) }
+
+// Reads a game such as "d2-d3 30", in which a number is a post for the pillar.
+pub fn moves_in(text: Str) -> List<Move> {
+  text.split(' ').list().map(word => match word.to_int() {
+    some(post) => Move.pillar(post)
+    none => step(word[..2], word[3..])
+  })
+}
+
+// After these moves on Vasarely, every reply but one lets the rings win in two.
+pub const deep_trap = "b2-c3 d6-c5 d1-c2 d7-d6 c3-c4 b6-b5 29 30 c4-b5"

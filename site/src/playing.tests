@@ -1,7 +1,12 @@
 // Helpers for the page's tests, which work the board as a person would.
+import json
 import test_tabs { BrowserTab, TestColor, css, open_tab }
+import ./floors { Floor }
 import ./geometry { Point }
-import ./helpers { spot }
+import ./helpers { moves_in, spot }
+import ./opponent { Level }
+import ./saving { Saved }
+import ./setup { Setup }
 
 pub const piece_gray = TestColor { r: 128, g: 128, b: 128, a: 255 }
 
@@ -61,4 +66,13 @@ pub fn steps(tab: BrowserTab, moves: Str) {
 
 pub fn start_game(tab: BrowserTab, opponent: Str, floor: Str) {
   for button in ["New game", opponent, floor, "Start"] { tab.click(button) }
+}
+
+// Opens the page on a saved game, whose moves are written as for `moves_in`.
+pub fn open_saved(floor: Floor, level: Level?, moves: Str) -> BrowserTab {
+  saved = Saved { choices: Setup { floor, level }, moves: moves_in(moves) }
+  tab = open_page()
+  tab.store(:local, "game", json.encode(saved))
+  tab.reload()
+  tab
 }

@@ -1,8 +1,7 @@
-import json
 import test_tabs { becomes_true, css, wait }
 import ./geometry { foot }
-import ./helpers { spot, step }
-import ./playing { carry, drag, news, open_page, start_game, steps }
+import ./helpers { deep_trap, spot }
+import ./playing { carry, drag, news, open_page, open_saved, start_game, steps }
 
 with test_tabs
 
@@ -15,11 +14,7 @@ test "the page answers a move, and its pieces can't be moved for it meanwhile" {
 }
 
 test "the page shows its recheck before it springs an ambush" {
-  tab = open_page()
-  moves = [step("b2", "c3"), step("d6", "d5"), step("f2", "e3"), step("d5", "d4")]
-  chosen = Setup { floor: :adelson, level: :drowsy }
-  tab.store(:local, "game", json.encode(saving.Saved { choices: chosen, moves }))
-  tab.reload()
+  tab = open_saved(:adelson, :drowsy, "b2-c3 d6-d5 f2-e3 d5-d4")
   expect news(tab)[2] == "In danger: c3 and e3."
   steps(tab, "a1-a2")
   wait(1s)
@@ -28,6 +23,20 @@ test "the page shows its recheck before it springs an ambush" {
   expect news(tab) == ["Your move.", "The page ambushed c3 and e3."]
   steps(tab, "a2-a3")
   expect news(tab)[0] == "The page is thinking…"
+}
+
+test "the page plays at the level that was chosen" {
+  level = each(Level.watchful, Level.unblinking)
+  tab = open_saved(:vasarely, level, deep_trap)
+  expect becomes_true(10s, () => news(tab)[0] == "Your move.")
+  expect (news(tab)[1] == "The page moved d6 to c5.") == (level == :unblinking)
+}
+
+test "a hint looks as far ahead as Unblinking" {
+  tab = open_saved(:vasarely, none, deep_trap)
+  tab.click("Hint")
+  expect becomes_true(10s, () => news(tab)[1].starts_with("Try"))
+  expect news(tab)[1] == "Try d6 to c5."
 }
 
 test "Undo takes back a move at any point in the page's reply, which then never comes" {
