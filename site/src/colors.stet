@@ -11,7 +11,7 @@ fn gray_level(tone: F64) -> F64 { 3.0 + 25.0 * tone }
 const piece_level = gray_level(F64(light.piece_tone))
 
 // The one gray that every piece is painted.
-pub const piece = Rgb { red: piece_level, green: piece_level, blue: piece_level }
+pub const piece = Rgb { red: piece_level, green: piece_level, blue: piece_level }.css()
 
 pub const pillar = "#5fd39a"
 pub const pillar_edge = "#0b3a27"

@@ -13,6 +13,20 @@ import ./shapes { Pen, circle, disc, label, line }
 const piece_radius = 0.31
 
 pub fn draw(pen: Pen, pixels: F64, scene: Scene, cues: Cues) {
+  // The pieces come last, so that nothing is ever laid over their gray.
+  claim before draw_background(_, _, _, _) { not draw_piece called }
+
+  draw_background(pen, pixels, scene, cues)
+
+  // A piece that falls holds its size while the shadow arrives, and then shrinks.
+  for sprite in scene.fallen {
+    draw_piece(pen, sprite.side, sprite.at, min(1.0, 2.0 * sprite.size))
+  }
+
+  for sprite in scene.sprites { draw_piece(pen, sprite.side, sprite.at, sprite.size) }
+}
+
+fn draw_background(pen: Pen, pixels: F64, scene: Scene, cues: Cues) {
   pen.reset()
   scale = pixels / canvas_span
   draw_tiles(pen, scale, scene)
@@ -25,10 +39,7 @@ pub fn draw(pen: Pen, pixels: F64, scene: Scene, cues: Cues) {
   paint_cues.draw(pen, scene, cues, text_height)
   draw_pillar(pen, geometry.along_rim(scene.pillar))
   if scene.bareness > 0.0 { strip(pen, scene.bareness) }
-
-  // The pieces come last, so that nothing is ever laid over their gray.
-  for sprite in scene.fallen { draw_fallen(pen, sprite) }
-  for sprite in scene.sprites { draw_piece(pen, sprite.side, sprite.at, sprite.size) }
+  for sprite in scene.fallen { draw_ripple(pen, sprite) }
 }
 
 // The tiles' edges are put on whole pixels, or seams would show between them.
@@ -108,14 +119,17 @@ fn strip(pen: Pen, bareness: F64) {
       "Every piece is this gray, and always was.",
       middle.shifted(0.0, 4.0),
       0.3,
-      colors.piece.css(),
+      colors.piece,
     )
   }
 }
 
 // A piece's color depends on nothing: not its side, its square or the shadow.
 fn draw_piece(pen: Pen, side: Side, at: Point, size: F64) {
-  disc(pen, at, piece_radius * size, colors.piece.css())
+  claim disc.calls.size == 1
+  claim before disc(_, _, _, fill) { fill == "rgb(128 128 128)" }
+
+  disc(pen, at, piece_radius * size, colors.piece)
   (arm, color, thickness) = (0.06 * size, colors.mark(side), 0.042 * size)
   match side {
     :rings => circle(pen, at, 0.07 * size, color, thickness)
@@ -126,9 +140,7 @@ fn draw_piece(pen: Pen, side: Side, at: Point, size: F64) {
   }
 }
 
-// The piece holds its size while the shadow arrives, and then goes in a ripple.
-fn draw_fallen(pen: Pen, sprite: Sprite) {
+fn draw_ripple(pen: Pen, sprite: Sprite) {
   ripple = piece_radius + 0.6 * (1.0 - sprite.size)
   circle(pen, sprite.at, ripple, "rgb(255 92 80 / {sprite.size})", 0.08 * sprite.size)
-  draw_piece(pen, sprite.side, sprite.at, min(1.0, 2.0 * sprite.size))
 }

@@ -1,0 +1,81 @@
+import test_tabs { BrowserTab, css, wait }
+import ./geometry { foot }
+import ./helpers { spot }
+import ./playing { carry, color, drag, has_piece, open_page, open_saved, piece_gray }
+
+with test_tabs
+
+const frame_time = 100ms
+
+// Watches a piece for a second with the background stripped, and expects its gray in each frame
+// that shows anything there. Returns how far out that gray reached, in hundredths of a tile.
+fn gray_sizes(tab: BrowserTab, name: Str) -> Set<Int> {
+  var sizes = Set<Int>()
+  for _ in 0..10 {
+    wait(frame_time)
+    if color(tab, spot(name)).a == 0 { continue }
+    reach = [29, 26, 20, 13, 5].first_where(
+      out => color(tab, spot(name).shifted(F64(-out) / 100.0, 0.0)) == piece_gray
+    )
+
+    sizes.add(reach else panic("the piece on {name} isn't gray"))
+  }
+
+  sizes
+}
+
+test "a piece keeps its gray as it shrinks away, and as Undo grows it back" {
+  (moves, prey, post) =
+    each(("d2-d3 d6-c5 d3-d4 b6-a5", "c5", 27), ("d2-c3 d6-d5 b2-a3 d5-d4 g1-g2", "c3", 29))
+  tab = open_saved(:adelson, none, moves)
+  tab.key_down("b")
+  wait(1s)
+  drag(tab, foot(28), foot(post))
+  expect gray_sizes(tab, prey).size >= 3 and color(tab, spot(prey)).a == 0
+  tab.click("Undo")
+  expect gray_sizes(tab, prey).size >= 2 and has_piece(tab, spot(prey))
+}
+
+fn stays_gray(tab: BrowserTab, places: [Point]) -> Bool {
+  for _ in 0..6 {
+    wait(frame_time)
+    if not places.all(place => has_piece(tab, place)) { return false }
+  }
+
+  true
+}
+
+test "pieces keep their gray under a moving shadow, in the hand, and as the floor is wiped away" {
+  tab = open_saved(:vasarely, none, "30")
+  wait(200ms)
+  watched = ["b6", "d6", "f6", "b2", "f2", "g1"].map(name => spot(name))
+  drag(tab, foot(30), foot(2))
+  expect stays_gray(tab, watched)
+  carry(tab, spot("d2"), spot("d4"))
+  expect stays_gray(tab, [spot("d4")])
+  tab.key_down("b")
+  expect stays_gray(tab, watched)
+  tab.key_up("b")
+  expect stays_gray(tab, watched)
+}
+
+test "the pieces beside the board are that gray too" {
+  tab = open_page()
+
+  // In CSS, gray is 128 of each color.
+  expect tab.count(css(".score .token circle[r='10'][fill='gray']")) == 2
+}
+
+test "one falling piece's ripple passes under another" {
+  tab = open_page()
+  carry(tab, spot("a1"), spot("g7").shifted(-0.65, 0.0))
+  wait(300ms)
+  tab.press_in("Puzzles", "enter")
+  for _ in 0..4 {
+    wait(frame_time)
+    expect has_piece(tab, spot("g7"))
+  }
+
+  wait(1s)
+  expect not has_piece(tab, spot("g7"))
+}
