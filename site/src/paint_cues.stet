@@ -9,6 +9,10 @@ import ./shapes { Pen, circle, corners, disc, frame, label, line }
 import ./words
 
 pub fn draw(pen: Pen, scene: Scene, cues: Cues, text_height: F64) {
+  claim before draw_strength(square: place, strength: figure) {
+    cues.strengths.has((place, figure))
+  }
+
   if cues.last_move is some(move) {
     for tile in [move.from, move.to] {
       corners(pen, center(tile), "{colors.ink(scene.tone(tile))}88")
@@ -44,6 +48,9 @@ fn draw_strike(pen: Pen, strike: Arrow) {
 
 // The figure has a halo of its tile's own color, which hides any circle that passes behind it.
 fn draw_strength(pen: Pen, scene: Scene, square: Square, strength: Int, height: F64) {
+  claim label.calls.size == 1
+  claim before label(text: written) { written == words.signed(strength) }
+
   at = center(square).shifted(0.2, 0.28 + height / 2.0)
   halo = colors.tile(scene.tone(square), scene.shade[square]).css()
   label(pen, words.signed(strength), at, height, colors.ink(scene.tone(square)), halo: halo)

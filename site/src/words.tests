@@ -7,6 +7,11 @@ fn told(board: Board, move: Move) -> Text {
 
 expect [signed(3), signed(0), signed(-12)] == ["+3", "0", "−12"]
 
+test "every strength is written so that it reads back as itself" {
+  strength = each(-32..=32)
+  expect signed(strength).replace("−", "-").to_int() == strength
+}
+
 expect [score(3), score(5)] == ["3 of 4 captures", "5 captures"]
 
 test "a report says who took what" {
