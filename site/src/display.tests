@@ -29,6 +29,31 @@ test "holding B leaves nothing of the floor, and the pieces as they were" {
   expect not is_stripped(tab) and color(tab, spot("b4")).a == 255
 }
 
+test "a capital B strips the background too, as with Caps Lock on" {
+  tab = open_page()
+  tab.key_down("B")
+  expect is_stripped(tab)
+  tab.key_up("B")
+  expect not is_stripped(tab)
+}
+
+test "B is left to the browser while Ctrl or Meta is down" {
+  tab = open_page()
+  tab.key_down(each("ctrl", "meta"))
+  tab.key_down("b")
+  expect not is_stripped(tab)
+}
+
+test "the background stays away until both the key and the button are let go" {
+  tab = open_page()
+  tab.key_down("b")
+  tab.click("Hold to strip the background")
+  tab.press("s")
+  expect is_stripped(tab)
+  tab.key_up("b")
+  expect not is_stripped(tab)
+}
+
 test "the button strips the background until it's let go, even somewhere else" {
   tab = open_page()
   tab.hover("Hold to strip the background")
