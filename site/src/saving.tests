@@ -21,6 +21,33 @@ test "a reload keeps the game, its floor, its history and the switches" with tes
   expect news(tab) == ["Crosses to move.", "Rings moved d2 to d3."]
 }
 
+test "two tabs play separate games, and the last to change is kept" with test_tabs {
+  (first, second) = (open_page(), open_page())
+  start_game(first, "A friend", "Mach")
+  start_game(second, "A friend", "Klee")
+  steps(first, "b2-b3")
+  steps(second, "f2-f3")
+  expect news(first) == ["Crosses to move.", "Rings moved b2 to b3."]
+  steps(first, "b6-b5")
+  expect news(second) == ["Crosses to move.", "Rings moved f2 to f3."]
+  second.reload()
+  expect news(second) == ["Rings to move.", "Crosses moved b6 to b5."]
+}
+
+test "a tab whose game hasn't changed doesn't save over another's" with test_tabs {
+  (idle, busy) = (open_page(), open_page())
+  start_game(busy, "A friend", "Mach")
+  steps(busy, "b2-b3")
+  if each(true, false) {
+    idle.press("u")
+  } else {
+    for mode in ["Puzzles", "Game"] { idle.click(mode) }
+  }
+
+  busy.reload()
+  expect news(busy) == ["Crosses to move.", "Rings moved b2 to b3."]
+}
+
 test "the page still answers after a reload in its turn" with test_tabs {
   tab = open_page()
   steps(tab, "d2-d3")

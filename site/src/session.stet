@@ -71,13 +71,15 @@ pub fn start_puzzle(next: Puzzle) {
   after_change()
 }
 
+// The game hasn't changed, so it isn't saved over whatever another tab has played since.
 pub fn resume_game() {
   @current = @set_aside.take() else return
   @puzzle = none
-  after_change()
+  forget_old_position()
 }
 
 pub fn undo() {
+  if not @can_undo { return }
   @current.take_back(if @is_against_page { :rings } else { @position.turn.other() })
   after_change()
 }
@@ -108,14 +110,17 @@ fn play(move: Move) {
   if display.has_sound and @current.turns.last() is some(turn) { chimes.play(turn) }
 }
 
-// Saves the game, and drops everything that was about the position before.
 fn after_change() {
+  forget_old_position()
+  save()
+}
+
+fn forget_old_position() {
   @pointer = Hand()
   @complaint = none
   find_hint.stop()
   @hint = none
   @intent = none
-  save()
 }
 
 fn save() {
