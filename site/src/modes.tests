@@ -1,6 +1,6 @@
-import test_tabs { becomes_true, wait }
+import test_tabs { BoundingBox, becomes_true, wait }
 import ./geometry { foot }
-import ./playing { drag, news, open_page, start_game, steps }
+import ./playing { canvas, drag, news, open_page, pixel, start_game, steps }
 
 with test_tabs
 
@@ -43,4 +43,31 @@ test "the page defends in a longer puzzle" {
   for button in ["Puzzles", "Lying in wait"] { tab.click(button) }
   steps(tab, "g4-f5")
   expect becomes_true(10s, () => news(tab)[0] == "Lying in wait: win in 1 move.")
+}
+
+test "a tap that ends a puzzle doesn't also press the button that appears under it" {
+  tab = open_page()
+  for button in ["Puzzles", "Three at a stroke"] { tab.click(button) }
+  (pillar, wrong) = (pixel(tab, foot(4)), pixel(tab, foot(5).shifted(0.0, -0.3)))
+  for (x, y) in [pillar, wrong] {
+    tab.finger_down(canvas(), x, y)
+    tab.finger_up()
+  }
+
+  wait(1s)
+  expect news(tab)[0] == "Not quite."
+  board = tab.bounding_box(canvas())
+  finger = BoundingBox { x: board.x + wrong.0, y: board.y + wrong.1, width: 1.0, height: 1.0 }
+  expect tab.bounding_box("Try again").overlaps(finger)
+}
+
+test "a puzzle that's lost or drawn isn't ticked" {
+  tab = open_page()
+  for button in ["Puzzles", "Friendly fire"] { tab.click(button) }
+  start = Puzzle.friendly_fire.start()
+  some(:pillar(to)) = start.moves()
+      .first_where(move => start.after(move).outcome() is some(:drawn | :won(:crosses, _)))
+    else panic("no ambush backfires")
+  drag(tab, foot(24), foot(to))
+  expect news(tab)[0] == "Not quite." and tab.is_visible("Friendly fire")
 }

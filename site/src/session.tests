@@ -1,7 +1,11 @@
-import test_tabs { becomes_true, css, wait }
+import random
+import test_tabs { BrowserTab, becomes_true, css, wait }
+import ./board { Side }
 import ./geometry { foot }
 import ./helpers { deep_trap, spot }
-import ./playing { carry, drag, news, open_page, open_saved, start_game, steps }
+import ./playing {
+  carry, color, drag, has_piece, news, open_page, open_saved, piece_gray, start_game, steps,
+}
 
 with test_tabs
 
@@ -105,4 +109,57 @@ test "canceling the setup leaves the game as it was" {
   expect tab.texts(css(".score strong")) == ["You", "The page"]
   tab.click("New game")
   expect tab.attribute("Watchful", "aria-pressed") == "true"
+}
+
+// The middle of a ring is gray, and that of a cross isn't.
+fn piece_on(tab: BrowserTab, square: Square) -> Side? {
+  middle = geometry.center(square)
+  if not has_piece(tab, middle) { return none }
+  if color(tab, middle) == piece_gray { :rings } else { :crosses }
+}
+
+fn expect_shown(tab: BrowserTab, expected: Position) {
+  wait(200ms)
+  for tile in 0..grid.tile_count {
+    if grid.is_square(tile) { expect piece_on(tab, tile) == expected.board.pieces[tile] }
+  }
+
+  expect tab.texts(css(".score small:not(.pillar)"))
+    == expected.players.map(player => words.score(player.captures))
+  expect tab.texts(css(".pillar")).map(text => text == "Must move a piece")
+    == expected.players.map(player => player.is_resting)
+  expect news(tab)[0] == match expected.outcome() {
+    some(ending) => words.verdict(ending, false)
+    none => "{words.player(expected.turn, false)} to move."
+  }
+}
+
+test "through Undo, reloads and puzzles, a whole game agrees with a plain stack of positions" {
+  set_time_limit(300s)
+  var rng = random.new(3)
+  var stack: List<Position> = [rules.opening(:klee)]
+  tab = open_page()
+  tab.set_reduced_motion(true)
+  start_game(tab, "A friend", "Klee")
+  while stack.last() is some(now) and now.outcome() is none {
+    match rng.below(12) {
+      0 | 1 => {
+        tab.press("u")
+        if stack.size > 1 { stack.pop() }
+      }
+      2 => tab.reload()
+      3 => for button in ["Puzzles", "The ambush", "Game"] { tab.click(button) }
+      else => {
+        move = opponent.choose(now, :drowsy, rng.below(1000)) else panic("there's no move")
+        match move {
+          :step(from, to) => drag(tab, geometry.center(from), geometry.center(to))
+          :pillar(to) => drag(tab, foot(now.board.light.pillar), foot(to))
+        }
+
+        stack.push(now.after(move))
+      }
+    }
+
+    expect_shown(tab, stack[stack.size - 1])
+  }
 }
