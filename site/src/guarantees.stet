@@ -1,6 +1,6 @@
 // What a player can rely on in the rules. These are proved, and are never run.
-import ./board { Side }
-import ./grid { Square }
+import ./board { Board, Side }
+import ./grid { Square, Tile }
 import ./light { Light }
 import ./rules { Move, Position }
 import ./shadow { Post }
@@ -67,4 +67,64 @@ pub proof fn the_stronger_may_take(position: Position, from: Square, to: Square)
 
   spec lit = position.board.light
   claim position.allows(:step(from, to)) == (lit.strength(from) > lit.strength(to))
+}
+
+// A piece counts for the rows ahead of it, and for two more, which outweighs a capture's step back.
+spec fn steps_left_on(board: Board, tile: Int) -> Int {
+  match board.pieces.get(tile) else none {
+    some(:rings) => 2 + tile / 9
+    some(:crosses) => 10 - tile / 9
+    none => 0
+  }
+}
+
+spec fn steps_left(board: Board, tiles: Int) -> Int {
+  claim result >= 0
+
+  if tiles <= 0 {
+    0
+  } else {
+    steps_left(board, tiles - 1) + steps_left_on(board, tiles - 1)
+  }
+}
+
+spec fn turns_left(position: Position) -> Int {
+  may_move_pillar =
+    Int(not position.player(:rings).is_resting) + Int(not position.player(:crosses).is_resting)
+  2 * steps_left(position.board, grid.tile_count) + may_move_pillar
+}
+
+// Nobody can drag a game out forever, since each move lowers a number that's never negative.
+pub proof fn every_game_ends(position: Position, move: Move, next: Position) {
+  require position.allows(move) and next == position.after(move)
+  claim 0 <= turns_left(next) < turns_left(position)
+
+  match move {
+    :step(from, to) => step_changes_two_tiles(position.board, next.board, from, to, grid.tile_count)
+    :pillar(_) => ambush_adds_no_steps(position.board, next.board, grid.tile_count)
+  }
+}
+
+proof fn step_changes_two_tiles(before: Board, after: Board, from: Square, to: Square, tiles: Int) {
+  require 0 <= tiles <= grid.tile_count and from != to
+  require every tile: Tile {
+    tile == from or tile == to or after.pieces[tile] == before.pieces[tile]
+  }
+
+  claim steps_left(after, tiles) - steps_left(before, tiles)
+    == (if from < tiles { steps_left_on(after, from) - steps_left_on(before, from) } else { 0 })
+      + (if to < tiles { steps_left_on(after, to) - steps_left_on(before, to) } else { 0 })
+
+  if tiles > 0 { step_changes_two_tiles(before, after, from, to, tiles - 1) }
+}
+
+proof fn ambush_adds_no_steps(before: Board, after: Board, tiles: Int) {
+  require 0 <= tiles <= grid.tile_count
+  require every tile: Tile {
+    after.pieces[tile] is none or after.pieces[tile] == before.pieces[tile]
+  }
+
+  claim steps_left(after, tiles) <= steps_left(before, tiles)
+
+  if tiles > 0 { ambush_adds_no_steps(before, after, tiles - 1) }
 }
