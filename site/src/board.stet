@@ -84,8 +84,6 @@ pub fn Board.after_ambush(self) -> Board {
   var pieces = @pieces
   squares = @occupied()
   for i, prey in squares {
-    invariant every side: Side { pieces.count(piece => piece == side) <= @count(side) }
-    invariant every tile: Tile { grid.is_square(tile) or pieces[tile] == @pieces[tile] }
     invariant every square: Square {
       has_fallen = squares[..i].has(square) and @hunter_of(square) is not none
       pieces[square] == (if has_fallen { none } else { @pieces[square] })

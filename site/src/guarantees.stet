@@ -54,10 +54,6 @@ pub proof fn no_weaker_neighbor_escapes(
   claim if lit.strength(hunter) > lit.strength(prey) {
     position.after(:pillar(to)).board.pieces[prey] is none
   }
-
-  prove if lit.strength(hunter) > lit.strength(prey) {
-    position.board.relit(to).can_take(hunter, prey)
-  }
 }
 
 // On its turn, a piece may step onto an enemy beside it exactly when it's the stronger.

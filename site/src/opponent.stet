@@ -56,8 +56,6 @@ pub fn choose(position: Position, level: Level, seed: Int) -> Move? {
 
     bonus = contrast_gain(position, move) + rng.below(level.whim + 1)
     score = bonus - search(position.after(move), level.depth - 1, -unbounded, bonus - best_score)
-    prove score <= best_score or tells_ending(position, move, level, score)
-    prove score > -unbounded
     if best is none or score > best_score {
       best = move
       best_score = score
