@@ -1,6 +1,6 @@
 import test_tabs { css }
 import ./helpers { spot }
-import ./playing { canvas, carry, news, open_page }
+import ./playing { canvas, carry, news, open_page, open_saved }
 
 with test_tabs
 
@@ -32,4 +32,13 @@ test "the rules open and close" {
   expect tab.is_visible(css("h2", text: "How to play"))
   tab.click("Got it")
   expect not tab.is_visible(css("h2", text: "How to play"))
+}
+
+test "U takes back one move, however long it's held" {
+  tab = open_saved(:vasarely, none, "d2-d3 d6-d5 b2-b3")
+  tab.key_down("u")
+  for _ in 0..3 { tab.key_repeat("u") }
+  tab.key_up("u")
+  tab.reload()
+  expect news(tab)[1] == "Crosses moved d6 to d5."
 }
