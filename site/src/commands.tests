@@ -1,5 +1,5 @@
-import test_tabs { css }
-import ./helpers { spot }
+import test_tabs { css, wait }
+import ./helpers { deep_trap, spot }
 import ./playing { canvas, carry, news, open_page, open_saved }
 
 with test_tabs
@@ -41,4 +41,20 @@ test "U takes back one move, however long it's held" {
   tab.key_up("u")
   tab.reload()
   expect news(tab)[1] == "Crosses moved d6 to d5."
+}
+
+test "no key but an arrow does more when it's held than when it's pressed" {
+  set_time_limit(120s)
+  tab = open_saved(:vasarely, none, deep_trap)
+  tab.press_in(canvas(), "up")
+  for key in "enter space ? a b c d e f g h i j k l m n o p q r s t u v w x y z".split(' ') {
+    tab.key_down(key)
+    wait(200ms)
+    pressed = (tab.screen(), tab.stored(:local, "game"))
+    tab.key_repeat(key)
+    wait(200ms)
+    expect (tab.screen(), tab.stored(:local, "game")) == pressed
+    tab.key_up(key)
+    tab.press("escape")
+  }
 }
