@@ -38,7 +38,7 @@ pub fn close() { @popup = none }
 
 pub fn key_down(event: KeyEvent) {
   if is_strip_key(event) and not (event.ctrl or event.meta) { display.hold(:key) }
-  if @listener.press(event, @all) is some(action) { run(action) }
+  if @listener.press(event, @all) is some(action) and not event.repeat { run(action) }
 }
 
 pub fn key_up(event: KeyEvent) {
