@@ -58,3 +58,7 @@ test "no key but an arrow does more when it's held than when it's pressed" {
     tab.press("escape")
   }
 }
+
+test "the B key strips the background on a Russian keyboard" {
+  expect is_strip_key(KeyEvent { key: "и", code: "KeyB" })
+}
