@@ -59,6 +59,18 @@ test "no key but an arrow does more when it's held than when it's pressed" {
   }
 }
 
-test "the B key strips the background on a Russian keyboard" {
-  expect is_strip_key(KeyEvent { key: "и", code: "KeyB" })
+test "on each keyboard, just the key that's marked B strips the background" {
+  (bottom_row, marked_b) = each(
+    ("z x c v b n m", "KeyB"),
+    ("; q j k x b m", "KeyN"),  // Dvorak
+    ("я ч с м и т ь", "KeyB"),
+    ("ζ χ ψ ω β ν μ", "KeyB"),
+    ("ㅋ ㅌ ㅊ ㅍ ㅠ ㅜ ㅡ", "KeyB"),
+    ("Ω ≈ ç √ ∫ Dead µ", "KeyB"),  // A Mac, with Option down
+  )
+
+  codes = ["KeyZ", "KeyX", "KeyC", "KeyV", "KeyB", "KeyN", "KeyM"]
+  for i, key in bottom_row.split(' ').list() {
+    expect is_strip_key(KeyEvent { key, code: codes[i] }) == (codes[i] == marked_b)
+  }
 }
