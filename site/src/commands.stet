@@ -37,12 +37,13 @@ fn open(next: Popup) {
 pub fn close() { @popup = none }
 
 pub fn key_down(event: KeyEvent) {
-  if is_strip_key(event) and not (event.ctrl or event.meta) { display.hold(:key) }
+  if is_strip_key(event) and not (event.ctrl or event.meta) { display.hold(:key(event.code)) }
   if @listener.press(event, @all) is some(action) and not event.repeat { run(action) }
 }
 
-pub fn key_up(event: KeyEvent) {
-  if is_strip_key(event) { display.release(:key) }
-}
+pub fn key_up(event: KeyEvent) { display.release(:key(event.code)) }
 
-fn is_strip_key(event: KeyEvent) -> Bool { event.key is "b" | "B" }
+// A keyboard for another alphabet spells no B, so there it's the key in B's usual place.
+fn is_strip_key(event: KeyEvent) -> Bool {
+  event.key is "b" | "B" or (event.code == "KeyB" and not event.key.bytes.is_ascii())
+}

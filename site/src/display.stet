@@ -11,8 +11,9 @@ live preferences = storage.slot("preferences", Preferences {})
 pub live shows_strengths = @preferences.value.shows_strengths
 pub live has_sound = @preferences.value.has_sound
 
-// The background is stripped away for as long as any of these is held.
-pub type Hold = key | button
+// The background is stripped away for as long as any of these is held. A key is known by its
+// place, since it may spell something else by the time it's let go.
+pub type Hold = key(code: Text) | button
 var holds = Set<Hold>()
 pub live is_bare = not @holds.is_empty()
 
