@@ -1,6 +1,6 @@
 import test_tabs { becomes_true, wait }
 import ./helpers { spot, step }
-import ./playing { has_piece, news, open_page, start_game, steps, tone }
+import ./playing { has_piece, news, open_page, open_saved, start_game, steps, tone }
 
 test "a replay stops at the first move that isn't allowed" {
   saved = Saved { ..fresh, moves: [step("d2", "d3"), step("d6", "d1"), step("d6", "d5")] }
@@ -32,6 +32,15 @@ test "two tabs play separate games, and the last to change is kept" with test_ta
   expect news(second) == ["Crosses to move.", "Rings moved f2 to f3."]
   second.reload()
   expect news(second) == ["Rings to move.", "Crosses moved b6 to b5."]
+}
+
+test "a reload keeps a tab's game, though another tab has moved since" with test_tabs {
+  stale = open_saved(:vasarely, none, "d2-d3")
+  busy = open_page()
+  steps(busy, "d6-d5 b2-b3 b6-b5")
+  steps(stale, "f6-f5")
+  busy.reload()
+  expect news(busy) == ["Rings to move.", "Crosses moved b6 to b5."]
 }
 
 test "a tab whose game hasn't changed doesn't save over another's" with test_tabs {
