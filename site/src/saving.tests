@@ -1,4 +1,4 @@
-import test_tabs { becomes_true, wait }
+import test_tabs { becomes_true, css, wait }
 import ./helpers { spot, step }
 import ./playing { has_piece, news, open_page, open_saved, start_game, steps, tone }
 
@@ -41,6 +41,39 @@ test "a reload keeps a tab's game, though another tab has moved since" with test
   steps(stale, "f6-f5")
   busy.reload()
   expect news(busy) == ["Rings to move.", "Crosses moved b6 to b5."]
+}
+
+test "however two tabs' games come to differ, a reload changes neither" with test_tabs {
+  set_time_limit(240s)
+  first = open_saved(:vasarely, none, "d2-d3 d6-d5")
+  second = open_page()
+  match each("move", "new game", "nothing") {
+    "move" => steps(first, "b2-b3")
+    "new game" => start_game(first, "Drowsy", "Mach")
+    else => {}
+  }
+
+  if each(true, false) {
+    second.press("u")
+    steps(second, "f6-f5")
+  } else {
+    start_game(second, "A friend", "Klee")
+  }
+
+  for tab in [first, second] {
+    shown = tab.texts(css(".score, .news"))
+    tab.reload()
+    expect tab.texts(css(".score, .news")) == shown
+  }
+}
+
+test "a reload catches up with a tab that has carried the same game on" with test_tabs {
+  behind = open_saved(:vasarely, none, "d2-d3")
+  ahead = open_page()
+  steps(ahead, "d6-d5")
+  ahead.close()
+  behind.reload()
+  expect news(behind)[1] == "Crosses moved d6 to d5."
 }
 
 test "a tab whose game hasn't changed doesn't save over another's" with test_tabs {
