@@ -14,6 +14,23 @@ pub fn record(choices: Setup, played: Game) -> Saved {
   Saved { choices, moves: played.turns.map(turn => turn.move) }
 }
 
+// Chooses between a tab's own game and the latest that any tab has saved.
+pub fn to_resume(own: Saved, latest: Saved) -> Saved {
+  claim result == own or result == latest
+
+  // A reload never costs a tab a move that it had, or a setup that was chosen there.
+  claim own.moves.is_prefix_of(result.moves)
+  claim result.choices == (if own == fresh { latest.choices } else { own.choices })
+
+  // Nor does it leave the tab behind in a game that another has carried on.
+  claim if result.choices == latest.choices and result.moves.is_prefix_of(latest.moves) {
+    result == latest
+  }
+
+  is_carried_on = own.choices == latest.choices and latest.moves.starts_with(own.moves)
+  if own == fresh or is_carried_on { latest } else { own }
+}
+
 spec fn Saved.begins_with(self, played: Game) -> Bool {
   played.position_at(0) == rules.opening(@choices.floor)
     and played.turns.size <= @moves.size

@@ -21,7 +21,7 @@ test "a reload keeps the game, its floor, its history and the switches" with tes
   expect news(tab) == ["Crosses to move.", "Rings moved d2 to d3."]
 }
 
-test "two tabs play separate games, and the last to change is kept" with test_tabs {
+test "two tabs play separate games, and a third opens the last to change" with test_tabs {
   (first, second) = (open_page(), open_page())
   start_game(first, "A friend", "Mach")
   start_game(second, "A friend", "Klee")
@@ -31,7 +31,7 @@ test "two tabs play separate games, and the last to change is kept" with test_ta
   steps(first, "b6-b5")
   expect news(second) == ["Crosses to move.", "Rings moved f2 to f3."]
   second.reload()
-  expect news(second) == ["Rings to move.", "Crosses moved b6 to b5."]
+  expect news(open_page()) == ["Rings to move.", "Crosses moved b6 to b5."]
 }
 
 test "a reload keeps a tab's game, though another tab has moved since" with test_tabs {
@@ -86,8 +86,7 @@ test "a tab whose game hasn't changed doesn't save over another's" with test_tab
     for mode in ["Puzzles", "Game"] { idle.click(mode) }
   }
 
-  busy.reload()
-  expect news(busy) == ["Crosses to move.", "Rings moved b2 to b3."]
+  expect news(open_page()) == ["Crosses to move.", "Rings moved b2 to b3."]
 }
 
 test "the page still answers after a reload in its turn" with test_tabs {
@@ -106,14 +105,14 @@ test "a save that names a square on the rim, or no post at all, gives a new game
   expect news(tab)[1] == "Crosses moved the shadow."
 
   tab.store(:local, "game", each(text.replace("49", "0"), text.replace("30", "32")))
-  tab.reload()
-  expect news(tab)[0] == "Your move." and tab.is_disabled("Undo")
+  next = open_page()
+  expect news(next)[0] == "Your move." and next.is_disabled("Undo")
 }
 
 test "a save that can't be read gives a new game" with test_tabs {
   tab = open_page()
   steps(tab, "d2-d3")
   tab.store(:local, "game", "\{nonsense")
-  tab.reload()
-  expect news(tab)[0] == "Your move." and tab.is_disabled("Undo")
+  next = open_page()
+  expect news(next)[0] == "Your move." and next.is_disabled("Undo")
 }

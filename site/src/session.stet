@@ -14,13 +14,16 @@ import ./saving
 import ./setup { Setup }
 import ./words
 
-// It's read only when the page opens, so two tabs don't play in each other's games.
-live saved = storage.slot("game", saving.fresh)
+// These are used only when the page opens, so two tabs don't play in each other's games.
+live latest_game = storage.slot("game", saving.fresh)
+live own_game = storage.slot("own game", saving.fresh, area: :tab, shows_notice: false)
+live resumed = saving.to_resume(@own_game.value, @latest_game.value)
+
 live progress = storage.slot("solved", List<Puzzle>())
 pub live solved = @progress.value
 
-pub var choices = @saved.value.choices
-pub var current = @saved.value.replay()
+pub var choices = @resumed.choices
+pub var current = @resumed.replay()
 pub var pointer = Hand()
 pub var hint: Move? = none
 
@@ -125,10 +128,18 @@ fn forget_old_position() {
 
 fn save() {
   match @puzzle {
-    none => @saved.set(saving.record(@choices, @current))
+    none => {
+      @latest_game.set(saving.record(@choices, @current))
+      keep_in_tab()
+    }
     some(open) => if @is_solved and not @solved.has(open) { @progress.change(it => it.push(open)) }
   }
 }
+
+fn keep_in_tab() { @own_game.set(saving.record(@choices, @current)) }
+
+// Another tab may save over the game that this one opened with, before it has made a move.
+task keep_opening_game { keep_in_tab() }
 
 task reply {
   run while @is_pages_turn
