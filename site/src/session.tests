@@ -43,6 +43,13 @@ test "a hint looks as far ahead as Unblinking" {
   expect news(tab)[1] == "Try d6 to c5."
 }
 
+test "a hint is given after a move has been refused" {
+  tab = open_saved(:vasarely, none, deep_trap)
+  steps(tab, "d6-d3")
+  tab.click("Hint")
+  expect becomes_true(10s, () => news(tab)[1] == "Try d6 to c5.")
+}
+
 test "Undo takes back a move at any point in the page's reply, which then never comes" {
   tab = open_page()
   expect tab.is_disabled("Undo")
