@@ -43,11 +43,28 @@ test "a hint looks as far ahead as Unblinking" {
   expect news(tab)[1] == "Try d6 to c5."
 }
 
-test "a hint is given after a move has been refused" {
+test "the news answers the latest hint or refused move, whichever came before it" {
   tab = open_saved(:vasarely, none, deep_trap)
-  steps(tab, "d6-d3")
-  tab.click("Hint")
-  expect becomes_true(10s, () => news(tab)[1] == "Try d6 to c5.")
+
+  // Each of the three follows each of the others.
+  for attempt in ["hint", "step", "pillar", "step", "hint", "pillar", "hint"] {
+    answer = match attempt {
+      "step" => {
+        steps(tab, "d6-d3")
+        "A piece steps to an empty square, straight or diagonally forward."
+      }
+      "pillar" => {
+        drag(tab, foot(30), foot(31))
+        "You moved the pillar last turn, so move a piece."
+      }
+      else => {
+        tab.click("Hint")
+        "Try d6 to c5."
+      }
+    }
+
+    expect becomes_true(10s, () => news(tab)[1] == answer)
+  }
 }
 
 test "Undo takes back a move at any point in the page's reply, which then never comes" {
