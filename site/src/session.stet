@@ -159,8 +159,9 @@ task reply {
 }
 
 pub action find_hint() {
-  skip if running
+  restart if running
 
+  @complaint = none
   if @can_play { @hint = await think(@position, :unblinking) }
 }
 
