@@ -110,3 +110,12 @@ test "with strengths off, nothing gives away who would fall" {
   wait(600ms)
   expect tab.count(css(".effects")) == 0 and color(tab, spot("c5").shifted(-0.37, 0.0)).r < 128
 }
+
+test "with strengths off, a refused capture doesn't say how the two compare" {
+  tab = open_page()
+  for button in ["Show strengths", "Puzzles"] { tab.click(button) }
+  for weaker_or_equal in ["e2-e3", "c4-d4"] {
+    steps(tab, weaker_or_equal)
+    expect news(tab)[1] == "Only a stronger piece captures."
+  }
+}
