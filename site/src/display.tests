@@ -2,7 +2,9 @@ import test_tabs { BrowserTab, css, wait }
 import ./geometry { foot }
 import ./grid
 import ./helpers { spot }
-import ./playing { carry, color, has_piece, news, open_page, point_at, start_game, steps }
+import ./playing {
+  carry, color, has_piece, news, open_page, open_saved, point_at, start_game, steps,
+}
 import ./rules
 
 with test_tabs
@@ -117,5 +119,29 @@ test "with strengths off, a refused capture doesn't say how the two compare" {
   for weaker_or_equal in ["e2-e3", "c4-d4"] {
     steps(tab, weaker_or_equal)
     expect news(tab)[1] == "Only a stronger piece captures."
+  }
+}
+
+// A strength is written with its sign, and nothing else beside the board has one.
+fn writes_a_strength(tab: BrowserTab) -> Bool {
+  ["+", "−"].any(sign => tab.has_text(css("aside"), sign))
+}
+
+test "the switch decides whether any strength is written beside the board" {
+  set_time_limit(120s)
+  tab = open_saved(:adelson, none, "d2-d3 d6-c5 d3-d4")
+  for doing in ["point", "be refused", "take", "hold the pillar", "let it go"] {
+    match doing {
+      "point" => point_at(tab, spot("d4"))
+      "be refused" => steps(tab, "c5-d4")
+      "take" => steps(tab, "f6-f5 d4-c5")
+      "hold the pillar" => carry(tab, foot(28), foot(30))
+      else => tab.pointer_up()
+    }
+
+    expect writes_a_strength(tab)
+    tab.press("s")
+    expect not writes_a_strength(tab)
+    tab.press("s")
   }
 }
