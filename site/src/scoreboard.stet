@@ -27,16 +27,19 @@ fn headline() -> Text {
 }
 
 live detail = match session.current.turns.last() {
-  some(turn) => words.report(turn, session.is_against_page)
+  some(turn) => words.report(turn, session.is_against_page, display.shows_strengths)
   none => session.puzzle.map(puzzles.brief) else "Step a ring forward, or drag the green pillar."
 }
 
 // A pillar that's held out of bounds is complained of before it's let go.
-live complaint = if session.aim is some(:pillar(to)) and not session.position.can_move_pillar(to) {
-  some(words.refusal(session.position, :pillar(to)))
+live refused = if session.aim is some(:pillar(to)) and not session.position.can_move_pillar(to) {
+  session.aim
 } else {
-  session.complaint
+  session.refused
 }
+
+live complaint =
+  @refused.map(move => words.refusal(session.position, move, display.shows_strengths))
 
 pub view Status() {
   <div class="news" role="status">

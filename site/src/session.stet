@@ -12,7 +12,6 @@ import ./puzzles { Puzzle }
 import ./rules { Move, Position }
 import ./saving
 import ./setup { Setup }
-import ./words
 
 // These are used only when the page opens, so two tabs don't play in each other's games.
 live latest_game = storage.slot("game", saving.fresh)
@@ -31,8 +30,8 @@ pub var hint: Move? = none
 pub var puzzle: Puzzle? = none
 var set_aside: Game? = none
 
-// Why the latest try was refused.
-pub var complaint: Text? = none
+// The latest move that was tried, if the rules refused it.
+pub var refused: Move? = none
 
 // A pillar move that the page is showing before it makes it.
 var intent: Move? = none
@@ -91,11 +90,11 @@ pub fn hover(point: Point?) { @pointer.hover(point) }
 
 pub fn let_go() {
   @pointer.let_go()
-  @complaint = none
+  @refused = none
 }
 
 pub fn press(point: Point) {
-  @complaint = none
+  @refused = none
   if @can_play { @pointer.press_down(@position, point) } else { @pointer.hover(point) }
 }
 
@@ -105,7 +104,7 @@ pub fn release(point: Point) {
 
 fn play(move: Move) {
   if not @current.play(move) {
-    @complaint = words.refusal(@position, move)
+    @refused = move
     return
   }
 
@@ -120,7 +119,7 @@ fn after_change() {
 
 fn forget_old_position() {
   @pointer = Hand()
-  @complaint = none
+  @refused = none
   find_hint.stop()
   @hint = none
   @intent = none
@@ -161,7 +160,7 @@ task reply {
 pub action find_hint() {
   restart if running
 
-  @complaint = none
+  @refused = none
   if @can_play { @hint = await think(@position, :unblinking) }
 }
 

@@ -6,6 +6,7 @@ import ./helpers { deep_trap, spot }
 import ./playing {
   carry, color, drag, has_piece, news, open_page, open_saved, piece_gray, start_game, steps,
 }
+import ./words
 
 with test_tabs
 

@@ -22,10 +22,11 @@ pub fn score(captures: Int) -> Text {
   "{captures} of {rules.captures_to_win} captures"
 }
 
-pub fn report(turn: Turn, is_against_page: Bool) -> Text {
+pub fn report(turn: Turn, is_against_page: Bool, shows_strengths: Bool) -> Text {
   mover = turn.before.turn
   deed = match turn.move {
     :step(from, to) if turn.captures(mover) == 0 => "moved {name(from)} to {name(to)}"
+    :step(from, to) if not shows_strengths => "took {name(to)} with {name(from)}"
     :step(from, to) => "took {name(to)} with {name(from)}, {duel(turn.before.board, from, to)}"
     :pillar(to) => shadow_report(recheck.effects(turn.before.board, to), mover)
   }
@@ -61,13 +62,14 @@ pub fn advice(move: Move) -> Text {
 }
 
 // Why the rules don't allow a move.
-pub fn refusal(position: Position, move: Move) -> Text {
+pub fn refusal(position: Position, move: Move, shows_strengths: Bool) -> Text {
   :step(from, to) = move else return pillar_refusal(position)
   board = position.board
   if not board.are_enemies(from, to) or not grid.touches(from, to) {
     return "A piece steps to an empty square, straight or diagonally forward."
   }
 
+  if not shows_strengths { return "Only a stronger piece captures." }
   is_tie = board.light.strength(from) == board.light.strength(to)
   rule = if is_tie { "Equal strengths never capture" } else { "Only a stronger piece captures" }
   "{rule}: it's {duel(board, from, to)}."

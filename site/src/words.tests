@@ -2,7 +2,7 @@ import ./helpers { board_with, step }
 
 fn told(board: Board, move: Move) -> Text {
   before = Position { board }
-  report(Turn { before, move, after: before.after(move) }, true)
+  report(Turn { before, move, after: before.after(move) }, true, true)
 }
 
 expect [signed(3), signed(0), signed(-12)] == ["+3", "0", "−12"]
@@ -24,11 +24,11 @@ test "a report says who took what" {
 
 test "a refusal gives the rule that was broken" {
   position = Position { board: board_with("c4 c3", "d4") }
-  expect refusal(position, step("c4", "d4"))
+  expect refusal(position, step("c4", "d4"), true)
     == "Equal strengths never capture: it's +24 against +24."
-  expect refusal(position, step("c3", "d4"))
+  expect refusal(position, step("c3", "d4"), true)
     == "Only a stronger piece captures: it's +9 against +24."
-  expect refusal(position, step("c3", "c2")).starts_with("A piece steps")
+  expect refusal(position, step("c3", "c2"), true).starts_with("A piece steps")
 }
 
 test "a verdict names the winner and the way" {
