@@ -1,4 +1,5 @@
 // Lighter by Comparison: a capture game in which every piece is the same gray.
+import ./chimes { Speaker, WebAudio }
 import ./commands
 import ./controls { Buttons, StripButton, Switches }
 import ./help { Help }
@@ -8,6 +9,8 @@ import ./new_game { NewGame }
 import ./scoreboard { Ending }
 import ./session
 import ./stage { Stage }
+
+with Speaker = WebAudio {}
 
 view Page() {
   <main class="dark" on.keydown={commands.key_down(event)} on.keyup={commands.key_up(event)}>

@@ -2,9 +2,21 @@
 import browser
 import ./game { Turn }
 
+pub port Speaker {
+  sound(tune: [Int])
+}
+
+pub data WebAudio {}
+
+pub WebAudio is Speaker {
+  fn sound(self, tune: [Int]) { ring_all(tune) }
+}
+
 var audio: AudioContext? = none
 
-pub fn play(turn: Turn) {
+pub fn play(turn: Turn) { Speaker.sound(notes(turn)) }
+
+fn ring_all(tune: [Int]) {
   // A browser allows sound only once the person has done something.
   if @audio is none
       and window.supports("AudioContext")
@@ -13,7 +25,7 @@ pub fn play(turn: Turn) {
   }
 
   context = @audio else return
-  for index, note in notes(turn) {
+  for index, note in tune {
     ring(context, note, context.current_time + 0.11 * F64(index))
   }
 }
