@@ -103,6 +103,9 @@ pub fn release(point: Point) {
 }
 
 fn play(move: Move) {
+  // A browser's sound can panic, and a panic here would undo the move.
+  claim never uses chimes.Speaker
+
   if not @current.play(move) {
     @refused = move
     return
