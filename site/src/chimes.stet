@@ -13,15 +13,24 @@ pub WebAudio is Speaker {
 }
 
 var audio: AudioContext? = none
+var unheard: Turn? = none
 
-pub fn play(turn: Turn) { Speaker.sound(notes(turn)) }
+pub fn play(turn: Turn) { @unheard = turn }
+
+task sound_turns {
+  restart on @unheard
+
+  if @unheard.take() is some(turn) { Speaker.sound(notes(turn)) }
+}
 
 fn ring_all(tune: [Int]) {
-  // A browser allows sound only once the person has done something.
+  // A browser allows sound only once the person has done something. If it can't say whether they
+  // have, or won't make a context, the game is silent.
   if @audio is none
       and window.supports("AudioContext")
+      and navigator.supports("userActivation")
       and navigator.user_activation.has_been_active {
-    @audio = AudioContext()
+    @audio = AudioContext() catch _ { return }
   }
 
   context = @audio else return

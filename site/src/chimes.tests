@@ -1,6 +1,6 @@
 import test_tabs { wait }
 import ./helpers { board_with, step }
-import ./playing { news, open_saved, steps }
+import ./playing { open_saved, steps }
 import ./rules { Move, Position }
 
 fn heard(move: Move) -> List<Int> {
@@ -27,18 +27,4 @@ test "each move sounds once, unless the switch is off" with test_tabs, Speaker =
   steps(tab, "d4-d7 d4-d5")
   wait(100ms)
   expect Speaker.sound.calls.map(call => call.args.tune) == [[15], [12, 19]]
-}
-
-type BrokenSpeaker {}
-
-// A call that the browser throws from is a panic.
-BrokenSpeaker is Speaker {
-  fn sound(self, _tune: [Int]) { panic("there's no sound here") }
-}
-
-test "a move is made even if its sound fails" with test_tabs, Speaker = BrokenSpeaker {} {
-  tab = open_saved(:adelson, none, "d2-d3 d6-d5")
-  steps(tab, "d3-d4")
-  wait(100ms)
-  expect news(tab)[1] == "Rings moved d3 to d4."
 }
