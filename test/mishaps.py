@@ -1,0 +1,87 @@
+#!/usr/bin/env python3
+"""Tries the built page in a Chromium that lets it down, in ways that a page test can't arrange."""
+import functools, http.server, itertools, json, os, shutil, subprocess, tempfile, threading, time
+import unittest
+
+CHROMIUM = os.environ.get("CHROME") or os.environ.get("CHROME_PATH") or shutil.which("chromium")
+
+# This is what a page sees after the browser has taken its canvas's memory away.
+LOSE_CANVAS = """
+    board.dispatchEvent(new Event("contextlost"));
+    board.getContext("2d").reset();
+    board.dispatchEvent(new Event("contextrestored"));
+"""
+IS_DRAWN = """
+    !window.isOld
+        && window.board?.getContext("2d").getImageData(board.width / 2, 99, 1, 1).data[3] == 255
+"""
+
+
+class QuietHandler(http.server.SimpleHTTPRequestHandler):
+    def log_message(self, *_):
+        pass
+
+
+class PageTest(unittest.TestCase):
+    """Gives each test a browser of its own, and drives it by the DevTools protocol."""
+
+    def setUp(self):
+        profile = tempfile.TemporaryDirectory(ignore_cleanup_errors=True)
+        self.addCleanup(profile.cleanup)
+        flags = ["--headless", "--disable-gpu", "--remote-debugging-pipe"]
+        if os.geteuid() == 0:
+            flags.append("--no-sandbox")  # Chromium needs this to run as root.
+
+        # Chromium reads the protocol from descriptor 3, and writes it to 4.
+        self.browser = subprocess.Popen(
+            ["sh", "-c", 'exec "$@" 3<&0 4>&1 >/dev/null 2>&1', "sh", CHROMIUM, *flags,
+             f"--user-data-dir={profile.name}"],
+            stdin=subprocess.PIPE, stdout=subprocess.PIPE)
+        self.addCleanup(self.browser.communicate)
+        self.ids = itertools.count(1)
+        self.session = {}
+        tab = self.call("Target.createTarget", url="about:blank")
+        self.session = self.call("Target.attachToTarget", flatten=True, **tab)
+        self.call("Page.enable")
+
+    def call(self, method, **params):
+        request = {"id": next(self.ids), "method": method, "params": params, **self.session}
+        self.browser.stdin.write(json.dumps(request).encode() + b"\0")
+        self.browser.stdin.flush()
+        while True:
+            reply = json.loads(bytes(iter(lambda: self.browser.stdout.read(1)[0], 0)))
+            if reply.get("id") == request["id"]:
+                self.assertNotIn("error", reply)
+                return reply["result"]
+
+    def evaluate(self, script):
+        return self.call("Runtime.evaluate", expression=script)["result"].get("value")
+
+    def expect_soon(self, condition, otherwise):
+        deadline = time.monotonic() + 20
+        while not condition():
+            if time.monotonic() > deadline:
+                self.fail(otherwise)
+            time.sleep(0.05)
+
+    def load(self):
+        self.evaluate("window.isOld = true")
+        self.call("Page.navigate", url=os.environ["URL"])
+        self.expect_soon(lambda: self.evaluate(IS_DRAWN), "the board was never drawn")
+
+    def picture(self):
+        return self.evaluate("board.toDataURL()")
+
+
+class Canvas(PageTest):
+    def test_the_board_comes_back_after_the_canvas_is_lost(self):
+        self.load()
+        self.evaluate(LOSE_CANVAS)
+        self.expect_soon(lambda: self.evaluate(IS_DRAWN), "the board stayed blank")
+
+
+if __name__ == "__main__":
+    handler = functools.partial(QuietHandler, directory=os.environ["SITE"])
+    server = http.server.ThreadingHTTPServer(("127.0.0.1", int(os.environ["PORT"])), handler)
+    threading.Thread(target=server.serve_forever, daemon=True).start()
+    unittest.main()
