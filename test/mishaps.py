@@ -12,8 +12,8 @@ LOSE_CANVAS = """
     board.dispatchEvent(new Event("contextrestored"));
 """
 IS_DRAWN = """
-    !window.isOld
-        && window.board?.getContext("2d").getImageData(board.width / 2, 99, 1, 1).data[3] == 255
+    !window.isOld && window.board?.getContext("2d")
+        .getImageData(board.width / 2, board.height / 2, 1, 1).data[3] == 255
 """
 
 
@@ -74,10 +74,29 @@ class PageTest(unittest.TestCase):
 
 
 class Canvas(PageTest):
-    def test_the_board_comes_back_after_the_canvas_is_lost(self):
-        self.load()
-        self.evaluate(LOSE_CANVAS)
-        self.expect_soon(lambda: self.evaluate(IS_DRAWN), "the board stayed blank")
+    def set_screen(self, width, pixel_ratio):
+        self.call("Emulation.setDeviceMetricsOverride",
+                  width=width, height=2000, deviceScaleFactor=pixel_ratio, mobile=False)
+
+    def test_whatever_befalls_the_canvas_it_shows_what_a_fresh_page_would(self):
+        # No ratio is 1, where Chromium hints a font, and keeps it so on the next screen.
+        mishaps = {
+            "lost": lambda: self.evaluate(LOSE_CANVAS),
+            "resized": lambda: self.set_screen(500, 2),
+            "zoomed": lambda: self.set_screen(300, 4),
+            "moved to a sharper screen": lambda: self.set_screen(600, 3),
+        }
+        for name, mishap in mishaps.items():
+            with self.subTest(name):
+                self.set_screen(600, 2)
+                mishap()
+                self.load()
+                fresh = self.picture()
+
+                self.set_screen(600, 2)
+                self.load()
+                mishap()
+                self.expect_soon(lambda: self.picture() == fresh, "the canvas is out of date")
 
 
 if __name__ == "__main__":
