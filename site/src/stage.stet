@@ -13,6 +13,9 @@ import ./words
 // The tile that the arrow keys are on, while they and not the pointer are in use.
 var cursor: Tile? = none
 
+// How often the browser has handed the canvas back empty, as it does when its GPU restarts.
+var wipes = 0
+
 live all_cues = Cues {
   ..cues.for_hand(session.position, session.pointer, session.aim),
   inspected: session.inspected,
@@ -114,14 +117,25 @@ fn point_of(event: PointerEvent) -> Point {
   Point { x: event.x * scale - margin, y: event.y * scale - margin }
 }
 
+// All that decides what's on the canvas, which is painted only when this changes.
+data Picture { scene: Scene, cues: Cues, pixels: Int, pixel_ratio: F64, wipes: Int }
+
 fn animate(canvas: HTMLCanvasElement) {
   pen = canvas.get_context("2d") else return
+  canvas.on_contextrestored(_ => @wipes += 1)
   var scene = Scene(session.shown_board)
-  var drawn: (Scene, Cues, Int)? = none
+  var drawn: Picture? = none
   var last_frame = await Window.next_frame()
   loop {
     pixels = fit_to_screen(canvas)
-    picture = (copy scene, @shown_cues, pixels)
+    picture = Picture {
+      scene: copy scene,
+      cues: @shown_cues,
+      pixels,
+      pixel_ratio: window.device_pixel_ratio,
+      wipes: @wipes,
+    }
+
     if drawn != picture {
       paint.draw(pen, F64(pixels), scene, @shown_cues)
       drawn = picture
