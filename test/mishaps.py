@@ -11,6 +11,7 @@ LOSE_CANVAS = """
     board.getContext("2d").reset();
     board.dispatchEvent(new Event("contextrestored"));
 """
+COUNT_NOTES = "window.notes = 0; OscillatorNode.prototype.stop = () => { notes += 1 };"
 IS_DRAWN = """
     !window.isOld && window.board?.getContext("2d")
         .getImageData(board.width / 2, board.height / 2, 1, 1).data[3] == 255
@@ -97,6 +98,30 @@ class Canvas(PageTest):
                 self.load()
                 mishap()
                 self.expect_soon(lambda: self.picture() == fresh, "the canvas is out of date")
+
+
+class Sound(PageTest):
+    def notes_for_a_move(self, fault):
+        self.call("Page.addScriptToEvaluateOnNewDocument", source=COUNT_NOTES + fault)
+        self.load()
+        self.evaluate("board.focus()")
+        for key in ["ArrowUp", "Enter", "ArrowUp", "Enter"]:
+            for kind in ["keyDown", "keyUp"]:
+                self.call("Input.dispatchKeyEvent", type=kind, key=key)
+
+        shown = lambda: self.evaluate("document.body.innerText")
+        self.expect_soon(lambda: "The page moved" in shown(), "the game didn't go on")
+        self.assertNotIn("Something went wrong", shown())
+        return self.evaluate("notes")
+
+    def test_notes_reach_the_browser(self):
+        self.assertGreaterEqual(self.notes_for_a_move(""), 2)
+
+    def test_the_game_goes_on_without_user_activation(self):
+        self.assertEqual(self.notes_for_a_move("delete Navigator.prototype.userActivation"), 0)
+
+    def test_the_game_goes_on_if_sound_is_refused(self):
+        self.assertEqual(self.notes_for_a_move("AudioContext = function () { throw Error() }"), 0)
 
 
 if __name__ == "__main__":
