@@ -21,6 +21,7 @@ pub data Board { light: Light, pieces: [Side?; grid.tile_count] = [none; grid.ti
 // The squares that have a piece on them, in reading order.
 pub fn Board.occupied(self) -> List<Square> {
   claim every square: Square { result.has(square) == (@pieces[square] is not none) }
+  claim every i in 1..result.size { result[i - 1] < result[i] }
   claim result.size <= grid.tile_count
 
   var found = List<Square>()

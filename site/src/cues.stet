@@ -63,6 +63,16 @@ pub fn arrow(position: Position, move: Move) -> Arrow {
 }
 
 fn ambush_strikes(position: Position, aim: Move?) -> List<Arrow> {
+  // What's shown before the pillar is let go is what happens when it is.
+  claim if aim is some(:pillar(to)) and position.allows(:pillar(to)) {
+    every square: Square {
+      result.any(strike => strike.to == square)
+        == (position.after(:pillar(to)).board.pieces[square] != position.board.pieces[square])
+    }
+  } else {
+    result.is_empty()
+  }
+
   some(:pillar(post)) = aim else return []
   if not position.can_move_pillar(post) { return [] }
   relit = position.board.relit(post)

@@ -31,6 +31,7 @@ pub spec fn Game.position_at(self, count: Int) -> Position {
 }
 
 pub fn Game.play(edit self, move: Move) -> Bool {
+  claim never panics
   claim result == (old @position.outcome() is none and old @position.allows(move))
   claim if result { @position == old @position.after(move) } else { identical(self, old self) }
   claim if result {
@@ -47,6 +48,7 @@ pub fn Game.play(edit self, move: Move) -> Bool {
 // Takes back a side's latest move, and any reply to it.
 pub fn Game.take_back(edit self, side: Side) {
   spec earlier = old @turns
+  claim never panics
   claim @turns.is_prefix_of(earlier) and @position == (old self).position_at(@turns.size)
   claim (@turns.size == earlier.size) == every turn in earlier { turn.before.turn != side }
   claim every i in @turns.size..earlier.size {

@@ -12,6 +12,7 @@ pub data Light { floor: Floor, pillar: Post }
 pub fn Light.tone(self, tile: Tile) -> Tone {
   // A piece would vanish on a tile of its own tone.
   claim result != piece_tone
+  claim if shadow.covers(@pillar, tile) { 1 <= result <= 4 } else { result == @floor.paint(tile) }
 
   @floor.paint(tile) - (if shadow.covers(@pillar, tile) { shadow_depth } else { 0 })
 }
@@ -30,4 +31,11 @@ pub proof fn dark_company_strengthens(before: Light, after: Light, square: Squar
   require every tile in grid.around(square) { after.tone(tile) <= before.tone(tile) }
   require any tile in grid.around(square) { after.tone(tile) < before.tone(tile) }
   claim after.strength(square) > before.strength(square)
+}
+
+// Wherever the pillar stands, a piece gains exactly five for each tile around it that's shaded.
+pub proof fn each_shaded_tile_adds_five(light: Light, square: Square) {
+  spec in_full_light = 40 - grid.around(square).sum(tile => light.floor.paint(tile))
+  spec shaded = grid.around(square).count(tile => shadow.covers(light.pillar, tile))
+  claim light.strength(square) == in_full_light + 5 * shaded
 }

@@ -38,6 +38,9 @@ pub fn choose(position: Position, level: Level, seed: Int) -> Move? {
     result is some(chosen) and wins_at_once(position, chosen)
   }
 
+  // It moves the shadow only to a post that it has rechecked, on this very board.
+  claim if result is some(:pillar(to)) { recheck.effects(position.board, to) returned _ }
+
   var rng = random.new(seed)
   var best: Move? = none
   var best_score = -unbounded

@@ -22,6 +22,9 @@ pub fn effects(board: Board, pillar: Post) -> List<Effect> {
       and effect.falls == (board.relit(pillar).after_ambush().pieces[effect.square] is none)
   }
 
+  // No piece is listed twice, which would double its weight with the opponent.
+  claim every i in 1..result.size { result[i - 1].square < result[i].square }
+
   claim result.size <= grid.tile_count
   claim every effect in result { -40 <= effect.after - effect.before <= 40 }
 

@@ -38,6 +38,7 @@ spec fn Saved.begins_with(self, played: Game) -> Bool {
 }
 
 pub fn Saved.replay(self) -> Game {
+  claim never panics
   claim @begins_with(result)
 
   // It stops short only at a move that can't be played.

@@ -43,3 +43,15 @@ pub fn covers(post: Post, tile: Tile) -> Bool {
   spill = 4 * aside - ahead
   ahead > 0 and (spill <= 0 or spill * spill <= 4 * (aim_x * aim_x + aim_y * aim_y))
 }
+
+// The posts go once round the rim, a tile at a time, so the pillar's reach is counted in tiles.
+pub proof fn posts_follow_the_rim(post: Post, other: Post) {
+  spec here = tile_of(post)
+  spec next = tile_of((post + 1) % post_count)
+  claim (column(here) - column(next)).abs() + (row(here) - row(next)).abs() == 1
+  claim (tile_of(other) == here) == (other == post)
+}
+
+pub proof fn falls_across_the_middle(post: Post) {
+  claim covers(post, tile_at(4, 4)) and not covers(post, tile_of(post))
+}
