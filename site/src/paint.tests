@@ -1,7 +1,7 @@
 import test_tabs { BrowserTab, css, wait }
 import ./geometry { foot }
 import ./helpers { spot }
-import ./playing { carry, color, drag, has_piece, open_page, open_saved, piece_gray }
+import ./playing { carry, color, drag, has_piece, open_page, open_saved, piece_gray, point_at }
 
 with test_tabs
 
@@ -57,6 +57,24 @@ test "pieces keep their gray under a moving shadow, in the hand, and as the floo
   expect stays_gray(tab, watched)
   tab.key_up("b")
   expect stays_gray(tab, watched)
+}
+
+test "a piece is gray all over as it's carried across a figure, a target, a mark and the pillar" {
+  set_time_limit(120s)
+  tab = open_saved(:adelson, none, "d2-d3 d6-c5 d3-d4 b6-b5")
+  carry(tab, spot("d4"), spot("e4"))
+  (figure, target, strike) =
+    (spot("f2").shifted(0.3, 0.5), spot("e5").shifted(0.2, 0.0), spot("c5").shifted(0.4, -0.4))
+  for over in [figure, target, strike, foot(28)] {
+    point_at(tab, over)
+    wait(200ms)
+    for radius in [0.15, 0.27] {
+      for eighth in 0..8 {
+        angle = math.tau * F64(eighth) / 8.0
+        expect color(tab, over.shifted(radius * angle.cos(), radius * angle.sin())) == piece_gray
+      }
+    }
+  }
 }
 
 test "the pieces beside the board are that gray too" {
