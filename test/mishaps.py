@@ -67,7 +67,7 @@ class PageTest(unittest.TestCase):
 
     def load(self):
         self.evaluate("window.isOld = true")
-        self.call("Page.navigate", url=os.environ["URL"])
+        self.call("Page.navigate", url=f"http://127.0.0.1:{server.server_port}/")
         self.expect_soon(lambda: self.evaluate(IS_DRAWN), "the board was never drawn")
 
     def picture(self):
@@ -126,6 +126,6 @@ class Sound(PageTest):
 
 if __name__ == "__main__":
     handler = functools.partial(QuietHandler, directory=os.environ["SITE"])
-    server = http.server.ThreadingHTTPServer(("127.0.0.1", int(os.environ["PORT"])), handler)
+    server = http.server.ThreadingHTTPServer(("127.0.0.1", 0), handler)
     threading.Thread(target=server.serve_forever, daemon=True).start()
     unittest.main()
