@@ -24,5 +24,8 @@ pub fn moves_in(text: Str) -> List<Move> {
   })
 }
 
+// With these moves on Vasarely, the rings win by reaching the far row.
+pub const won_game = "d2-d3 d6-c5 d3-d4 d7-c6 d4-d5 b6-a5 d5-d6 a5-a4 d6-d7"
+
 // After these moves on Vasarely, every reply but one lets the rings win in two.
 pub const deep_trap = "b2-c3 d6-c5 d1-c2 d7-d6 c3-c4 b6-b5 29 30 c4-b5"
