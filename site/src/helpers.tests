@@ -18,7 +18,7 @@ pub fn spot(name: Str) -> Point { geometry.center(at(name)) }
 
 // Reads a game such as "d2-d3 30", in which a number is a post for the pillar.
 pub fn moves_in(text: Str) -> List<Move> {
-  text.split(' ').list().map(word => match word.to_int() {
+  text.words().list().map(word => match word.to_int() {
     some(post) => Move.pillar(post)
     none => step(word[..2], word[3..])
   })

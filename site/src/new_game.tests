@@ -1,5 +1,5 @@
 import test_tabs { wait }
-import ./helpers { spot, won_game }
+import ./helpers { deep_trap, spot, won_game }
 import ./playing { has_piece, news, open_saved, steps }
 
 with test_tabs
@@ -44,4 +44,60 @@ test "a game that's been won has no warning, until its last move is undone" {
   expect not tab.is_visible(warning)
   for button in ["Cancel", "Undo", "New game"] { tab.click(button) }
   expect tab.is_visible(warning)
+}
+
+test "whatever is on screen, the dialog warns and Enter cancels just if the game is unfinished" {
+  set_time_limit(120s)
+  (moves, is_unfinished) = each(("", false), ("30", true), (deep_trap, true), (won_game, false))
+  tab = open_saved(:vasarely, none, moves)
+  saved = tab.stored(:local, "game")
+  for screen in ["game", "puzzle", "solved", "failed", "game", "puzzle", "half done"] {
+    match screen {
+      "game" => tab.click("Game")
+      "puzzle" => tab.click("Puzzles")
+      "solved" => steps(tab, "c4-b5")
+      "failed" => {
+        tab.click("The ambush")
+        steps(tab, "c3-c4")
+      }
+      else => {
+        tab.click("Lying in wait")
+        steps(tab, "g4-f5")
+      }
+    }
+
+    for is_by_key in [true, false] {
+      if is_by_key { tab.press("n") } else { tab.click("New game") }
+      expect tab.is_visible(warning) == is_unfinished
+      expect tab.is_focused(if is_unfinished { "Cancel" } else { "Start" })
+      tab.press("escape")
+    }
+  }
+
+  for key in ["n", "enter"] { tab.press(key) }
+  expect not tab.is_visible("Start")
+  if is_unfinished {
+    expect tab.stored(:local, "game") == saved
+  } else {
+    expect news(tab) == ["Rings to move.", "Step a ring forward, or drag the green pillar."]
+  }
+}
+
+test "the warning stays while the setup is chosen, and goes when every move is undone" {
+  tab = open_saved(:vasarely, none, "d2-d3")
+  for button in ["New game", "Drowsy", "Klee"] {
+    tab.click(button)
+    expect tab.is_visible(warning)
+  }
+
+  for button in ["Cancel", "Undo", "New game"] { tab.click(button) }
+  expect not tab.is_visible(warning)
+}
+
+test "if the page wins behind the dialog, the warning goes and the focus stays put" {
+  tab = open_saved(:vasarely, :drowsy, "g1-g2 d6-d5 d2-c3 d5-d4 d1-c2 d4-d3 b2-a3 d3-d2 a3-a4")
+  tab.press("n")
+  expect tab.is_visible(warning)
+  wait(3s)
+  expect not tab.is_visible(warning) and tab.is_focused("Cancel")
 }
