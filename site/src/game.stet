@@ -25,6 +25,8 @@ pub fn Game.new(start: Position) -> Game {
   Game { position: start }
 }
 
+pub fn Game.is_unfinished(self) -> Bool { not @turns.is_empty() and @position.outcome() is none }
+
 // The position after this many of the game's turns.
 pub spec fn Game.position_at(self, count: Int) -> Position {
   if 0 <= count < @turns.size { @turns[count].before } else { @position }

@@ -9,12 +9,15 @@ import ./session
 pub view NewGame(on.close) {
   var draft = session.choices
 
+  // This is settled as the dialog opens, so the focus won't jump if the page's reply ends the game.
+  var opens_on_cancel = session.is_game_unfinished
+
   fn begin() {
     session.start(@draft)
     on.close()
   }
 
-  <dialog.Dialog aria-label="Set up a game" on.close={on.close()}>
+  <dialog.Dialog aria-label="Set up a game" aria-describedby="ends-game" on.close={on.close()}>
     <form on.submit={begin()}>
       <h2>"Set up a game"</h2>
       <fieldset>
@@ -56,9 +59,12 @@ pub view NewGame(on.close) {
         </div>
         <small>{@draft.floor.description}</small>
       </fieldset>
+      if session.is_game_unfinished {
+        <p id="ends-game" class="warning">"Starting ends the game in progress."</p>
+      }
       <footer>
-        <button type="button" on.click={on.close()}>"Cancel"</button>
-        <button class="primary" autofocus>"Start"</button>
+        <button type="button" autofocus={@opens_on_cancel} on.click={on.close()}>"Cancel"</button>
+        <button class="primary" autofocus={not @opens_on_cancel}>"Start"</button>
       </footer>
     </form>
   </dialog.Dialog>

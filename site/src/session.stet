@@ -41,6 +41,7 @@ pub live outcome = @position.outcome()
 pub live moves_left = @puzzle.map(open => open.moves - @current.turns.size.ceil_div(2))
 pub live is_over = @outcome is not none or @moves_left == 0
 pub live is_solved = @puzzle is not none and @outcome is some(:won(:rings, _))
+pub live is_game_unfinished = (@set_aside else @current).is_unfinished()
 
 live page_level = if @puzzle is none { @choices.level } else { some(Level.unblinking) }
 pub live is_against_page = @page_level is not none
