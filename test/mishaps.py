@@ -124,6 +124,57 @@ class Sound(PageTest):
         self.assertEqual(self.notes_for_a_move("AudioContext = function () { throw Error() }"), 0)
 
 
+class Keyboards(PageTest):
+    """A page test's keyboard is always an American one."""
+
+    ALT, CTRL, META, SHIFT = 1, 2, 4, 8
+
+    def setUp(self):
+        super().setUp()
+        self.load()
+        self.press("n", "KeyN")
+        for label in ["A friend", "Start"]:
+            self.evaluate(f"[...document.querySelectorAll('button')]"
+                          f".find(button => button.innerText == '{label}').click()")
+
+        # This plays d2-d3 d6-d5.
+        self.evaluate("board.focus()")
+        for key in "Up Enter Up Enter Up Up Up Enter Down Enter".split():
+            name = key if key == "Enter" else f"Arrow{key}"
+            self.press(name, name)
+        self.expect_shown("Crosses moved d6 to d5.")
+        self.evaluate("addEventListener('keydown', event => { window.pressed = event }, true)")
+
+    def press(self, key, code, modifiers=0, repeats=0):
+        send = functools.partial(
+            self.call, "Input.dispatchKeyEvent", key=key, code=code, modifiers=modifiers)
+        for count in range(1 + repeats):
+            send(type="keyDown", autoRepeat=count > 0)
+        send(type="keyUp")
+        self.call("Runtime.evaluate", expression="new Promise(requestAnimationFrame)",
+                  awaitPromise=True)
+
+    def expect_shown(self, text):
+        self.expect_soon(lambda: text in self.evaluate("document.body.innerText"),
+                         f"the page doesn't say {text!r}")
+
+    def test_in_russian_the_key_in_the_place_of_u_takes_back_one_move(self):
+        self.press("г", "KeyU", repeats=3)
+        self.expect_shown("Rings moved d2 to d3.")
+
+    def test_in_russian_the_browser_keeps_its_shortcuts(self):
+        for modifier in [self.CTRL, self.META, self.ALT, self.CTRL | self.SHIFT]:
+            self.press("г", "KeyU", modifier)
+            self.assertIs(self.evaluate("pressed.defaultPrevented"), False)
+            self.expect_shown("Crosses moved d6 to d5.")
+
+    def test_dvorak_goes_by_the_letter(self):
+        self.press("g", "KeyU")
+        self.expect_shown("Crosses moved d6 to d5.")
+        self.press("u", "KeyF")
+        self.expect_shown("Rings moved d2 to d3.")
+
+
 if __name__ == "__main__":
     handler = functools.partial(QuietHandler, directory=os.environ["SITE"])
     server = http.server.ThreadingHTTPServer(("127.0.0.1", 0), handler)
