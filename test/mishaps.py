@@ -129,8 +129,29 @@ class Keyboards(PageTest):
 
     ALT, CTRL, META, SHIFT = 1, 2, 4, 8
 
+    # What each keyboard types in these places.
+    PLACES = "QWERTYUIOPASDFGHJKLZXCVBNM"
+    LATIN = {
+        "American": "qwertyuiopasdfghjklzxcvbnm",
+        "Dvorak": "',.pyfgcrlaoeuidhtn;qjkxbm",
+        "Turkish F": "fgğıodrnhpuieaütkmljövcçzs",
+        "Bépo": "bépoè^vdljauie,ctsràyx.k’q",
+        "Polish, with AltGr down": "πœę©ß←↓→óþąśðæŋ’ə…łżźć„”ńµ",
+    }
+    OTHER = {
+        "Russian": "йцукенгшщзфывапролдячсмить",
+        "Russian, with Caps Lock on": "ЙЦУКЕНГШЩЗФЫВАПРОЛДЯЧСМИТЬ",
+        "Greek": ";ςερτυθιοπασδφγηξκλζχψωβνμ",
+        "Hebrew": "/'קראטוןםפשדגכעיחלךזסבהנמצ",
+        "Korean": "ㅂㅈㄷㄱㅅㅛㅕㅑㅐㅔㅁㄴㅇㄹㅎㅗㅓㅏㅣㅋㅌㅊㅍㅠㅜㅡ",
+        "Thai": "ๆไำพะัีรนยฟหกดเ้่าสผปแอิืท",  # Three of the four are marks, and not letters.
+    }
+
     def setUp(self):
         super().setUp()
+        self.play_two_moves()
+
+    def play_two_moves(self):
         self.load()
         self.press("n", "KeyN")
         for label in ["A friend", "Start"]:
@@ -173,6 +194,26 @@ class Keyboards(PageTest):
         self.expect_shown("Crosses moved d6 to d5.")
         self.press("u", "KeyF")
         self.expect_shown("Rings moved d2 to d3.")
+
+    def test_each_keyboard_runs_a_shortcut_once_and_from_just_the_right_key(self):
+        answers = {"S": "Judge it by eye.", "H": "Try ", "U": "Rings moved d2", "N": "Set up"}
+        for name, keys in (self.LATIN | self.OTHER).items():
+            with self.subTest(name):
+                self.evaluate("localStorage.clear()")
+                self.play_two_moves()
+                shortcuts = {}
+                for key, place in zip(keys, self.PLACES, strict=True):
+                    letter = key.upper() if name in self.LATIN else place
+                    if letter in answers:
+                        shortcuts[letter] = (key, f"Key{place}")
+                    else:
+                        self.press(key, f"Key{place}")
+                        self.assertIs(self.evaluate("pressed.defaultPrevented"), False, key)
+
+                for letter, answer in answers.items():
+                    if letter in shortcuts:
+                        self.press(*shortcuts[letter], repeats=1)
+                        self.expect_shown(answer)
 
 
 if __name__ == "__main__":
