@@ -1,4 +1,5 @@
 // The page's shortcuts, and the dialogs that they open.
+import unicode
 import widgets/shortcuts { Command }
 import ./display
 import ./session
@@ -38,10 +39,17 @@ pub fn close() { @popup = none }
 
 pub fn key_down(event: KeyEvent) {
   if is_strip_key(event) and not (event.ctrl or event.meta) { display.hold(:key(event.code)) }
-  if @listener.press(event, @all) is some(action) and not event.repeat { run(action) }
+  if @listener.press(in_latin(event), @all) is some(action) and not event.repeat { run(action) }
 }
 
 pub fn key_up(event: KeyEvent) { display.release(:key(event.code)) }
+
+// A key that spells a letter of another alphabet stands for the Latin letter in its place.
+fn in_latin(event: KeyEvent) -> KeyEvent {
+  letter = event.code.strip_prefix("Key") else return event
+  is_latin = event.key.chars.all(c => unicode.script(c) is :latin | :common | :inherited)
+  if is_latin { event } else { KeyEvent { ..event, key: letter } }
+}
 
 // A keyboard for another alphabet spells no B, so there it's the key in B's usual place.
 fn is_strip_key(event: KeyEvent) -> Bool {
