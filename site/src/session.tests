@@ -151,8 +151,14 @@ fn expect_shown(tab: BrowserTab, expected: Position) {
 
   expect tab.texts(css(".score small:not(.pillar)"))
     == expected.players.map(player => words.score(player.captures))
-  expect tab.texts(css(".pillar")).map(text => text == "Must move a piece")
-    == expected.players.map(player => player.is_resting)
+  offers = expected.players.map(player => if player.is_resting {
+    "Must move a piece"
+  } else {
+    "May move the pillar"
+  })
+
+  expect tab.texts(css(".pillar")).join(", ")
+    == (if expected.outcome() is none { offers.join(", ") } else { "" })
   expect news(tab)[0] == match expected.outcome() {
     some(ending) => words.verdict(ending, false)
     none => "{words.player(expected.turn, false)} to move."
