@@ -37,6 +37,8 @@ aside .row { --gap: 1.5rem; }
 .score {
   display: grid;
   grid-template-columns: auto 1fr;
+  /* The last line keeps its room once play is over, so that Undo stays put. */
+  grid-template-rows: auto auto minmax(0.95rem, auto);
   align-items: center;
   column-gap: 0.6rem;
   padding: 0.55rem 0.7rem;

@@ -61,9 +61,11 @@ pub view Scores() {
         <Token side={side}/>
         <strong>{words.player(side, session.is_against_page)}</strong>
         <small>{words.score(player.captures)}</small>
-        <small class="pillar" class.resting={player.is_resting}>
-          if player.is_resting { "Must move a piece" } else { "May move the pillar" }
-        </small>
+        if not session.is_over {
+          <small class="pillar" class.resting={player.is_resting}>
+            if player.is_resting { "Must move a piece" } else { "May move the pillar" }
+          </small>
+        }
       </div>
     }
   </div>
