@@ -1,7 +1,9 @@
 import test_tabs { BrowserTab, css, wait }
 import ./geometry { foot }
 import ./helpers { spot }
-import ./playing { carry, color, has_piece, news, open_page, point_at, start_game, steps }
+import ./playing {
+  carry, color, has_piece, news, open_page, open_saved, point_at, start_game, steps,
+}
 
 with test_tabs
 
@@ -36,4 +38,15 @@ test "a held pillar shows who would fall, and letting go takes just those" {
   expect news(tab)[1] == "Rings ambushed c5."
   expect not has_piece(tab, spot("c5")) and has_piece(tab, spot("a5"))
   expect tab.texts(css(".effects li")) == previewed
+}
+
+test "the piece that falls heads the list, under a held pillar and once it's let go" {
+  tab = open_saved(:vasarely, none, "d2-d3 d6-c5 d3-d4")
+  carry(tab, foot(28), foot(25))
+  listed = tab.texts(css(".effects li"))
+  expect tab.is_visible("With the shadow here") and listed.size == 17
+  expect listed[0] == "c5 +1→+1 falls" and listed[1] == "c7 −18→−13"
+
+  tab.pointer_up()
+  expect tab.is_visible("Rechecked for that shadow") and tab.texts(css(".effects li")) == listed
 }
