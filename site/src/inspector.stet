@@ -76,7 +76,7 @@ view Effects(title: Str, effects: List<Effect>) {
   <h3>{title}</h3>
   if effects.is_empty() { <small>"No piece is affected."</small> }
   <ul class="effects">
-    for effect in effects {
+    for effect in effects.sorted_by(listed => not listed.falls) {
       <li class.falls={effect.falls}>
         <Token side={effect.side}/>
         <span>
