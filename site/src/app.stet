@@ -6,11 +6,22 @@ import ./help { Help }
 import ./inspector { Inspector }
 import ./modes { Modes }
 import ./new_game { NewGame }
+import ./paint
 import ./scoreboard { Ending }
 import ./session
+import ./shapes
 import ./stage { Stage }
 
 with Speaker = WebAudio {}
+
+// Every shape is part of a piece, or of the background that's painted before any piece. So no cue
+// can be laid over a piece's gray.
+claim never uses shapes.disc except [paint.draw_background, paint.draw_piece]
+claim never uses shapes.circle except [paint.draw_background, paint.draw_piece]
+claim never uses shapes.line except [paint.draw_background, paint.draw_piece]
+claim never uses shapes.frame except [paint.draw_background]
+claim never uses shapes.label except [paint.draw_background]
+claim never uses paint.draw_background except [paint.draw]
 
 view Page() {
   <main class="dark" on.keydown={commands.key_down(event)} on.keyup={commands.key_up(event)}>

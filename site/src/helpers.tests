@@ -1,4 +1,5 @@
 import ./board { Board }
+import ./floors { Floor }
 import ./geometry { Point }
 import ./grid { at }
 import ./light { Light }
@@ -22,6 +23,12 @@ pub fn moves_in(text: Str) -> List<Move> {
     some(post) => Move.pillar(post)
     none => step(word[..2], word[3..])
   })
+}
+
+pub fn board_after(floor: Floor, moves: Str) -> Board {
+  var position = rules.opening(floor)
+  for move in moves_in(moves) { position = position.after(move) }
+  position.board
 }
 
 // With these moves on Vasarely, the rings win by reaching the far row.

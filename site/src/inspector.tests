@@ -1,10 +1,9 @@
 import test_tabs { BrowserTab, css, wait }
 import ./geometry { foot }
-import ./helpers { moves_in, spot }
+import ./helpers { board_after, spot }
 import ./playing {
   carry, color, has_piece, news, open_page, open_saved, point_at, start_game, steps,
 }
-import ./rules
 
 with test_tabs
 
@@ -55,15 +54,13 @@ test "the piece that falls heads the list, under a held pillar and once it's let
 test "at every post, those that fall come first, and each part is in reading order" {
   set_time_limit(120s)
   moves = "b2-c3 d6-d5 f2-e3 d5-d4 a1-a2"
-  var position = rules.opening(:adelson)
-  for move in moves_in(moves) { position = position.after(move) }
   tab = open_saved(:adelson, none, moves)
   carry(tab, foot(28), foot(29))
   var most_falling = 0
   for post in 0..shadow.post_count {
     if post == 28 { continue }
     point_at(tab, foot(post))
-    effects = recheck.effects(position.board, post)
+    effects = recheck.effects(board_after(:adelson, moves), post)
     falling = effects.filter(effect => effect.falls)
     expected = falling + effects.filter(effect => not effect.falls)
     expect tab.texts(css(".effects li")).map(entry => grid.at(entry))

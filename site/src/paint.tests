@@ -1,7 +1,10 @@
-import test_tabs { BrowserTab, css, wait }
+import test_tabs { BrowserTab, becomes_true, css, wait }
 import ./geometry { foot }
-import ./helpers { spot }
-import ./playing { carry, color, drag, has_piece, open_page, open_saved, piece_gray, point_at }
+import ./helpers { board_after, deep_trap, spot, won_game }
+import ./playing {
+  canvas, carry, click, color, drag, has_piece, news, open_page, open_saved, piece_gray, pixel,
+  point_at, steps,
+}
 
 with test_tabs
 
@@ -75,6 +78,85 @@ test "a piece is gray all over as it's carried across a figure, a target, a mark
       }
     }
   }
+}
+
+fn is_near_mark(side: Side, x: F64, y: F64) -> Bool {
+  match side {
+    :rings => (x.hypot(y) - 0.07).abs() < 0.045
+    :crosses => x.hypot(y) < 0.13 and (x.abs() - y.abs()).abs() < 0.065
+  }
+}
+
+// The points lie like a sunflower's seeds, so that a thin line or circle crosses some of them.
+fn expect_gray(tab: BrowserTab, side: Side, at: Point, points: Int) {
+  (x, y) = pixel(tab, at)
+  tile = pixel(tab, at.shifted(1.0, 0.0)).0 - x
+  for seed in 0..points {
+    (radius, angle) = (0.29 * (F64(seed) / F64(points)).sqrt(), 2.39996 * F64(seed))
+    (across, down) = (radius * angle.cos(), radius * angle.sin())
+    if is_near_mark(side, across, down) { continue }
+    expect tab.color_at(canvas(), x + tile * across, y + tile * down) == piece_gray
+  }
+}
+
+fn expect_all_gray(tab: BrowserTab, shown: board.Board) {
+  wait(1s)
+  for tile, piece in shown.pieces {
+    if piece is some(side) { expect_gray(tab, side, geometry.center(tile), 100) }
+  }
+}
+
+test "a hinted piece is gray all over, apart from its mark, and so are the others" {
+  set_time_limit(120s)
+  tab = open_saved(:vasarely, none, deep_trap)
+  tab.click("Hint")
+  expect becomes_true(10s, () => news(tab)[1] == "Try d6 to c5.")
+  expect_all_gray(tab, board_after(:vasarely, deep_trap))
+  expect_gray(tab, :crosses, spot("d6"), 2000)
+}
+
+test "every piece is gray all over, whichever cues are showing" {
+  set_time_limit(180s)
+  moves = "d2-d3 d6-c5 d3-d4"
+  tab = open_saved(:adelson, none, moves)
+  var shown = board_after(:adelson, moves)
+  match each("warning and lens", "cursor", "held piece", "held pillar", "ambush", "by eye") {
+    "warning and lens" => {
+      point_at(tab, spot("c5"))
+      expect news(tab).has("In danger: c5.") and tab.is_visible("Strength on c5")
+    }
+    "cursor" => {
+      for _ in 0..3 { tab.press_in(canvas(), "up") }
+      expect tab.has_text(css("#cursor"), "d4: rings")
+    }
+    "held piece" => {
+      // It has a strike on c5.
+      steps(tab, "b6-b5")
+      click(tab, spot("d4"))
+      shown = board_after(:adelson, "{moves} b6-b5")
+    }
+    "held pillar" => {
+      carry(tab, foot(28), foot(27))
+      expect tab.count(css(".falls")) == 1
+    }
+    "ambush" => {
+      // The piece is carried over the circle that's left where c5 fell.
+      drag(tab, foot(28), foot(27))
+      carry(tab, spot("d4"), spot("c5").shifted(0.2, 0.0))
+      wait(1s)
+      expect_gray(tab, :rings, spot("c5").shifted(0.2, 0.0), 500)
+      shown = board_after(:adelson, "{moves} 27")
+      shown.pieces[grid.at("d4")] = none
+    }
+    else => tab.click("Show strengths")
+  }
+
+  expect_all_gray(tab, shown)
+}
+
+test "every piece is gray all over once the game is won" {
+  set_time_limit(120s)
+  expect_all_gray(open_saved(:vasarely, none, won_game), board_after(:vasarely, won_game))
 }
 
 test "the pieces beside the board are that gray too" {
