@@ -5,6 +5,8 @@ import ./playing {
   canvas, carry, click, color, drag, has_piece, news, open_page, open_saved, piece_gray, pixel,
   point_at, steps,
 }
+import ./reading { Glyph, difference, glyphs, label_on }
+import ./shadow { Post }
 
 with test_tabs
 
@@ -178,4 +180,37 @@ test "one falling piece's ripple passes under another" {
 
   wait(1s)
   expect not has_piece(tab, spot("g7"))
+}
+
+// The posts whose tiles have the labels g to a, and then 1 to 7.
+const labeled: List<Post> = [17, 18, 19, 20, 21, 22, 23, 25, 26, 27, 28, 29, 30, 31]
+
+// What each of those posts' labels looks like, while the pillar is held away from them all.
+fn learn_labels(tab: BrowserTab) -> List<(Post, Glyph)> {
+  tab.set_reduced_motion(true)
+  carry(tab, foot(28), foot(0))
+  wait(200ms)
+  labeled.map(post => (post, label_on(tab, shadow.tile_of(post))))
+}
+
+fn is_label_of(post: Post, glyph: Glyph, labels: [(Post, Glyph)]) -> Bool {
+  closest = labels.min_by(known => difference(known.1, glyph)) else panic("there are no labels")
+  closest.0 == post and 2 * difference(closest.1, glyph) < closest.1.size
+}
+
+fn pillar_has_label(tab: BrowserTab, post: Post, labels: [(Post, Glyph)]) -> Bool {
+  wait(200ms)
+  glyphs(tab, foot(post), (11, 15), true) is [only] and is_label_of(post, only, labels)
+}
+
+test "row 1's label can be read once the pillar is let go beside it, and row 4's before" {
+  set_time_limit(120s)
+  tab = open_saved(:vasarely, none, "d2-d3 d6-c5 d3-d4")
+  tab.resize(1280, 800, pixel_ratio: 2.0)
+  labels = learn_labels(tab)
+  point_at(tab, foot(25))
+  tab.pointer_up()
+  expect pillar_has_label(tab, 25, labels)
+  tab.click("Undo")
+  expect pillar_has_label(tab, 28, labels)
 }

@@ -1,57 +1,15 @@
 import test_tabs { BrowserTab, TestColor, becomes_true, wait }
-import ./geometry { Point, foot }
+import ./geometry { foot }
 import ./helpers { deep_trap, spot }
-import ./playing { canvas, carry, color, news, open_saved, pixel, tone }
+import ./playing { carry, color, news, open_saved, tone }
+import ./reading { Glyph, difference, glyphs, label_on }
 
 with test_tabs
-
-// The points that have ink on them, in hundredths of a tile from the top left corner.
-type Glyph = List<(Int, Int)>
-
-// The characters that are written within `reach` hundredths of a tile to each side of a point.
-fn glyphs(tab: BrowserTab, middle: Point, reach: Int, is_lit: Bool) -> List<Glyph> {
-  (x, y) = pixel(tab, middle)
-  unit = pixel(tab, middle.shifted(0.01, 0.0)).0 - x
-  var found = List<Glyph>(), ink = List<(Int, Int)>()
-  for across in -reach..=reach {
-    size_before = ink.size
-    for down in -9..=7 {
-      level = tab.color_at(canvas(), x + unit * F64(across), y + unit * F64(down)).g
-      if (if is_lit { level < 110 } else { level > 150 }) { ink.push((across, down)) }
-    }
-
-    if ink.size == size_before and not ink.is_empty() { found.push(cropped(replace(edit ink, []))) }
-  }
-
-  found
-}
-
-fn cropped(ink: Glyph) -> Glyph {
-  top = ink.map(dot => dot.1).min() else panic("there's no ink")
-  ink.map(dot => (dot.0 - ink[0].0, dot.1 - top))
-}
-
-// How many points have ink in only one of two glyphs, when they're best lined up.
-fn difference(a: Glyph, b: Glyph) -> Int {
-  var most_shared = 0
-  for x in -1..=1 {
-    for y in -1..=1 {
-      most_shared = max(most_shared, a.count(dot => b.has((dot.0 + x, dot.1 + y))))
-    }
-  }
-
-  a.size + b.size - 2 * most_shared
-}
-
-fn rank_label(tab: BrowserTab, rank: Int) -> Glyph {
-  tile = center(grid.tile_at(0, 8 - rank))
-  glyphs(tab, tile.shifted(0.36, 0.0), 7, tone(tab, tile) > 5.0)[0]
-}
 
 // Reads a piece's figure off the canvas, by matching each digit with the rim's labels for the
 // ranks. That doesn't depend on one font, but only works for the digits 1 to 7.
 fn figure(tab: BrowserTab, digits: [(Int, Glyph)], name: Str) -> Text {
-  written = glyphs(tab, spot(name).shifted(0.2, 0.37), 22, tone(tab, spot(name)) > 5.0)
+  written = glyphs(tab, spot(name).shifted(0.2, 0.36), (22, 8), tone(tab, spot(name)) > 5.0)
   sign = if written[0].all(dot => dot.1 < 4) { "−" } else { "+" }
   closest = written[1..].filter_map(glyph => digits.min_by(digit => difference(digit.1, glyph)))
   sign + closest.map(digit => "{digit.0}").join("")
@@ -62,7 +20,7 @@ test "the figure by a piece is its strength, and follows a shadow that's held" {
   tab = open_saved(:adelson, none, "0 4")
   tab.resize(1280, 800, pixel_ratio: 2.0)
   wait(200ms)
-  digits = List.filled_by(7, i => (i + 1, rank_label(tab, i + 1)))
+  digits = List.filled_by(7, i => (i + 1, label_on(tab, grid.tile_at(0, 7 - i))))
 
   // A strength here is -16, plus 5 for each shaded tile around it. These have three, four and six.
   names = ["a1", "b2", "d6"]
