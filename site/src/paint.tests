@@ -214,3 +214,17 @@ test "row 1's label can be read once the pillar is let go beside it, and row 4's
   tab.click("Undo")
   expect pillar_has_label(tab, 28, labels)
 }
+
+test "on a phone, the pillar hides no label, whether it stands on it or beside it" {
+  set_time_limit(300s)
+  tab = open_page()
+  tab.resize(390, 800, pixel_ratio: 3.0)
+  labels = learn_labels(tab)
+  for post in labeled + [16, 24, 0] {
+    point_at(tab, foot(post))
+    expect pillar_has_label(tab, post, labels) == labeled.has(post)
+    for beside in labeled.filter(other => shadow.distance(post, other) == 1) {
+      expect is_label_of(beside, label_on(tab, shadow.tile_of(beside)), labels)
+    }
+  }
+}
