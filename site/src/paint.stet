@@ -5,7 +5,7 @@ import ./board { Side }
 import ./colors
 import ./cues { Cues }
 import ./geometry { Point, canvas_span, margin, middle }
-import ./grid
+import ./grid { Tile }
 import ./paint_cues
 import ./scene { Scene, Sprite }
 import ./shapes { Pen, circle, disc, label, line }
@@ -35,9 +35,10 @@ fn draw_background(pen: Pen, pixels: F64, scene: Scene, cues: Cues) {
 
   // Text takes more of a tile on a small screen, so that it can still be read.
   text_height = (9.5 * window.device_pixel_ratio / scale).clamp(0.18, 0.26)
-  draw_rim(pen, scene, text_height)
+  draw_rim(pen)
   paint_cues.draw(pen, scene, cues, text_height)
   draw_pillar(pen, geometry.along_rim(scene.pillar))
+  draw_labels(pen, scene, text_height)
   if scene.bareness > 0.0 { strip(pen, scene.bareness) }
   for sprite in scene.fallen { draw_ripple(pen, sprite) }
 }
@@ -52,20 +53,29 @@ fn draw_tiles(pen: Pen, scale: F64, scene: Scene) {
   }
 }
 
-fn draw_rim(pen: Pen, scene: Scene, text_height: F64) {
+fn draw_rim(pen: Pen) {
   pen.stroke_style = "#111216"
   pen.line_width = 0.04
   pen.stroke_rect(1, 1, 7, 7)
   pen.stroke_style = "#3a3c45"
   pen.line_width = 0.02
   pen.stroke_rect(0, 0, 9, 9)
+}
+
+fn draw_labels(pen: Pen, scene: Scene, height: F64) {
   for i in 1..=7 {
     (square, below, beside) = (grid.tile_at(i, i), grid.tile_at(i, 8), grid.tile_at(0, i))
-    under = geometry.center(below).shifted(0.0, -0.3)
-    left = geometry.center(beside).shifted(0.36, 0.0)
-    label(pen, "{grid.letter(square)}", under, text_height, colors.ink(scene.tone(below)))
-    label(pen, "{grid.rank(square)}", left, text_height, colors.ink(scene.tone(beside)))
+    draw_label(pen, scene, "{grid.letter(square)}", below, (0.0, -0.3), height)
+    draw_label(pen, scene, "{grid.rank(square)}", beside, (0.36, 0.0), height)
   }
+}
+
+// As the pillar comes onto a label's tile, the label slides onto the pillar's top.
+fn draw_label(pen: Pen, scene: Scene, text: Str, tile: Tile, offset: (F64, F64), height: F64) {
+  center = geometry.center(tile)
+  share = min(1.0, center.distance(geometry.along_rim(scene.pillar)))
+  at = center.shifted(offset.0 * share, offset.1 * share)
+  label(pen, text, at, height, colors.ink(scene.tone(tile)))
 }
 
 // It's a green cylinder, after the one in Adelson's checker shadow illusion.
@@ -92,9 +102,9 @@ fn draw_pillar(pen: Pen, at: Point) {
   pen.fill()
   disc(pen, foot, 0.33, colors.pillar)
   for edge in [-1.0, 1.0] {
-    tip = foot.shifted(0.0, 0.2 * edge)
-    for wing in [-0.09, 0.09] {
-      line(pen, tip, tip.shifted(wing, -0.1 * edge), colors.pillar_edge, 0.04)
+    tip = foot.shifted(0.0, 0.28 * edge)
+    for wing in [-0.08, 0.08] {
+      line(pen, tip, tip.shifted(wing, -0.07 * edge), colors.pillar_edge, 0.04)
     }
   }
 
