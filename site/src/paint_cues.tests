@@ -1,7 +1,7 @@
 import test_tabs { BrowserTab, TestColor, becomes_true, wait }
-import ./geometry { foot }
+import ./geometry { Point, foot }
 import ./helpers { deep_trap, spot }
-import ./playing { carry, color, news, open_saved, tone }
+import ./playing { canvas, carry, color, news, open_page, open_saved, pixel, tone }
 import ./reading { Glyph, difference, glyphs, label_on }
 
 with test_tabs
@@ -30,6 +30,42 @@ test "the figure by a piece is its strength, and follows a shadow that's held" {
   carry(tab, foot(4), foot(28))
   wait(1s)
   expect names.map(name => figure(tab, digits, name)) == ["−16", "−6", "−1"]
+}
+
+// Looks at the corner square g1, whose figure has the frame's line both under it and beside it.
+fn expect_clear_figure(tab: BrowserTab) {
+  wait(200ms)
+  (x, y) = pixel(tab, spot("g1"))
+  unit = pixel(tab, spot("g1").shifted(0.01, 0.0)).0 - x
+  var ink = List<Point>(), piece = List<Point>(), frame = List<Point>()
+  for across in -16..=53 {
+    for down in 20..=53 {
+      at = Point { x: x + unit * F64(across), y: y + unit * F64(down) }
+      found = tab.color_at(canvas(), at.x, at.y)
+      match (found.r, found.g, found.b) {
+        (0x14, 0x15, 0x19) | (0xf7, 0xf5, 0xef) => if max(across, down) < 50 { ink.push(at) }
+        (128, 128, 128) => piece.push(at)
+        (0x11, 0x12, 0x16) => frame.push(at)
+        else => {}
+      }
+    }
+  }
+
+  // A figure's halo can rub the frame out, so its lines are found away from the figure.
+  below = frame.first_where(dot => dot.x < x) else panic("there's no line below")
+  beside = frame.min_by(dot => (dot.y, dot.x)) else panic("there's no line beside")
+
+  // The distances are in CSS pixels. A figure mustn't get clear by shrinking.
+  expect ink.all(dot => below.y - dot.y >= 1.2 and beside.x - dot.x >= 1.2)
+  expect not piece.is_empty() and ink.all(dot => piece.all(gray => dot.distance(gray) >= 1.4))
+  expect ink.any(top => ink.any(bottom => bottom.y - top.y >= min(6.0, 16.0 * unit)))
+}
+
+test "on a phone, a figure is clear of its piece and of the frame" {
+  set_time_limit(120s)
+  tab = open_page()
+  tab.resize(390, 800, pixel_ratio: 3.0)
+  expect_clear_figure(tab)
 }
 
 fn has_warning(tab: BrowserTab, name: Str) -> Bool {
