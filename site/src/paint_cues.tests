@@ -68,6 +68,17 @@ test "on a phone, a figure is clear of its piece and of the frame" {
   expect_clear_figure(tab)
 }
 
+test "the widest figures are clear too, with either sign, on every size of screen" {
+  set_time_limit(240s)
+
+  // On Klee, g1 is −10 in the opening's light, and +15 in a shadow from the far corner.
+  tab = open_saved(:klee, none, each("", "0"))
+  for (width, pixel_ratio) in [(320, 3.0), (390, 3.0), (480, 3.0), (1280, 2.0)] {
+    tab.resize(width, 800, pixel_ratio: pixel_ratio)
+    expect_clear_figure(tab)
+  }
+}
+
 fn has_warning(tab: BrowserTab, name: Str) -> Bool {
   wait(200ms)
   color(tab, spot(name).shifted(0.41, -0.33)) == TestColor { r: 0xf0, g: 0x45, b: 0x3a, a: 255 }
