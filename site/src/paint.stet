@@ -8,39 +8,47 @@ import ./geometry { Point, canvas_span, margin, middle }
 import ./grid { Tile }
 import ./paint_cues
 import ./scene { Scene, Sprite }
-import ./shapes { Pen, circle, disc, label, line }
+import ./shapes { Pen, circle, digit_height, disc, label, line }
 
-const piece_radius = 0.31
+// Both are in tiles.
+data Sizes { text_height: F64, piece_radius: F64 }
+
+// Text takes more of a tile on a small screen, so that it can still be read. A piece gives up the
+// room that its figure gains.
+fn sizes_for(pixels: F64) -> Sizes {
+  text_height = (9.5 * window.device_pixel_ratio * canvas_span / pixels).clamp(0.18, 0.26)
+  Sizes { text_height, piece_radius: 0.31 - digit_height * (text_height - 0.18) }
+}
 
 pub fn draw(pen: Pen, pixels: F64, scene: Scene, cues: Cues) {
   // The pieces come last, so that nothing is ever laid over their gray.
-  claim before draw_background(_, _, _, _) { not draw_piece called }
+  claim before draw_background(_, _, _, _, _) { not draw_piece called }
 
-  draw_background(pen, pixels, scene, cues)
+  sizes = sizes_for(pixels)
+  draw_background(pen, pixels, sizes, scene, cues)
 
   // A piece that falls holds its size while the shadow arrives, and then shrinks.
   for sprite in scene.fallen {
-    draw_piece(pen, sprite.side, sprite.at, min(1.0, 2.0 * sprite.size))
+    draw_piece(pen, sprite.side, sprite.at, sizes.piece_radius, min(1.0, 2.0 * sprite.size))
   }
 
-  for sprite in scene.sprites { draw_piece(pen, sprite.side, sprite.at, sprite.size) }
+  for sprite in scene.sprites {
+    draw_piece(pen, sprite.side, sprite.at, sizes.piece_radius, sprite.size)
+  }
 }
 
-fn draw_background(pen: Pen, pixels: F64, scene: Scene, cues: Cues) {
+fn draw_background(pen: Pen, pixels: F64, sizes: Sizes, scene: Scene, cues: Cues) {
   pen.reset()
   scale = pixels / canvas_span
   draw_tiles(pen, scale, scene)
   pen.scale(scale, scale)
   pen.translate(margin, margin)
-
-  // Text takes more of a tile on a small screen, so that it can still be read.
-  text_height = (9.5 * window.device_pixel_ratio / scale).clamp(0.18, 0.26)
   draw_rim(pen)
-  paint_cues.draw(pen, scene, cues, text_height)
+  paint_cues.draw(pen, scene, cues, sizes.text_height)
   draw_pillar(pen, geometry.along_rim(scene.pillar))
-  draw_labels(pen, scene, text_height)
+  draw_labels(pen, scene, sizes.text_height)
   if scene.bareness > 0.0 { strip(pen, scene.bareness) }
-  for sprite in scene.fallen { draw_ripple(pen, sprite) }
+  for sprite in scene.fallen { draw_ripple(pen, sprite, sizes.piece_radius) }
 }
 
 // The tiles' edges are put on whole pixels, or seams would show between them.
@@ -53,10 +61,11 @@ fn draw_tiles(pen: Pen, scale: F64, scene: Scene) {
   }
 }
 
+// The frame round the squares lies wholly on the rim, which keeps it clear of their figures.
 fn draw_rim(pen: Pen) {
   pen.stroke_style = "#111216"
   pen.line_width = 0.04
-  pen.stroke_rect(1, 1, 7, 7)
+  pen.stroke_rect(0.98, 0.98, 7.04, 7.04)
   pen.stroke_style = "#3a3c45"
   pen.line_width = 0.02
   pen.stroke_rect(0, 0, 9, 9)
@@ -66,7 +75,7 @@ fn draw_labels(pen: Pen, scene: Scene, height: F64) {
   for i in 1..=7 {
     (square, below, beside) = (grid.tile_at(i, i), grid.tile_at(i, 8), grid.tile_at(0, i))
     draw_label(pen, scene, "{grid.letter(square)}", below, (0.0, -0.3), height)
-    draw_label(pen, scene, "{grid.rank(square)}", beside, (0.36, 0.0), height)
+    draw_label(pen, scene, "{grid.rank(square)}", beside, (0.32, 0.0), height)
   }
 }
 
@@ -135,11 +144,11 @@ fn strip(pen: Pen, bareness: F64) {
 }
 
 // A piece's color depends on nothing: not its side, its square or the shadow.
-fn draw_piece(pen: Pen, side: Side, at: Point, size: F64) {
+fn draw_piece(pen: Pen, side: Side, at: Point, radius: F64, size: F64) {
   claim disc.calls.size == 1
   claim before disc(_, _, _, fill) { fill == "rgb(128 128 128)" }
 
-  disc(pen, at, piece_radius * size, colors.piece)
+  disc(pen, at, radius * size, colors.piece)
   (arm, color, thickness) = (0.06 * size, colors.mark(side), 0.042 * size)
   match side {
     :rings => circle(pen, at, 0.07 * size, color, thickness)
@@ -150,7 +159,7 @@ fn draw_piece(pen: Pen, side: Side, at: Point, size: F64) {
   }
 }
 
-fn draw_ripple(pen: Pen, sprite: Sprite) {
+fn draw_ripple(pen: Pen, sprite: Sprite, piece_radius: F64) {
   ripple = piece_radius + 0.6 * (1.0 - sprite.size)
   circle(pen, sprite.at, ripple, "rgb(255 92 80 / {sprite.size})", 0.08 * sprite.size)
 }

@@ -200,7 +200,8 @@ fn is_label_of(post: Post, glyph: Glyph, labels: [(Post, Glyph)]) -> Bool {
 
 fn pillar_has_label(tab: BrowserTab, post: Post, labels: [(Post, Glyph)]) -> Bool {
   wait(200ms)
-  glyphs(tab, foot(post), (11, 15), true) is [only] and is_label_of(post, only, labels)
+  glyphs(tab, foot(post).shifted(0.0, 0.02), (11, 14), true) is [only]
+    and is_label_of(post, only, labels)
 }
 
 test "row 1's label can be read once the pillar is let go beside it, and row 4's before" {

@@ -5,7 +5,7 @@ import ./cues { Arrow, Cues }
 import ./geometry { center }
 import ./grid { Square }
 import ./scene { Scene }
-import ./shapes { Pen, circle, corners, disc, frame, label, line }
+import ./shapes { Pen, circle, corners, digit_height, disc, frame, label, line }
 import ./words
 
 pub fn draw(pen: Pen, scene: Scene, cues: Cues, text_height: F64) {
@@ -15,7 +15,8 @@ pub fn draw(pen: Pen, scene: Scene, cues: Cues, text_height: F64) {
 
   if cues.last_move is some(move) {
     for tile in [move.from, move.to] {
-      corners(pen, center(tile), "{colors.ink(scene.tone(tile))}88")
+      has_figure = cues.strengths.any(figure => figure.0 == tile)
+      corners(pen, center(tile), "{colors.ink(scene.tone(tile))}88", has_figure)
     }
   }
 
@@ -51,7 +52,8 @@ fn draw_strength(pen: Pen, scene: Scene, square: Square, strength: Int, height: 
   claim label.calls.size == 1
   claim before label(text: written) { written == words.signed(strength) }
 
-  at = center(square).shifted(0.2, 0.28 + height / 2.0)
+  // At any height, it stands just clear of its tile's lower edge.
+  at = center(square).shifted(0.17, 0.46 - digit_height * height / 2.0)
   halo = colors.tile(scene.tone(square), scene.shade[square]).css()
   label(pen, words.signed(strength), at, height, colors.ink(scene.tone(square)), halo: halo)
 }
@@ -59,5 +61,5 @@ fn draw_strength(pen: Pen, scene: Scene, square: Square, strength: Int, height: 
 fn draw_warning(pen: Pen, square: Square) {
   at = center(square).shifted(0.33, -0.33)
   disc(pen, at, 0.12, colors.danger)
-  label(pen, "!", at.shifted(0.0, 0.01), 0.19, "white")
+  label(pen, "!", at, 0.19, "white")
 }

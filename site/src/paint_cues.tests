@@ -9,7 +9,7 @@ with test_tabs
 // Reads a piece's figure off the canvas, by matching each digit with the rim's labels for the
 // ranks. That doesn't depend on one font, but only works for the digits 1 to 7.
 fn figure(tab: BrowserTab, digits: [(Int, Glyph)], name: Str) -> Text {
-  written = glyphs(tab, spot(name).shifted(0.2, 0.36), (22, 8), tone(tab, spot(name)) > 5.0)
+  written = glyphs(tab, spot(name).shifted(0.17, 0.39), (22, 8), tone(tab, spot(name)) > 5.0)
   sign = if written[0].all(dot => dot.1 < 4) { "−" } else { "+" }
   closest = written[1..].filter_map(glyph => digits.min_by(digit => difference(digit.1, glyph)))
   sign + closest.map(digit => "{digit.0}").join("")

@@ -46,7 +46,7 @@ pub fn difference(a: Glyph, b: Glyph) -> Int {
 // The label on a tile of the rim that the pillar isn't on.
 pub fn label_on(tab: BrowserTab, tile: Tile) -> Glyph {
   middle = geometry.center(tile)
-  at = if grid.column(tile) == 0 { middle.shifted(0.36, 0.0) } else { middle.shifted(0.0, -0.29) }
+  at = if grid.column(tile) == 0 { middle.shifted(0.32, 0.0) } else { middle.shifted(0.0, -0.27) }
   reach = if grid.column(tile) == 0 { (10, 12) } else { (11, 15) }
   [only] = glyphs(tab, at, reach, tone(tab, middle) > 5.0) else panic("a label is missing")
   only

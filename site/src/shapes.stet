@@ -5,6 +5,9 @@ import ./geometry { Point }
 
 pub type Pen = CanvasRenderingContext2D
 
+// How much of its text's height a digit takes up.
+pub const digit_height = 0.73
+
 pub fn disc(pen: Pen, at: Point, radius: F64, color: Str) {
   pen.fill_style = color
   pen.begin_path()
@@ -36,14 +39,16 @@ pub fn line(pen: Pen, from: Point, to: Point, color: Str, thickness: F64) {
   pen.stroke()
 }
 
+// Digits are centered on `at`. That's measured from the baseline, since browsers and fonts differ
+// on where a line's middle is.
 pub fn label(pen: Pen, text: Str, at: Point, height: F64, color: Str, halo: Str = "transparent") {
   // Browsers round very small fonts, so the text is set large and scaled down.
   pen.save()
-  pen.translate(at.x, at.y)
+  pen.translate(at.x, at.y + digit_height * height / 2.0)
   pen.scale(height / 20.0, height / 20.0)
   pen.font = "600 20px system-ui, sans-serif"
   pen.text_align = :center
-  pen.text_baseline = :middle
+  pen.text_baseline = :alphabetic
   pen.stroke_style = halo
   pen.line_width = 4
   pen.line_join = :round
@@ -53,10 +58,11 @@ pub fn label(pen: Pen, text: Str, at: Point, height: F64, color: Str, halo: Str 
   pen.restore()
 }
 
-// Brackets in the four corners of the tile that's centered here.
-pub fn corners(pen: Pen, at: Point, color: Str) {
+// Brackets in the corners of the tile that's centered here, apart from one that has a figure in it.
+pub fn corners(pen: Pen, at: Point, color: Str, has_figure: Bool) {
   for x in [-1.0, 1.0] {
     for y in [-1.0, 1.0] {
+      if has_figure and x > 0.0 and y > 0.0 { continue }
       corner = at.shifted(0.46 * x, 0.46 * y)
       line(pen, corner, corner.shifted(-0.13 * x, 0.0), color, 0.02)
       line(pen, corner, corner.shifted(0.0, -0.13 * y), color, 0.02)
