@@ -24,6 +24,11 @@ pub fn draw(pen: Pen, pixels: F64, scene: Scene, cues: Cues) {
   // The pieces come last, so that nothing is ever laid over their gray.
   claim before draw_background(_, _, _, _, _) { not draw_piece called }
 
+  // Every frame has all of its figures.
+  claim every figure in cues.strengths {
+    paint_cues.draw_strength(square: figure.0, strength: figure.1) called
+  }
+
   sizes = sizes_for(pixels)
   draw_background(pen, pixels, sizes, scene, cues)
 

@@ -5,7 +5,7 @@ import ./playing {
   canvas, carry, click, color, drag, has_piece, news, open_page, open_saved, piece_gray, pixel,
   point_at, steps,
 }
-import ./reading { Glyph, difference, glyphs, label_on }
+import ./reading { Glyph, difference, label_on, on_pillar }
 import ./shadow { Post }
 
 with test_tabs
@@ -200,8 +200,7 @@ fn is_label_of(post: Post, glyph: Glyph, labels: [(Post, Glyph)]) -> Bool {
 
 fn pillar_has_label(tab: BrowserTab, post: Post, labels: [(Post, Glyph)]) -> Bool {
   wait(200ms)
-  glyphs(tab, foot(post).shifted(0.0, 0.02), (11, 14), true) is [only]
-    and is_label_of(post, only, labels)
+  on_pillar(tab, post) is [only] and is_label_of(post, only, labels)
 }
 
 test "row 1's label can be read once the pillar is let go beside it, and row 4's before" {

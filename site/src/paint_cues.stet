@@ -13,6 +13,11 @@ pub fn draw(pen: Pen, scene: Scene, cues: Cues, text_height: F64) {
     cues.strengths.has((place, figure))
   }
 
+  // No figure is left out, whatever it is and whatever else is showing.
+  claim every figure in cues.strengths {
+    draw_strength(square: figure.0, strength: figure.1) called
+  }
+
   if cues.last_move is some(move) {
     for tile in [move.from, move.to] {
       has_figure = cues.strengths.any(figure => figure.0 == tile)

@@ -1,26 +1,32 @@
 import test_tabs { BrowserTab, TestColor, becomes_true, wait }
 import ./geometry { Point, foot }
-import ./helpers { deep_trap, spot }
+import ./helpers { board_after, deep_trap, spot }
 import ./playing { canvas, carry, color, news, open_page, open_saved, pixel, tone }
-import ./reading { Glyph, difference, glyphs, label_on }
+import ./reading { figure, learn_digits }
 
 with test_tabs
 
-// Reads a piece's figure off the canvas, by matching each digit with the rim's labels for the
-// ranks. That doesn't depend on one font, but only works for the digits 1 to 7.
-fn figure(tab: BrowserTab, digits: [(Int, Glyph)], name: Str) -> Text {
-  written = glyphs(tab, spot(name).shifted(0.17, 0.39), (22, 8), tone(tab, spot(name)) > 5.0)
-  sign = if written[0].all(dot => dot.1 < 4) { "−" } else { "+" }
-  closest = written[1..].filter_map(glyph => digits.min_by(digit => difference(digit.1, glyph)))
-  sign + closest.map(digit => "{digit.0}").join("")
+test "every piece has its exact figure, even a 0, an 8 or a 9" {
+  set_time_limit(300s)
+  tab = open_saved(:klee, none, "d2-d3")
+  (width, pixel_ratio) = each((1280, 2.0), (390, 3.0))
+  tab.resize(width, 800, pixel_ratio: pixel_ratio)
+  wait(200ms)
+  digits = learn_digits(tab, 28)
+  expect ["d3", "a1", "c1", "g1"].map(name => figure(tab, digits, name))
+    == ["0", "−29", "−18", "−10"]
+  shown = board_after(:klee, "d2-d3")
+  for square in shown.occupied() {
+    expect figure(tab, digits, grid.name(square)) == words.signed(shown.light.strength(square))
+  }
 }
 
 test "the figure by a piece is its strength, and follows a shadow that's held" {
-  set_time_limit(180s)
+  set_time_limit(300s)
   tab = open_saved(:adelson, none, "0 4")
   tab.resize(1280, 800, pixel_ratio: 2.0)
   wait(200ms)
-  digits = List.filled_by(7, i => (i + 1, label_on(tab, grid.tile_at(0, 7 - i))))
+  digits = learn_digits(tab, 4)
 
   // A strength here is -16, plus 5 for each shaded tile around it. These have three, four and six.
   names = ["a1", "b2", "d6"]

@@ -3,7 +3,9 @@
 import test_tabs { BrowserTab }
 import ./geometry { Point }
 import ./grid { Tile }
+import ./helpers { spot }
 import ./playing { canvas, pixel, tone }
+import ./shadow { Post }
 
 // The points that have ink on them, in hundredths of a tile from the top left corner.
 pub type Glyph = List<(Int, Int)>
@@ -17,7 +19,7 @@ pub fn glyphs(tab: BrowserTab, middle: Point, reach: (Int, Int), is_lit: Bool) -
     size_before = ink.size
     for down in -reach.1..=reach.1 {
       level = tab.color_at(canvas(), x + unit * F64(across), y + unit * F64(down)).g
-      if (if is_lit { level < 100 } else { level > 165 }) { ink.push((across, down)) }
+      if (if is_lit { level < 100 } else { level > 155 }) { ink.push((across, down)) }
     }
 
     if ink.size == size_before and not ink.is_empty() { found.push(cropped(replace(edit ink, []))) }
@@ -33,10 +35,11 @@ fn cropped(ink: Glyph) -> Glyph {
 
 // How many points have ink in only one of two glyphs, when they're best lined up.
 pub fn difference(a: Glyph, b: Glyph) -> Int {
+  dots = Set.of(b)
   var most_shared = 0
   for x in -1..=1 {
     for y in -1..=1 {
-      most_shared = max(most_shared, a.count(dot => b.has((dot.0 + x, dot.1 + y))))
+      most_shared = max(most_shared, a.count(dot => dots.has((dot.0 + x, dot.1 + y))))
     }
   }
 
@@ -50,4 +53,70 @@ pub fn label_on(tab: BrowserTab, tile: Tile) -> Glyph {
   reach = if grid.column(tile) == 0 { (10, 12) } else { (11, 15) }
   [only] = glyphs(tab, at, reach, tone(tab, middle) > 5.0) else panic("a label is missing")
   only
+}
+
+pub fn on_pillar(tab: BrowserTab, post: Post) -> List<Glyph> {
+  glyphs(tab, geometry.foot(post).shifted(0.0, 0.02), (11, 14), true)
+}
+
+// The rim's labels give the digits 1 to 7, and a 9 is a 6 upside down.
+pub fn learn_digits(tab: BrowserTab, pillar: Post) -> List<(Int, Glyph)> {
+  var digits = List<(Int, Glyph)>()
+  for rank in 1..=7 {
+    post = 24 + rank
+    glyph = if post == pillar {
+      on_pillar(tab, post)[0]
+    } else {
+      label_on(tab, shadow.tile_of(post))
+    }
+
+    digits.push((rank, glyph))
+    if rank == 6 {
+      digits.push((9, cropped(glyph.reversed().map(((x, y)) => (-x, -y)))))
+    }
+  }
+
+  digits
+}
+
+// For each row of a glyph, whether it crosses a hole. That's a blank that the ink shuts in.
+fn rows_with_holes(glyph: Glyph) -> List<Bool> {
+  height = 1 + (glyph.map(dot => dot.1).max() else panic("there's no ink"))
+  var blanks = Set<(Int, Int)>()
+  for x in -1..=glyph[glyph.size - 1].0 + 1 {
+    for y in -1..=height { blanks.add((x, y)) }
+  }
+
+  for dot in glyph { blanks.swap_remove(dot) }
+  var outside: List<(Int, Int)> = [(-1, -1)]
+  while outside.pop() is some((x, y)) {
+    if not blanks.has((x, y)) { continue }
+    blanks.swap_remove((x, y))
+    for across in x - 1..=x + 1 {
+      outside.extend([(across, y - 1), (across, y), (across, y + 1)])
+    }
+  }
+
+  List.filled_by(height, y => blanks.any(blank => blank.1 == y))
+}
+
+// An 8 has two holes, and a 0 has one that runs most of its height. The rest are matched.
+fn digit(glyph: Glyph, digits: [(Int, Glyph)]) -> Text {
+  rows = rows_with_holes(glyph)
+  holes = List.filled_by(rows.size - 1, y => rows[y + 1] and not rows[y]).count(starts => starts)
+  if holes == 2 { return "8" }
+  if 2 * rows.count(has_hole => has_hole) > rows.size { return "0" }
+  (number, known) = digits
+      .filter(other => (other.0 is 4 | 6 | 9) == (holes > 0))
+      .min_by(other => difference(other.1, glyph))
+    else panic("there are no digits")
+  if 2 * difference(known, glyph) < known.size { "{number}" } else { "?" }
+}
+
+// A piece's figure. If it has several characters, the first is taken for its sign.
+pub fn figure(tab: BrowserTab, digits: [(Int, Glyph)], name: Str) -> Text {
+  written = glyphs(tab, spot(name).shifted(0.17, 0.37), (30, 10), tone(tab, spot(name)) > 5.0)
+  if written.size < 2 { return written.map(glyph => digit(glyph, digits)).join("") }
+  sign = if written[0].all(dot => dot.1 < 5) { "−" } else { "+" }
+  sign + written[1..].map(glyph => digit(glyph, digits)).join("")
 }

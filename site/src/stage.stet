@@ -29,6 +29,11 @@ live all_cues = Cues {
 
 live shown_cues = if display.shows_strengths { @all_cues } else { @all_cues.by_eye() }
 
+// Whatever else is showing, the painter is given every piece's figure.
+tested claim if display.shows_strengths {
+  @shown_cues.strengths == cues.strengths_on(session.shown_board)
+}
+
 live can_grab = session.can_play
   and session.pointer.at is some(point)
   and hand.grip_at(session.position, point) is not none
