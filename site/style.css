@@ -56,9 +56,22 @@ aside .row { --gap: 1.5rem; }
 /* The two cards are a contrast illusion of their own. */
 .score.to-move { background: #e8e4dd; color: #141519; }
 
-.news { min-height: 5.6rem; }
+/* It keeps room for an ambush's lines, so that what's below stays put. */
+.report { min-height: 7.6rem; }
 .news h2 { margin: 0; font: 1.45rem / 1.3 var(--font-heading); }
 .news p { margin: 0; }
+.reasons {
+  display: grid;
+  grid-template-columns: repeat(auto-fill, minmax(10.5rem, 1fr));
+  column-gap: 0.5rem;
+  margin: 0;
+  padding: 0;
+  list-style: none;
+  color: var(--muted-foreground);
+  font-size: 0.78rem;
+  line-height: 1.05rem;
+}
+.reasons li { margin: 0; }
 
 .commands { display: flex; gap: 0.4rem; }
 .commands button { flex: auto; padding-inline: 0.5rem; }

@@ -51,18 +51,43 @@ pub fn Board.can_take(self, hunter: Square, prey: Square) -> Bool {
     and @light.strength(hunter) > @light.strength(prey)
 }
 
-// A stronger enemy beside the piece on this square, if there is one.
+// The strongest enemy that could take the piece on this square, and the first in reading order if
+// several are as strong.
 pub fn Board.hunter_of(self, prey: Square) -> Square? {
   claim if result is some(hunter) { @can_take(hunter, prey) }
-  claim if result is none {
-    every hunter: Square { not @can_take(hunter, prey) }
+  claim every rival: Square {
+    if @can_take(rival, prey) { result is some(hunter) and not @outranks(rival, hunter) }
   }
 
+  var strongest: Square? = none
   for tile in grid.around(prey) {
-    if @are_enemies(tile, prey) and grid.is_square(tile) and @can_take(tile, prey) { return tile }
+    if not (@are_enemies(tile, prey) and grid.is_square(tile) and @can_take(tile, prey)) {
+      continue
+    }
+
+    if strongest is some(rival) and @light.strength(rival) >= @light.strength(tile) { continue }
+    strongest = tile
   }
 
-  none
+  strongest
+}
+
+spec fn Board.outranks(self, a: Square, b: Square) -> Bool {
+  @light.strength(a) > @light.strength(b) or (@light.strength(a) == @light.strength(b) and a < b)
+}
+
+pub data Fall { prey: Square, hunter: Square }
+
+// The pieces that would fall in this light, in reading order, and whom each would fall to.
+pub fn Board.falls(self) -> List<Fall> {
+  claim every square: Square {
+    result.any(fall => fall.prey == square) == (@after_ambush().pieces[square] != @pieces[square])
+  }
+
+  claim every i in 1..result.size { result[i - 1].prey < result[i].prey }
+  claim every fall in result { @hunter_of(fall.prey) == fall.hunter }
+
+  @occupied().filter_map(prey => @hunter_of(prey).map(hunter => Fall { prey, hunter }))
 }
 
 // The same pieces, with the shadow cast from another post.

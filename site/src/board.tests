@@ -30,3 +30,9 @@ test "moving the shadow turns the prey into the hunter" {
   expect survivors(board) == ["b3"]
   expect survivors(board.relit(shadow.north)) == ["c2"]
 }
+
+test "a piece falls to its strongest enemy, which may not be the first, and may fall too" {
+  falls = board_with("c2 c4", "c3 b3").falls()
+  expect falls.map(fall => "{grid.name(fall.prey)} {grid.name(fall.hunter)}")
+    == ["b3 c4", "c3 c4", "c2 c3"]
+}

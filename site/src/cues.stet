@@ -75,8 +75,7 @@ fn ambush_strikes(position: Position, aim: Move?) -> List<Arrow> {
 
   some(:pillar(post)) = aim else return []
   if not position.can_move_pillar(post) { return [] }
-  relit = position.board.relit(post)
-  relit.occupied().filter_map(prey => relit.hunter_of(prey).map(from => Arrow { from, to: prey }))
+  position.board.relit(post).falls().map(fall => Arrow { from: fall.hunter, to: fall.prey })
 }
 
 pub fn strengths_on(board: Board) -> List<(Square, Int)> {

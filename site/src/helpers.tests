@@ -36,3 +36,6 @@ pub const won_game = "d2-d3 d6-c5 d3-d4 d7-c6 d4-d5 b6-a5 d5-d6 a5-a4 d6-d7"
 
 // After these moves on Vasarely, every reply but one lets the rings win in two.
 pub const deep_trap = "b2-c3 d6-c5 d1-c2 d7-d6 c3-c4 b6-b5 29 30 c4-b5"
+
+// On Vasarely, the crosses end this with an ambush in which d7, e7 and e6 fall.
+pub const game_a = "d2-e3 d6-e5 e3-f4 c7-c6 f4-e5 c6-c5 e5-e6 27"

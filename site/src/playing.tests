@@ -59,6 +59,8 @@ pub fn tone(tab: BrowserTab, center: Point) -> F64 {
 
 pub fn news(tab: BrowserTab) -> List<Text> { tab.texts(css(".news > *")) }
 
+pub fn reasons(tab: BrowserTab) -> List<Text> { tab.texts(css(".reasons li")) }
+
 // Drags pieces, as in "d2-d3 d6-d5".
 pub fn steps(tab: BrowserTab, moves: Str) {
   for move in moves.split(' ') { drag(tab, spot(move[..2]), spot(move[3..])) }

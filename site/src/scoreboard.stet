@@ -41,14 +41,25 @@ live refused = if session.aim is some(:pillar(to)) and not session.position.can_
 live complaint =
   @refused.map(move => words.refusal(session.position, move, display.shows_strengths))
 
+live reasons: List<Text> = session.current.turns.last()
+    .map(turn => words.why_they_fell(turn, display.shows_strengths))
+  else []
+
 pub view Status() {
-  <div class="news" role="status">
-    <h2>{headline()}</h2>
-    <p class.warning={@complaint is not none}>
-      {@complaint else session.hint.map(words.advice) else @detail}
-    </p>
-    if display.shows_strengths and not session.endangered.is_empty() {
-      <p class="danger">"In danger: {words.listed(session.endangered)}."</p>
+  <div class="report" role="status">
+    <div class="news">
+      <h2>{headline()}</h2>
+      <p class.warning={@complaint is not none}>
+        {@complaint else session.hint.map(words.advice) else @detail}
+      </p>
+      if display.shows_strengths and not session.endangered.is_empty() {
+        <p class="danger">"In danger: {words.listed(session.endangered)}."</p>
+      }
+    </div>
+    if not @reasons.is_empty() {
+      <ul class="reasons" aria-label="Why they fell">
+        for reason in @reasons { <li>{reason}</li> }
+      </ul>
     }
   </div>
 }

@@ -48,6 +48,16 @@ fn fallen(effects: [recheck.Effect], side: Side) -> List<Square> {
   effects.filter(effect => effect.falls and effect.side == side).map(effect => effect.square)
 }
 
+// A line for each piece that fell, if the turn was an ambush.
+pub fn why_they_fell(turn: Turn, shows_strengths: Bool) -> List<Text> {
+  :pillar(to) = turn.move else return []
+  relit = turn.before.board.relit(to)
+  relit.falls().map(fall => {
+    pair = "{name(fall.prey)} fell to {name(fall.hunter)}"
+    if shows_strengths { "{pair}, {duel(relit, fall.prey, fall.hunter)}." } else { "{pair}." }
+  })
+}
+
 pub fn listed(squares: [Square]) -> Text {
   var names = squares.map(name)
   last = names.pop() else return ""

@@ -36,3 +36,10 @@ test "a verdict names the winner and the way" {
   expect verdict(:won(:rings, :blockade), false) == "Rings won by blocking every move."
   expect verdict(:drawn, true) == "It's a draw, with the captures equal."
 }
+
+test "neither a capture by a step nor a shadow that takes nothing has any lines" {
+  (board, move) =
+    each((board_with("c4", "c3"), step("c4", "c3")), (board_with("a1", "g7"), Move.pillar(29)))
+  before = Position { board }
+  expect why_they_fell(Turn { before, move, after: before.after(move) }, true).is_empty()
+}
