@@ -18,6 +18,8 @@ pub data Cues {
   strikes: List<Arrow> = [],
   last_move: Arrow? = none,
   ambushed: List<Square> = [],
+  // From each hunter to the piece that it took in that ambush.
+  fell_to: List<Arrow> = [],
   hint: Arrow? = none,
   cursor: Tile? = none,
   inspected: Square? = none,
@@ -28,7 +30,7 @@ pub data Cues {
 // Leaves out whatever would tell which of two pieces is the stronger.
 pub fn Cues.by_eye(self) -> Cues {
   targets = @targets.filter(tile => not @strikes.any(strike => strike.to == tile))
-  Cues { ..self, targets, strikes: [], inspected: none, endangered: [], strengths: [] }
+  Cues { ..self, targets, strikes: [], fell_to: [], inspected: none, endangered: [], strengths: [] }
 }
 
 // `aim` is the move that's about to be made, which may be the page's and not this hand's.
@@ -62,7 +64,7 @@ pub fn arrow(position: Position, move: Move) -> Arrow {
   }
 }
 
-fn ambush_strikes(position: Position, aim: Move?) -> List<Arrow> {
+pub fn ambush_strikes(position: Position, aim: Move?) -> List<Arrow> {
   // What's shown before the pillar is let go is what happens when it is.
   claim if aim is some(:pillar(to)) and position.allows(:pillar(to)) {
     every square: Square {

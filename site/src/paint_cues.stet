@@ -26,6 +26,7 @@ pub fn draw(pen: Pen, scene: Scene, cues: Cues, text_height: F64) {
   }
 
   for square in cues.ambushed { circle(pen, center(square), 0.29, "{colors.danger}99", 0.02) }
+  for pair in cues.fell_to { draw_join(pen, pair, 0.29, 0.05) }
   for tile in cues.targets {
     disc(pen, center(tile), 0.12, colors.pillar_edge)
     disc(pen, center(tile), 0.095, colors.pillar)
@@ -46,10 +47,15 @@ pub fn draw(pen: Pen, scene: Scene, cues: Cues, text_height: F64) {
 }
 
 fn draw_strike(pen: Pen, strike: Arrow) {
-  (hunter, prey) = (center(strike.from), center(strike.to))
-  gap = 0.39 / hunter.distance(prey)
-  line(pen, hunter.toward(prey, gap), prey.toward(hunter, gap), colors.danger, 0.07)
-  circle(pen, prey, 0.37, colors.danger, 0.06)
+  draw_join(pen, strike, 0.39, 0.07)
+  circle(pen, center(strike.to), 0.37, colors.danger, 0.06)
+}
+
+// The line stops `gap` short of each square's center.
+fn draw_join(pen: Pen, pair: Arrow, gap: F64, thickness: F64) {
+  (hunter, prey) = (center(pair.from), center(pair.to))
+  share = gap / hunter.distance(prey)
+  line(pen, hunter.toward(prey, share), prey.toward(hunter, share), colors.danger, thickness)
 }
 
 // The figure has a halo of its tile's own color, which hides any circle that passes behind it.

@@ -1,7 +1,7 @@
 import test_tabs { BrowserTab, TestColor, becomes_true, wait }
 import ./geometry { Point, foot }
-import ./helpers { board_after, deep_trap, spot }
-import ./playing { canvas, carry, color, news, open_page, open_saved, pixel, tone }
+import ./helpers { board_after, deep_trap, game_a, spot }
+import ./playing { canvas, carry, color, news, open_page, open_saved, pixel, point_at, tone }
 import ./reading { figure, learn_digits }
 
 with test_tabs
@@ -105,4 +105,34 @@ test "a hint circles both ends of its move" {
   blue = TestColor { r: 0x2f, g: 0x8c, b: 0xff, a: 255 }
   expect ["d6", "c5", "d5"].map(name => color(tab, spot(name).shifted(-0.42, 0.0)) == blue)
     == [true, true, false]
+}
+
+// Which of e6's neighbors a red line joins it to.
+fn joined_to_e6(tab: BrowserTab) -> List<Text> {
+  wait(200ms)
+  red = TestColor { r: 0xf0, g: 0x45, b: 0x3a, a: 255 }
+  grid.around(grid.at("e6"))
+    .filter(tile => color(tab, spot("e6").toward(geometry.center(tile), 0.48)) == red)
+    .map(tile => grid.name(tile))
+}
+
+test "the board joins the same pairs under a held pillar and after the ambush, but not by eye" {
+  set_time_limit(120s)
+  tab = open_saved(:vasarely, none, game_a.replace(" 27", ""))
+  tab.set_reduced_motion(true)
+  expect joined_to_e6(tab).is_empty()
+  carry(tab, foot(28), foot(27))
+  for is_held in [true, false] {
+    if not is_held { tab.pointer_up() }
+    expect joined_to_e6(tab) == ["d7", "e7", "f6"]
+    tab.press("s")
+    expect joined_to_e6(tab).is_empty()
+    tab.press("s")
+  }
+
+  // They'd be taken for the pairs of the shadow that's held.
+  carry(tab, foot(27), foot(26))
+  expect joined_to_e6(tab).is_empty()
+  point_at(tab, foot(27))
+  expect joined_to_e6(tab) == ["d7", "e7", "f6"]
 }

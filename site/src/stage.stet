@@ -16,13 +16,20 @@ var cursor: Tile? = none
 // How often the browser has handed the canvas back empty, as it does when its GPU restarts.
 var wipes = 0
 
+// What was worked out for the shadow as it stands is put away while that's held somewhere else.
+live is_shadow_held = session.aim is some(:pillar(_))
+
 live all_cues = Cues {
   ..cues.for_hand(session.position, session.pointer, session.aim),
   inspected: session.inspected,
-  endangered: if session.aim is some(:pillar(_)) { [] } else { session.endangered },
+  endangered: if @is_shadow_held { [] } else { session.endangered },
   strengths: cues.strengths_on(session.shown_board),
   cursor: @cursor,
   ambushed: session.current.turns.last().map(cues.ambushed_in) else [],
+  fell_to: match session.current.turns.last() {
+    some(turn) if not @is_shadow_held => cues.ambush_strikes(turn.before, turn.move)
+    else => []
+  },
   hint: session.hint.map(move => cues.arrow(session.position, move)),
   last_move: session.current.turns.last().map(turn => cues.arrow(turn.before, turn.move)),
 }
