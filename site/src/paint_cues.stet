@@ -58,15 +58,16 @@ fn draw_join(pen: Pen, pair: Arrow, gap: F64, thickness: F64) {
   line(pen, hunter.toward(prey, share), prey.toward(hunter, share), colors.danger, thickness)
 }
 
-// The figure has a halo of its tile's own color, which hides any circle that passes behind it.
+// The figure is on a plate of its tile's own color, which hides any circle or line that passes
+// behind it. An outline wouldn't do, since a minus sign is thinner than those are.
 fn draw_strength(pen: Pen, scene: Scene, square: Square, strength: Int, height: F64) {
   claim label.calls.size == 1
   claim before label(text: written) { written == words.signed(strength) }
 
   // At any height, it stands just clear of its tile's lower edge.
   at = center(square).shifted(0.17, 0.46 - digit_height * height / 2.0)
-  halo = colors.tile(scene.tone(square), scene.shade[square]).css()
-  label(pen, words.signed(strength), at, height, colors.ink(scene.tone(square)), halo: halo)
+  plate = colors.tile(scene.tone(square), scene.shade[square]).css()
+  label(pen, words.signed(strength), at, height, colors.ink(scene.tone(square)), plate: plate)
 }
 
 fn draw_warning(pen: Pen, square: Square) {

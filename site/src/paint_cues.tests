@@ -57,7 +57,7 @@ fn expect_clear_figure(tab: BrowserTab) {
     }
   }
 
-  // A figure's halo can rub the frame out, so its lines are found away from the figure.
+  // A figure's plate can rub the frame out, so its lines are found away from the figure.
   below = frame.first_where(dot => dot.x < x) else panic("there's no line below")
   beside = frame.min_by(dot => (dot.y, dot.x)) else panic("there's no line beside")
 
@@ -135,4 +135,34 @@ test "the board joins the same pairs under a held pillar and after the ambush, b
   expect joined_to_e6(tab).is_empty()
   point_at(tab, foot(27))
   expect joined_to_e6(tab) == ["d7", "e7", "f6"]
+}
+
+// Whether any red lies in or just before a figure that's this many hundredths of a tile wide.
+fn has_red_in_figure(tab: BrowserTab, name: Str, width: Int) -> Bool {
+  (x, y) = pixel(tab, spot(name))
+  unit = pixel(tab, spot(name).shifted(0.01, 0.0)).0 - x
+  for across in 12 - width / 2..=17 + width / 2 by 2 {
+    for down in 33..=45 by 2 {
+      found = tab.color_at(canvas(), x + unit * F64(across), y + unit * F64(down))
+      if found.r > found.g + 40 { return true }
+    }
+  }
+
+  false
+}
+
+test "a struck piece's figure keeps its minus sign, clear of the ring and the line" {
+  set_time_limit(300s)
+  (width, pixel_ratio, character) = each((1280, 2.0, 14), (390, 3.0, 19))
+  tab = open_saved(:vasarely, none, game_a.replace(" 27", ""))
+  tab.resize(width, 800, pixel_ratio: pixel_ratio)
+  tab.set_reduced_motion(true)
+  carry(tab, foot(28), foot(27))
+  wait(200ms)
+  digits = learn_digits(tab, 27)
+  for (name, written) in [("e7", "−8"), ("d7", "−13"), ("e6", "−2")] {
+    expect not has_red_in_figure(tab, name, character * written.char_count())
+    expect color(tab, spot(name).shifted(-0.37, 0.0)).r == 0xf0
+    expect figure(tab, digits, name) == written
+  }
 }

@@ -18,8 +18,8 @@ pub fn glyphs(tab: BrowserTab, middle: Point, reach: (Int, Int), is_lit: Bool) -
   for across in -reach.0..=reach.0 {
     size_before = ink.size
     for down in -reach.1..=reach.1 {
-      level = tab.color_at(canvas(), x + unit * F64(across), y + unit * F64(down)).g
-      if (if is_lit { level < 100 } else { level > 155 }) { ink.push((across, down)) }
+      dot = tab.color_at(canvas(), x + unit * F64(across), y + unit * F64(down))
+      if (if is_lit { max(dot.r, dot.g) < 100 } else { dot.g > 155 }) { ink.push((across, down)) }
     }
 
     if ink.size == size_before and not ink.is_empty() { found.push(cropped(replace(edit ink, []))) }

@@ -40,8 +40,8 @@ pub fn line(pen: Pen, from: Point, to: Point, color: Str, thickness: F64) {
 }
 
 // Digits are centered on `at`. That's measured from the baseline, since browsers and fonts differ
-// on where a line's middle is.
-pub fn label(pen: Pen, text: Str, at: Point, height: F64, color: Str, halo: Str = "transparent") {
+// on where a line's middle is. `plate` is the color of a box behind the text.
+pub fn label(pen: Pen, text: Str, at: Point, height: F64, color: Str, plate: Str? = none) {
   // Browsers round very small fonts, so the text is set large and scaled down.
   pen.save()
   pen.translate(at.x, at.y + digit_height * height / 2.0)
@@ -49,10 +49,14 @@ pub fn label(pen: Pen, text: Str, at: Point, height: F64, color: Str, halo: Str 
   pen.font = "600 20px system-ui, sans-serif"
   pen.text_align = :center
   pen.text_baseline = :alphabetic
-  pen.stroke_style = halo
-  pen.line_width = 4
-  pen.line_join = :round
-  pen.stroke_text(text, 0, 0)
+  if plate is some(ground) {
+    (wide, tall) = (pen.measure_text(text).width, 20.0 * digit_height)
+    pen.fill_style = ground
+
+    // There's more room before the sign, which would look like the end of a line that met it.
+    pen.fill_rect(-wide / 2.0 - 8.0, -tall - 2.0, wide + 9.0, tall + 4.0)
+  }
+
   pen.fill_style = color
   pen.fill_text(text, 0, 0)
   pen.restore()
