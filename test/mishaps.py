@@ -144,7 +144,7 @@ class Keyboards(PageTest):
         "Greek": ";ςερτυθιοπασδφγηξκλζχψωβνμ",
         "Hebrew": "/'קראטוןםפשדגכעיחלךזסבהנמצ",
         "Korean": "ㅂㅈㄷㄱㅅㅛㅕㅑㅐㅔㅁㄴㅇㄹㅎㅗㅓㅏㅣㅋㅌㅊㅍㅠㅜㅡ",
-        "Thai": "ๆไำพะัีรนยฟหกดเ้่าสผปแอิืท",  # Three of the four are marks, and not letters.
+        "Thai": "ๆไำพะัีรนยฟหกดเ้่าสผปแอิืท",  # Four of the six are marks, and not letters.
     }
 
     def setUp(self):
@@ -196,7 +196,8 @@ class Keyboards(PageTest):
         self.expect_shown("Rings moved d2 to d3.")
 
     def test_each_keyboard_runs_a_shortcut_once_and_from_just_the_right_key(self):
-        answers = {"S": "Judge it by eye.", "H": "Try ", "U": "Rings moved d2", "N": "Set up"}
+        answers = {"J": "Looking back: turn 1 of 2.", "K": "Rings to move.",
+                   "S": "Judge it by eye.", "H": "Try ", "U": "Rings moved d2", "N": "Set up"}
         for name, keys in (self.LATIN | self.OTHER).items():
             with self.subTest(name):
                 self.evaluate("localStorage.clear()")

@@ -18,13 +18,15 @@ QuietSpeaker is Speaker {
   fn sound(self, _tune: [Int]) {}
 }
 
-test "each move sounds once, unless the switch is off" with test_tabs, Speaker = QuietSpeaker {} {
+test "each move sounds once, if the switch is on, and looking back is silent"
+    with test_tabs, Speaker = QuietSpeaker {} {
   tab = open_saved(:adelson, none, "d2-d3 d6-d5")
   steps(tab, "d3-d4")
   tab.click("Sound")
   steps(tab, "b6-a5")
   tab.click("Sound")
   steps(tab, "d4-d7 d4-d5")
+  for key in ["j", "j", "k", "escape"] { tab.press(key) }
   wait(100ms)
   expect Speaker.sound.calls.map(call => call.args.tune) == [[15], [12, 19]]
 }

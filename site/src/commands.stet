@@ -4,7 +4,7 @@ import widgets/shortcuts { Command }
 import ./display
 import ./session
 
-pub type Action = undo | hint | new_game | strengths | help | put_down
+pub type Action = undo | hint | back | forward | new_game | strengths | help | put_down
 pub type Popup = new_game | help
 
 pub var popup: Popup? = none
@@ -13,9 +13,11 @@ var listener = shortcuts.Listener()
 pub live all = [
   Command { id: Action.undo, label: "Undo", keys: "u" },
   Command { id: Action.hint, label: "Hint", keys: "h" },
+  Command { id: Action.back, label: "Back a turn", keys: "j" },
+  Command { id: Action.forward, label: "Forward a turn", keys: "k" },
   Command { id: Action.new_game, label: "New game", keys: "n" },
   Command { id: Action.strengths, label: "Show or hide strengths", keys: "s" },
-  Command { id: Action.put_down, label: "Put back what you're holding", keys: "escape" },
+  Command { id: Action.put_down, label: "Put back, or stop looking back", keys: "escape" },
   Command { id: Action.help, label: "Rules", keys: "?" },
 ]
 
@@ -23,10 +25,15 @@ pub fn run(action: Action) {
   match action {
     :undo => session.undo()
     :hint => session.find_hint()
+    :back => session.look_at(session.shown_count - 1)
+    :forward => session.look_at(session.shown_count + 1)
     :new_game => open(:new_game)
     :strengths => display.toggle_strengths()
     :help => open(:help)
-    :put_down => session.let_go()
+    :put_down => {
+      session.let_go()
+      session.look_at(session.current.turns.size)
+    }
   }
 }
 

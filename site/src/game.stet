@@ -32,6 +32,18 @@ pub spec fn Game.position_at(self, count: Int) -> Position {
   if 0 <= count < @turns.size { @turns[count].before } else { @position }
 }
 
+// The game as it was after this many of its turns.
+pub fn Game.up_to(self, count: Int) -> Game {
+  require 0 <= count <= @turns.size
+  claim result.turns == @turns[..count] and result.position == @position_at(count)
+  claim if count > 0 { result.position == @turns[count - 1].after }
+
+  // An earlier position is never an ending, so a game can always go on from there.
+  claim if count < @turns.size { result.position.outcome() is none }
+
+  Game { position: @turns.get(count)?.before else @position, turns: @turns[..count] }
+}
+
 pub fn Game.play(edit self, move: Move) -> Bool {
   claim never panics
   claim result == (old @position.outcome() is none and old @position.allows(move))

@@ -1,4 +1,4 @@
-import ./helpers { board_with, step }
+import ./helpers { board_with, game_a, moves_in, step }
 
 test "taking a move back removes the reply too" {
   var game = Game(rules.opening(:klee))
@@ -19,4 +19,15 @@ test "no move is played once the game is over" {
   var game = Game(Position { board: board_with("g6", "a5") })
   expect game.play(step("g6", "g7"))
   expect not game.play(step("a5", "a4"))
+}
+
+test "a game up to each of its turns is the game as it was then" {
+  var game = Game(rules.opening(:vasarely))
+  var stages: List<Game> = [game]
+  for move in moves_in(game_a) {
+    expect game.play(move)
+    stages.push(game)
+  }
+
+  for count, stage in stages { expect game.up_to(count) == stage }
 }

@@ -18,7 +18,7 @@ pub view Inspector() {
       <Effects title="With the shadow here" effects={recheck.effects(session.position.board, to)}/>
     } else if session.inspected is some(square) {
       <Lens board={session.shown_board} square={square}/>
-    } else if session.current.turns.last() is some(turn) and turn.move is :pillar(to) {
+    } else if session.shown_turn is some(turn) and turn.move is :pillar(to) {
       <Effects title="Rechecked for that shadow" effects={recheck.effects(turn.before.board, to)}/>
     } else {
       <Primer/>

@@ -1,8 +1,10 @@
 // Helpers for the page's tests, which work the board as a person would.
 import json
 import test_tabs { BrowserTab, TestColor, css, open_tab }
+import ./board { Side }
 import ./floors { Floor }
 import ./geometry { Point }
+import ./grid { Square }
 import ./helpers { moves_in, spot }
 import ./opponent { Level }
 import ./saving { Saved }
@@ -50,6 +52,13 @@ pub fn click(tab: BrowserTab, point: Point) { drag(tab, point, point) }
 
 pub fn has_piece(tab: BrowserTab, center: Point) -> Bool {
   color(tab, center.shifted(-0.2, 0.0)) == piece_gray
+}
+
+// The middle of a ring is gray, and that of a cross isn't.
+pub fn piece_on(tab: BrowserTab, square: Square) -> Side? {
+  middle = geometry.center(square)
+  if not has_piece(tab, middle) { return none }
+  if color(tab, middle) == piece_gray { :rings } else { :crosses }
 }
 
 // The tone that a tile is drawn in, near its top edge.

@@ -7,6 +7,10 @@ import ./session
 import ./words
 
 fn headline() -> Text {
+  if session.is_looking_back {
+    return words.looking_back(session.shown_count, session.current.turns.size)
+  }
+
   if session.is_pages_turn {
     return if session.aim is none {
       "The page is thinking…"
@@ -26,8 +30,9 @@ fn headline() -> Text {
   "{words.player(session.position.turn, false)} to move."
 }
 
-live detail = match session.current.turns.last() {
+live detail: Text? = match session.shown_turn {
   some(turn) => words.report(turn, session.is_against_page, display.shows_strengths)
+  none if session.is_looking_back => none
   none => session.puzzle.map(puzzles.brief) else "Step a ring forward, or drag the green pillar."
 }
 
@@ -41,7 +46,7 @@ live refused = if session.aim is some(:pillar(to)) and not session.position.can_
 live complaint =
   @refused.map(move => words.refusal(session.position, move, display.shows_strengths))
 
-live reasons: List<Text> = session.current.turns.last()
+live reasons: List<Text> = session.shown_turn
     .map(turn => words.why_they_fell(turn, display.shows_strengths))
   else []
 
@@ -49,9 +54,9 @@ pub view Status() {
   <div class="report" role="status">
     <div class="news">
       <h2>{headline()}</h2>
-      <p class.warning={@complaint is not none}>
-        {@complaint else session.hint.map(words.advice) else @detail}
-      </p>
+      if (@complaint else session.hint.map(words.advice) else @detail) is some(line) {
+        <p class.warning={@complaint is not none}>{line}</p>
+      }
       if display.shows_strengths and not session.endangered.is_empty() {
         <p class="danger">"In danger: {words.listed(session.endangered)}."</p>
       }

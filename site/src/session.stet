@@ -3,7 +3,7 @@ import storage
 import worker
 import ./chimes
 import ./display
-import ./game { Game }
+import ./game { Game, Turn }
 import ./geometry { Point }
 import ./grid { Square }
 import ./hand { Hand }
@@ -30,13 +30,23 @@ pub var hint: Move? = none
 pub var puzzle: Puzzle? = none
 var set_aside: Game? = none
 
+// How many of the game's turns are on the board, while that isn't all of them.
+var looking_at: Int? = none
+
 // The latest move that was tried, if the rules refused it.
 pub var refused: Move? = none
 
 // A pillar move that the page is showing before it makes it.
 var intent: Move? = none
 
-pub live position = @current.position
+pub live is_looking_back = @looking_at is not none
+pub live shown_count = @looking_at else @current.turns.size
+
+// The board and the panels go by this, and not by the whole game.
+live shown = @current.up_to(@shown_count)
+pub live position = @shown.position
+pub live shown_turn: Turn? = @shown.turns.last()
+
 pub live outcome = @position.outcome()
 pub live moves_left = @puzzle.map(open => open.moves - @current.turns.size.ceil_div(2))
 pub live is_over = @outcome is not none or @moves_left == 0
@@ -45,18 +55,24 @@ pub live is_game_unfinished = (@set_aside else @current).is_unfinished()
 
 live page_level = if @puzzle is none { @choices.level } else { some(Level.unblinking) }
 pub live is_against_page = @page_level is not none
-pub live is_pages_turn = @is_against_page and @position.turn == :crosses and not @is_over
-pub live can_play = not @is_over and not @is_pages_turn
-pub live can_undo = not @current.turns.is_empty()
+live awaits_page = @is_against_page and @position.turn == :crosses and not @is_over
+live awaits_person = not @is_over and not @awaits_page
+pub live is_pages_turn = @awaits_page and not @is_looking_back
+pub live can_play = @awaits_person and not @is_looking_back
+pub live can_undo = not @current.turns.is_empty() and not @is_looking_back
 pub live aim = if @is_pages_turn { @intent } else { @pointer.aim(@position) }
 
 pub live inspected = @pointer.inspected(@position)
-pub live endangered: List<Square> = if @can_play { @position.endangered() } else { [] }
+pub live endangered: List<Square> = if @awaits_person { @position.endangered() } else { [] }
 
 // While the pillar is held, the shadow follows it.
 pub live shown_board = match @aim {
   some(:pillar(to)) => @position.board.relit(to)
   else => @position.board
+}
+
+tested claim if @is_looking_back {
+  @puzzle is none and @pointer.grip is none and @hint is none and @intent is none
 }
 
 pub fn start(next: Setup) {
@@ -85,6 +101,25 @@ pub fn undo() {
   if not @can_undo { return }
   @current.take_back(if @is_against_page { :rings } else { @position.turn.other() })
   after_change()
+}
+
+pub fn can_look_at(count: Int) -> Bool {
+  @puzzle is none and 0 <= count <= @current.turns.size and count != @shown_count
+}
+
+// Shows the position after this many turns.
+pub fn look_at(count: Int) {
+  claim @current == old @current and @choices == old @choices
+  claim never uses Storage
+  claim never uses chimes.play
+
+  if not can_look_at(count) { return }
+
+  // The pointer hasn't moved, so it's still on its square.
+  pointing_at = @pointer.at
+  forget_old_position()
+  @pointer.hover(pointing_at)
+  if count < @current.turns.size { @looking_at = count }
 }
 
 pub fn hover(point: Point?) { @pointer.hover(point) }
@@ -122,6 +157,7 @@ fn after_change() {
 }
 
 fn forget_old_position() {
+  @looking_at = none
   @pointer = Hand()
   @refused = none
   find_hint.stop()

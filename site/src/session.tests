@@ -1,10 +1,9 @@
 import random
 import test_tabs { BrowserTab, becomes_true, css, wait }
-import ./board { Side }
 import ./geometry { foot }
 import ./helpers { deep_trap, spot }
 import ./playing {
-  carry, color, drag, has_piece, news, open_page, open_saved, piece_gray, start_game, steps,
+  carry, drag, news, open_page, open_saved, piece_on, start_game, steps,
 }
 import ./words
 
@@ -134,13 +133,6 @@ test "canceling the setup leaves the game as it was" {
   expect tab.texts(css(".score strong")) == ["You", "The page"]
   tab.click("New game")
   expect tab.attribute("Watchful", "aria-pressed") == "true"
-}
-
-// The middle of a ring is gray, and that of a cross isn't.
-fn piece_on(tab: BrowserTab, square: Square) -> Side? {
-  middle = geometry.center(square)
-  if not has_piece(tab, middle) { return none }
-  if color(tab, middle) == piece_gray { :rings } else { :crosses }
 }
 
 fn expect_shown(tab: BrowserTab, expected: Position) {

@@ -25,13 +25,13 @@ live all_cues = Cues {
   endangered: if @is_shadow_held { [] } else { session.endangered },
   strengths: cues.strengths_on(session.shown_board),
   cursor: @cursor,
-  ambushed: session.current.turns.last().map(cues.ambushed_in) else [],
-  fell_to: match session.current.turns.last() {
+  ambushed: session.shown_turn.map(cues.ambushed_in) else [],
+  fell_to: match session.shown_turn {
     some(turn) if not @is_shadow_held => cues.ambush_strikes(turn.before, turn.move)
     else => []
   },
   hint: session.hint.map(move => cues.arrow(session.position, move)),
-  last_move: session.current.turns.last().map(turn => cues.arrow(turn.before, turn.move)),
+  last_move: session.shown_turn.map(turn => cues.arrow(turn.before, turn.move)),
 }
 
 live shown_cues = if display.shows_strengths { @all_cues } else { @all_cues.by_eye() }

@@ -64,6 +64,10 @@ pub fn listed(squares: [Square]) -> Text {
   if names.is_empty() { last } else { "{names.join(", ")} and {last}" }
 }
 
+pub fn looking_back(count: Int, total: Int) -> Text {
+  if count == 0 { "Looking back: the opening." } else { "Looking back: turn {count} of {total}." }
+}
+
 pub fn advice(move: Move) -> Text {
   match move {
     :step(from, to) => "Try {name(from)} to {name(to)}."
