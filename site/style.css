@@ -10,15 +10,15 @@
 /* The board fills the window's height, with everything else in a column beside it. */
 main {
   display: grid;
-  grid-template: "board header" auto "board side" 1fr / var(--board) 23.5rem;
+  grid-template: "board header" auto "board side" 1fr / var(--board) minmax(23.5rem, 27rem);
   justify-content: center;
   column-gap: 1rem;
   min-height: 100dvh;
   padding: 0.5rem 1.5rem 0.5rem 0;
 }
 
-main > header { grid-area: header; padding: 2rem 0 0.75rem; }
-main > header p { margin-top: 0.35rem; color: var(--muted-foreground); }
+main > header { grid-area: header; padding: 0.25rem 0 0.1rem; }
+main > header p { margin-top: 0.15rem; color: var(--muted-foreground); }
 h1 { margin: 0; font-size: 2.2rem; font-weight: 400; line-height: 1.1; letter-spacing: -0.01em; }
 h1 em { color: #808080; }
 
@@ -27,7 +27,7 @@ h1 em { color: #808080; }
 #board.can-grab { cursor: grab; }
 #board.dragging { cursor: grabbing; }
 
-aside { grid-area: side; display: flex; flex-direction: column; gap: 0.9rem; }
+aside { grid-area: side; display: flex; flex-direction: column; gap: 0.55rem; }
 
 aside .row { --gap: 1.5rem; }
 
@@ -64,6 +64,9 @@ aside .row { --gap: 1.5rem; }
   display: grid;
   grid-template-columns: repeat(auto-fill, minmax(10.5rem, 1fr));
   column-gap: 0.5rem;
+  /* Half a line shows that there are more to scroll to. */
+  max-height: 4.8rem;
+  overflow-y: auto;
   margin: 0;
   padding: 0;
   list-style: none;
@@ -113,7 +116,41 @@ dialog.help { width: min(38rem, 100vw - 2rem); }
 .help dl.shortcuts { display: grid; grid-template-columns: 1fr 1fr; column-gap: 1.5rem; }
 .help h2 { outline: none; }
 
-[role="tabpanel"] { display: grid; gap: 0.75rem; margin: 0; padding: 0; }
+[role="tabpanel"] { display: flex; flex-direction: column; gap: 0.5rem; margin: 0; padding: 0; }
+
+/* The list takes whatever height is left, and its entries never make the page any taller. */
+[role="tabpanel"]:has(#turns) { flex: 1; }
+#turns {
+  flex: 1 0 3rem;
+  contain: size;
+  overflow-y: auto;
+  margin: 0;
+  padding: 0;
+  border: 1px solid var(--border);
+  border-radius: 0.6rem;
+  list-style: none;
+}
+#turns:empty::before { content: "The game's turns will be listed here."; display: block; padding: 0.5rem 0.8rem; color: var(--muted-foreground); }
+#turns li { margin: 0; }
+#turns button {
+  display: flex;
+  align-items: baseline;
+  gap: 0.5rem;
+  width: 100%;
+  padding: 0.15rem 0.6rem 0.15rem 0.3rem;
+  border-radius: 0;
+  outline-offset: -2px;
+  font-size: 0.8rem;
+  line-height: 1.1rem;
+  text-align: start;
+}
+#turns button:hover { background: var(--border); }
+#turns button[aria-current="true"] { background: #e8e4dd; color: #141519; }
+#turns .count { flex: 0 0 1.5rem; text-align: end; opacity: 0.7; }
+#turns .deed { flex: 1; }
+
+.steps { display: flex; flex-wrap: wrap; gap: 0.3rem; }
+.steps button { padding-inline: 0.8rem; font-size: 0.875rem; }
 
 .ending {
   position: absolute;
@@ -135,6 +172,12 @@ dialog.help { width: min(38rem, 100vw - 2rem); }
 
 @keyframes arrive { from { opacity: 0; } }
 
+/* A tablet's controls are taller, and the list needs the room. */
+@media (pointer: coarse) and (orientation: landscape) and (max-height: 54rem) {
+  h1 { font-size: 1.7rem; }
+  main > header p { display: none; }
+}
+
 @media (max-width: 52rem) and (orientation: portrait), (max-width: 42rem) {
   main { grid-template: "header" auto "board" auto "side" 1fr / minmax(0, 44rem); padding: 0 0 1rem; }
   main > header { padding: 1rem 1.25rem 0; }
@@ -144,7 +187,14 @@ dialog.help { width: min(38rem, 100vw - 2rem); }
   .score { column-gap: 0.4rem; padding-inline: 0.5rem; }
   .score .token { width: 1.5rem; height: 1.5rem; }
   .inspector { height: 13.5rem; }
+  .reasons { max-height: none; }
+  #turns { flex-basis: 10rem; }
+  #turns button { padding-block: 0.45rem; }
 
   /* The board has to stay in view while this is held. */
   .strip { order: -1; }
+
+  /* So it does while these are used, and nothing above them changes its height. */
+  .report, #turns { order: 1; }
+  .steps button { padding-inline: 0.5rem; }
 }

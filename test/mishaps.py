@@ -12,6 +12,10 @@ LOSE_CANVAS = """
     board.dispatchEvent(new Event("contextrestored"));
 """
 COUNT_NOTES = "window.notes = 0; OscillatorNode.prototype.stop = () => { notes += 1 };"
+# The list repeats the news of every turn, so it can't tell which one is on the board.
+ALL_BUT_THE_TURNS = """
+    [...document.querySelectorAll(".news, .inspector, dialog")].map(part => part.innerText).join()
+"""
 IS_DRAWN = """
     !window.isOld && window.board?.getContext("2d")
         .getImageData(board.width / 2, board.height / 2, 1, 1).data[3] == 255
@@ -176,7 +180,7 @@ class Keyboards(PageTest):
                   awaitPromise=True)
 
     def expect_shown(self, text):
-        self.expect_soon(lambda: text in self.evaluate("document.body.innerText"),
+        self.expect_soon(lambda: text in self.evaluate(ALL_BUT_THE_TURNS),
                          f"the page doesn't say {text!r}")
 
     def test_in_russian_the_key_in_the_place_of_u_takes_back_one_move(self):

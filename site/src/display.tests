@@ -123,25 +123,26 @@ test "with strengths off, a refused capture doesn't say how the two compare" {
 }
 
 // A strength is written with its sign, and nothing else beside the board has one.
-fn writes_a_strength(tab: BrowserTab) -> Bool {
-  ["+", "−"].any(sign => tab.has_text(css("aside"), sign))
+fn writes_a_strength(tab: BrowserTab, place: Str) -> Bool {
+  ["+", "−"].any(sign => tab.has_text(css(place), sign))
 }
 
 test "the switch decides whether any strength is written beside the board" {
   set_time_limit(120s)
   tab = open_saved(:adelson, none, "d2-d3 d6-c5 d3-d4")
-  for doing in ["point", "be refused", "take", "hold the pillar", "let it go"] {
+  for doing in ["point", "be refused", "take", "hold the pillar", "let it go", "look back"] {
     match doing {
       "point" => point_at(tab, spot("d4"))
       "be refused" => steps(tab, "c5-d4")
       "take" => steps(tab, "f6-f5 d4-c5")
       "hold the pillar" => carry(tab, foot(28), foot(30))
-      else => tab.pointer_up()
+      "let it go" => tab.pointer_up()
+      else => tab.click("Back")
     }
 
-    expect writes_a_strength(tab)
+    expect writes_a_strength(tab, ".news, .inspector")
     tab.press("s")
-    expect not writes_a_strength(tab)
+    expect not writes_a_strength(tab, "aside")
     tab.press("s")
   }
 }

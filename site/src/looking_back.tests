@@ -4,14 +4,10 @@ import ./geometry { foot }
 import ./grid { at }
 import ./helpers { deep_trap, game_a, spot }
 import ./playing {
-  carry, click, color, drag, news, open_page, open_saved, piece_on, point_at, reasons, steps,
+  carry, click, color, drag, news, open_page, open_saved, piece_on, point_at, reasons, saves, steps,
 }
 
 with test_tabs
-
-fn saves(tab: BrowserTab) -> List<Text?> {
-  [tab.stored(:local, "game"), tab.stored(:tab, "own game")]
-}
 
 fn back(tab: BrowserTab, turns: Int) {
   for _ in 0..turns { tab.press("j") }

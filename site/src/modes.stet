@@ -3,6 +3,7 @@ import widgets/tabs
 import ./puzzles { Puzzle }
 import ./scoreboard { Scores, Status }
 import ./session
+import ./turns { Steps, Turns }
 
 table Mode | title: Str {
   game     | "Game"
@@ -34,6 +35,10 @@ pub view Modes() {
     if @mode == :puzzles { <PuzzleList/> }
     <Scores/>
     <Status/>
+    if @mode == :game {
+      <Turns/>
+      <Steps/>
+    }
   </tabs.Panel>
 }
 

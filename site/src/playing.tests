@@ -70,6 +70,12 @@ pub fn news(tab: BrowserTab) -> List<Text> { tab.texts(css(".news > *")) }
 
 pub fn reasons(tab: BrowserTab) -> List<Text> { tab.texts(css(".reasons li")) }
 
+pub fn entries(tab: BrowserTab) -> List<Text> { tab.texts(css("#turns .deed")) }
+
+pub fn saves(tab: BrowserTab) -> List<Text?> {
+  [tab.stored(:local, "game"), tab.stored(:tab, "own game")]
+}
+
 // Drags pieces, as in "d2-d3 d6-d5".
 pub fn steps(tab: BrowserTab, moves: Str) {
   for move in moves.split(' ') { drag(tab, spot(move[..2]), spot(move[3..])) }
@@ -81,9 +87,12 @@ pub fn start_game(tab: BrowserTab, opponent: Str, floor: Str) {
 
 // Opens the page on a saved game, whose moves are written as for `moves_in`.
 pub fn open_saved(floor: Floor, level: Level?, moves: Str) -> BrowserTab {
-  saved = Saved { choices: Setup { floor, level }, moves: moves_in(moves) }
   tab = open_page()
-  tab.store(:local, "game", json.encode(saved))
+  tab.store(:local, "game", saved_text(floor, level, moves))
   tab.reload()
   tab
+}
+
+pub fn saved_text(floor: Floor, level: Level?, moves: Str) -> Text {
+  json.encode(Saved { choices: Setup { floor, level }, moves: moves_in(moves) })
 }

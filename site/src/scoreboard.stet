@@ -46,9 +46,8 @@ live refused = if session.aim is some(:pillar(to)) and not session.position.can_
 live complaint =
   @refused.map(move => words.refusal(session.position, move, display.shows_strengths))
 
-live reasons: List<Text> = session.shown_turn
-    .map(turn => words.why_they_fell(turn, display.shows_strengths))
-  else []
+live reasons: List<Text> =
+  session.shown_turn.map(turn => words.why_they_fell(turn, display.shows_strengths)) else []
 
 pub view Status() {
   <div class="report" role="status">

@@ -2,9 +2,7 @@ import random
 import test_tabs { BrowserTab, becomes_true, css, wait }
 import ./geometry { foot }
 import ./helpers { deep_trap, spot }
-import ./playing {
-  carry, drag, news, open_page, open_saved, piece_on, start_game, steps,
-}
+import ./playing { carry, drag, news, open_page, open_saved, piece_on, start_game, steps }
 import ./words
 
 with test_tabs

@@ -1,0 +1,117 @@
+import test_tabs { BoundingBox, BrowserTab, css, open_blank_tab, wait }
+import ./helpers { game_a, great_ambush, long_game, spot }
+import ./playing {
+  canvas, entries, news, open_page, open_saved, pixel, reasons, saved_text, saves, steps,
+}
+
+with test_tabs
+
+const buttons = ["First", "Back", "Forward", "Latest"]
+
+fn enabled(tab: BrowserTab) -> Text { buttons.filter(button => tab.is_enabled(button)).join(" ") }
+fn highlighted(tab: BrowserTab) -> List<Text> { tab.texts(css("#turns [aria-current=true]")) }
+
+fn choose_entry(tab: BrowserTab, number: Int) {
+  tab.click(css("#turns li:nth-child({number}) button"))
+}
+
+test "each turn is listed in the news's words, and choosing one shows it" {
+  tab = open_saved(:vasarely, none, game_a)
+  saved = saves(tab)
+  expect tab.texts(css("#turns li")) == [
+    "1 Rings moved d2 to e3.",
+    "2 Crosses moved d6 to e5.",
+    "3 Rings moved e3 to f4.",
+    "4 Crosses moved c7 to c6.",
+    "5 Rings took e5 with f4, +16 against +6.",
+    "6 Crosses moved c6 to c5.",
+    "7 Rings moved e5 to e6.",
+    "8 Crosses ambushed e6, but lost d7 and e7.",
+  ]
+
+  expect highlighted(tab) == ["8 Crosses ambushed e6, but lost d7 and e7."]
+  choose_entry(tab, 5)
+  expect news(tab)[..2] == ["Looking back: turn 5 of 8.", entries(tab)[4]]
+  expect highlighted(tab) == ["5 Rings took e5 with f4, +16 against +6."]
+
+  tab.press("s")
+  expect entries(tab)[4] == "Rings took e5 with f4." and news(tab)[1] == entries(tab)[4]
+  choose_entry(tab, 8)
+  expect news(tab)[0] == "Rings to move." and entries(tab).size == 8 and saves(tab) == saved
+}
+
+test "the four buttons step through a game, and are off when there's nowhere to go" {
+  tab = open_saved(:vasarely, none, game_a)
+  expect enabled(tab) == "First Back"
+  for (button, headline, on) in [
+    ("Back", "Looking back: turn 7 of 8.", "First Back Forward Latest"),
+    ("First", "Looking back: the opening.", "Forward Latest"),
+    ("Forward", "Looking back: turn 1 of 8.", "First Back Forward Latest"),
+    ("Latest", "Rings to move.", "First Back"),
+  ] {
+    tab.click(button)
+    expect news(tab)[0] == headline and enabled(tab) == on
+    expect highlighted(tab).is_empty() == (button == "First")
+  }
+
+  // The button that has the focus is off by now.
+  tab.press("j")
+  expect news(tab)[0] == "Looking back: turn 7 of 8."
+}
+
+test "the list grows as a game is played, names the page, and isn't there in a puzzle" {
+  tab = open_page()
+  expect entries(tab).is_empty() and enabled(tab) == ""
+  steps(tab, "d2-d3")
+  wait(3s)
+  expect entries(tab) == ["You moved d2 to d3.", news(tab)[1]]
+  expect news(tab)[1].starts_with("The page moved")
+  tab.click("Puzzles")
+  steps(tab, "c4-b5")
+  expect tab.count(css("#turns")) == 0 and not buttons.any(button => tab.is_visible(button))
+}
+
+test "a piece that was tapped doesn't keep the panel once a button steps back" {
+  tab = open_saved(:vasarely, none, "{game_a} a1-a2")
+  (x, y) = pixel(tab, spot("f6"))
+  tab.finger_down(canvas(), x, y)
+  tab.finger_up()
+  expect tab.is_visible("Strength on f6")
+  tab.tap("Back")
+  expect tab.is_visible("Rechecked for that shadow") and reasons(tab).size == 3
+}
+
+fn is_within(inner: BoundingBox, outer: BoundingBox) -> Bool {
+  inner.x >= outer.x
+    and inner.y >= outer.y
+    and inner.x + inner.width <= outer.x + outer.width
+    and inner.y + inner.height <= outer.y + outer.height
+}
+
+test "on a desktop and a phone, the board and buttons stay put, and the list follows the board" {
+  set_time_limit(180s)
+  (width, in_view) = each((1280, "main"), (390, "#board, .steps"))
+  window = BoundingBox { x: 0.0, y: 0.0, width: F64(width), height: 800.0 }
+  for (moves, is_by_touch) in [(long_game, false), (great_ambush, false), (great_ambush, true)] {
+    tab = open_blank_tab(browser: "{moves.size} {is_by_touch}")
+    if is_by_touch { tab.add_touch_screen() }
+    tab.resize(width, 800)
+    tab.store(:local, "game", saved_text(:vasarely, none, moves))
+    tab.visit("/")
+    tab.set_frame_rate(10)
+    places = tab.bounding_boxes(css("#board, .steps > :nth-child(-n + 4)"))
+    for button in ["Back", "First", "Forward", "Latest"] {
+      tab.click(button)
+      wait(200ms)
+      expect tab.bounding_boxes(css("#board, .steps > :nth-child(-n + 4)")) == places
+      expect tab.bounding_boxes(css(in_view)).all(box => is_within(box, window))
+      expect not tab.overflows_horizontally(css("html"))
+      if button == "First" { continue }
+      list = tab.bounding_box(css("#turns"))
+      expect is_within(tab.bounding_box(css("#turns [aria-current=true]")), list)
+    }
+
+    expect entries(tab).size == moves.words().list().size
+    tab.close()
+  }
+}
