@@ -151,6 +151,7 @@ dialog.help { width: min(38rem, 100vw - 2rem); }
 
 .steps { display: flex; flex-wrap: wrap; gap: 0.3rem; }
 .steps button { padding-inline: 0.8rem; font-size: 0.875rem; }
+.steps .primary { margin-inline-start: auto; }
 
 .ending {
   position: absolute;

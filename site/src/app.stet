@@ -1,4 +1,5 @@
 // Lighter by Comparison: a capture game in which every piece is the same gray.
+import widgets/dialog
 import ./chimes { Speaker, WebAudio }
 import ./commands
 import ./controls { Buttons, StripButton, Switches }
@@ -23,6 +24,9 @@ claim never uses shapes.frame except [paint.draw_background]
 claim never uses shapes.label except [paint.draw_background]
 claim never uses paint.draw_background except [paint.draw]
 
+// No turn is dropped unasked.
+claim before session.play_from_here() { dialog.confirm returned true }
+
 view Page() {
   <main class="dark" on.keydown={commands.key_down(event)} on.keyup={commands.key_up(event)}>
     <header>
@@ -42,5 +46,6 @@ view Page() {
     </aside>
     if commands.popup == :new_game { <NewGame on.close={commands.close()}/> }
     if commands.popup == :help { <Help on.close={commands.close()}/> }
+    <dialog.ConfirmDialog/>
   </main>
 }

@@ -58,3 +58,6 @@ pub const great_ambush = """
   d6-e5 c2-d3 e3-e2 b3-c4 e5-d4 f2-g3 b4-b3 f4-g5 c7-d6 g5-f6 b6-b5 c3-b4 d7-e6 b2-a3 e6-f5 a5-b6
   d6-c5 e1-f2 b3-b2 g3-f4 e4-e3 f3-e4 e7-e6 d2-c3 g4-f3 f4-e5 f5-g4 c4-d5 g4-g3 2
   """
+
+// Watchful wins this on Vasarely.
+pub const lost_to_watchful = "d1-c2 24 f2-g3 b6-b5 28 b5-c4 b2-b3 c4-d3 g3-g4 24 26 d3-e2 g4-f5 22"

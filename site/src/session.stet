@@ -122,6 +122,12 @@ pub fn look_at(count: Int) {
   if count < @current.turns.size { @looking_at = count }
 }
 
+pub fn play_from_here() {
+  if not @is_looking_back { return }
+  @current = @shown
+  after_change()
+}
+
 pub fn hover(point: Point?) { @pointer.hover(point) }
 
 pub fn let_go() {

@@ -1,8 +1,8 @@
 import random
 import test_tabs { BrowserTab, becomes_true, css, wait }
 import ./geometry { foot }
-import ./helpers { deep_trap, spot }
-import ./playing { carry, drag, news, open_page, open_saved, piece_on, start_game, steps }
+import ./helpers { deep_trap, lost_to_watchful, moves_in, spot, step }
+import ./playing { carry, drag, entries, news, open_page, open_saved, piece_on, start_game, steps }
 import ./words
 
 with test_tabs
@@ -133,7 +133,9 @@ test "canceling the setup leaves the game as it was" {
   expect tab.attribute("Watchful", "aria-pressed") == "true"
 }
 
-fn expect_shown(tab: BrowserTab, expected: Position) {
+// The stack has the opening and the position after each turn, and `count` says which should show.
+fn expect_shown(tab: BrowserTab, stack: [Position], count: Int) {
+  (expected, total) = (stack[count], stack.size - 1)
   wait(200ms)
   for tile in 0..grid.tile_count {
     if grid.is_square(tile) { expect piece_on(tab, tile) == expected.board.pieces[tile] }
@@ -149,7 +151,9 @@ fn expect_shown(tab: BrowserTab, expected: Position) {
 
   expect tab.texts(css(".pillar")).join(", ")
     == (if expected.outcome() is none { offers.join(", ") } else { "" })
+  expect entries(tab).size == total
   expect news(tab)[0] == match expected.outcome() {
+    _ if count < total => words.looking_back(count, total)
     some(ending) => words.verdict(ending, false)
     none => "{words.player(expected.turn, false)} to move."
   }
@@ -181,6 +185,24 @@ test "through Undo, reloads and puzzles, a whole game agrees with a plain stack 
       }
     }
 
-    expect_shown(tab, stack[stack.size - 1])
+    expect_shown(tab, stack, stack.size - 1)
   }
+}
+
+test "looking back over a whole game, and playing on from its middle, agrees with that stack too" {
+  set_time_limit(300s)
+  var stack: List<Position> = [rules.opening(:vasarely)]
+  for move in moves_in(lost_to_watchful) { stack.push(stack[stack.size - 1].after(move)) }
+  tab = open_saved(:vasarely, none, lost_to_watchful)
+  tab.set_reduced_motion(true)
+  for count in reverse 0..stack.size {
+    expect_shown(tab, stack, count)
+    tab.press("j")
+  }
+
+  for _ in 0..10 { tab.press("k") }
+  for button in ["Play from here", "Drop"] { tab.click(button) }
+  steps(tab, "e1-f2")
+  stack = stack[..11] + [stack[10].after(step("e1", "f2"))]
+  expect_shown(tab, stack, 11)
 }

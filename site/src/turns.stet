@@ -1,6 +1,7 @@
 // The list of a game's turns, and the buttons that step through it.
 import browser
 import page
+import widgets/dialog
 import ./display
 import ./session
 import ./words
@@ -28,12 +29,24 @@ fn choose(count: Int) {
   session.look_at(count)
 }
 
+action ask_to_drop() {
+  skip if running
+
+  question = words.drop_question(session.current.turns.size - session.shown_count)
+  if await dialog.confirm(question, accept: "Drop", is_destructive: true) {
+    session.play_from_here()
+  }
+}
+
 pub view Steps() {
   <div class="steps">
     for step in Step.all {
       <button disabled={not session.can_look_at(goal(step))} on.click={choose(goal(step))}>
         {step.title}
       </button>
+    }
+    if session.is_looking_back {
+      <button class="primary" on.click={ask_to_drop()}>"Play from here"</button>
     }
   </div>
 }

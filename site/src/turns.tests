@@ -1,5 +1,5 @@
 import test_tabs { BoundingBox, BrowserTab, css, open_blank_tab, wait }
-import ./helpers { game_a, great_ambush, long_game, spot }
+import ./helpers { game_a, great_ambush, long_game, lost_to_watchful, spot }
 import ./playing {
   canvas, entries, news, open_page, open_saved, pixel, reasons, saved_text, saves, steps,
 }
@@ -79,6 +79,55 @@ test "a piece that was tapped doesn't keep the panel once a button steps back" {
   expect tab.is_visible("Strength on f6")
   tab.tap("Back")
   expect tab.is_visible("Rechecked for that shadow") and reasons(tab).size == 3
+}
+
+test "Play from here asks first, and then drops just the later turns" {
+  set_time_limit(120s)
+  tab = open_saved(:vasarely, none, game_a)
+  (saved, listed) = (saves(tab), entries(tab))
+  expect not tab.is_visible("Play from here")
+  choose_entry(tab, 5)
+  for key in ["enter", "escape"] {
+    tab.click("Play from here")
+    expect tab.is_visible("Drop the last 3 turns?") and tab.is_focused("Cancel")
+    for ignored in ["j", "k", "k"] { tab.press(ignored) }
+    tab.press(key)
+    expect not tab.is_visible("Drop") and news(tab)[0] == "Looking back: turn 5 of 8."
+    expect saves(tab) == saved
+  }
+
+  for button in ["Play from here", "Drop"] { tab.click(button) }
+  kept = saved_text(:vasarely, none, "d2-e3 d6-e5 e3-f4 c7-c6 f4-e5")
+  expect saves(tab).all(save => save == kept) and not tab.is_visible("Play from here")
+  for is_reloaded in [false, true] {
+    if is_reloaded { tab.reload() }
+    expect entries(tab) == listed[..5] and news(tab)[0] == "Crosses to move."
+  }
+
+  tab.click("Undo")
+  expect entries(tab) == listed[..4]
+}
+
+test "one turn can be dropped, or all of them, and the floor and the opponent stay" {
+  tab = open_saved(:klee, :drowsy, "d2-d3 d6-d5")
+  for button in ["Back", "Play from here"] { tab.click(button) }
+  expect tab.is_visible("Drop the last turn?")
+  for button in ["Cancel", "First", "Play from here"] { tab.click(button) }
+  expect tab.is_visible("Drop the last 2 turns?")
+  tab.click("Drop")
+  expect news(tab) == ["Your move.", "Step a ring forward, or drag the green pillar."]
+  expect saves(tab).all(save => save == saved_text(:klee, :drowsy, ""))
+}
+
+test "a lost game goes on from here, and the page moves only if it's its turn" {
+  (number, total) = each((10, 10), (11, 12))
+  tab = open_saved(:vasarely, :watchful, lost_to_watchful)
+  expect news(tab)[0].starts_with("The page won")
+  choose_entry(tab, number)
+  for button in ["Play from here", "Drop"] { tab.click(button) }
+  expect entries(tab).size == number
+  wait(4s)
+  expect news(tab)[0] == "Your move." and entries(tab).size == total
 }
 
 fn is_within(inner: BoundingBox, outer: BoundingBox) -> Bool {

@@ -68,6 +68,10 @@ pub fn looking_back(count: Int, total: Int) -> Text {
   if count == 0 { "Looking back: the opening." } else { "Looking back: turn {count} of {total}." }
 }
 
+pub fn drop_question(count: Int) -> Text {
+  if count == 1 { "Drop the last turn?" } else { "Drop the last {count} turns?" }
+}
+
 pub fn advice(move: Move) -> Text {
   match move {
     :step(from, to) => "Try {name(from)} to {name(to)}."
