@@ -61,3 +61,6 @@ pub const great_ambush = """
 
 // Watchful wins this on Vasarely.
 pub const lost_to_watchful = "d1-c2 24 f2-g3 b6-b5 28 b5-c4 b2-b3 c4-d3 g3-g4 24 26 d3-e2 g4-f5 22"
+
+// The rings win this on Vasarely, a move later than they could have.
+pub const slow_win = "d2-d3 d6-c5 d3-d4 d7-c6 d4-d5 b6-a5 d5-d6 a5-a4 f2-f3 f6-f5 d6-d7"
