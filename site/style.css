@@ -148,6 +148,9 @@ dialog.help { width: min(38rem, 100vw - 2rem); }
 #turns button[aria-current="true"] { background: #e8e4dd; color: #141519; }
 #turns .count { flex: 0 0 1.5rem; text-align: end; opacity: 0.7; }
 #turns .deed { flex: 1; }
+#turns .verdict { flex: none; padding-inline: 0.45rem; border-radius: 1rem; font-size: 0.72rem; font-weight: 600; }
+#turns .missed { background: #e8a627; color: #141519; }
+#turns .allowed { background: #a3261e; color: white; }
 
 .steps { display: flex; flex-wrap: wrap; gap: 0.3rem; }
 .steps button { padding-inline: 0.8rem; font-size: 0.875rem; }

@@ -1,8 +1,11 @@
 // The list of a game's turns, and the buttons that step through it.
 import browser
 import page
+import worker
 import widgets/dialog
 import ./display
+import ./game { Game }
+import ./marks { Mark }
 import ./session
 import ./words
 
@@ -51,13 +54,47 @@ pub view Steps() {
   </div>
 }
 
+// A game, and a mark or none for each of its turns.
+data Judged { game: Game, marks: List<Mark?> }
+
+// If no worker can be started, the page judges a turn at a time, and is free in between.
+fn judge(game: Game) -> Judged {
+  if await worker.run(() => game.turns.map(turn => marks.mark_of(turn))) is some(found) {
+    return Judged { game, marks: found }
+  }
+
+  var judged = Judged { game, marks: [] }
+  for turn in game.turns {
+    await sleep(1ms)
+    judged.marks.push(marks.mark_of(turn))
+  }
+
+  judged
+}
+
 pub view Turns() {
+  var judged: Judged? = none
+
+  // Marks are shown only for the very game that they were found in.
+  live shown_marks: List<Mark?> = if @judged is some(found) and found.game == session.current {
+    found.marks
+  } else {
+    []
+  }
+
   live entries = session.current.turns.map(
     turn => words.report(turn, session.is_against_page, display.shows_strengths)
   )
 
+  task find_marks {
+    run while session.current.position.outcome() is not none
+    restart on session.current
+
+    @judged = await judge(session.current)
+  }
+
   task follow_board {
-    restart on session.shown_count, @entries
+    restart on session.shown_count, @entries, @shown_marks
 
     await next_draw()
     scroll_to_shown(document.element("ol#turns"))
@@ -78,6 +115,9 @@ pub view Turns() {
         >
           <span class="count">"{number} "</span>
           <span class="deed">{entry}</span>
+          if @shown_marks.get(index) is some(some(mark)) {
+            <span class="verdict {mark.name}">" {mark.title}"</span>
+          }
         </button>
       </li>
     }

@@ -1,5 +1,5 @@
-import test_tabs { BoundingBox, BrowserTab, css, open_blank_tab, wait }
-import ./helpers { game_a, great_ambush, long_game, lost_to_watchful, spot }
+import test_tabs { BoundingBox, BrowserTab, becomes_true, css, open_blank_tab, wait }
+import ./helpers { game_a, great_ambush, long_game, lost_to_watchful, slow_win, spot }
 import ./playing {
   canvas, entries, news, open_page, open_saved, pixel, reasons, saved_text, saves, steps,
 }
@@ -128,6 +128,43 @@ test "a lost game goes on from here, and the page moves only if it's its turn" {
   expect entries(tab).size == number
   wait(4s)
   expect news(tab)[0] == "Your move." and entries(tab).size == total
+}
+
+// Each marked entry's number and mark.
+fn marked(tab: BrowserTab) -> List<Text> {
+  numbers = tab.texts(css("#turns button:has(.verdict) .count"))
+  titles = tab.texts(css("#turns .verdict"))
+  List.filled_by(numbers.size, i => "{numbers[i]} {titles[i]}")
+}
+
+test "a game's marks stay while it's looked back over, and go with its outcome" {
+  set_time_limit(120s)
+  tab = open_saved(:vasarely, none, slow_win)
+  expected: List<Text> = ["8 Allowed a win", "9 Missed a win", "10 Allowed a win"]
+  expect becomes_true(10s, () => marked(tab) == expected) and tab.is_visible("Play again")
+  choose_entry(tab, 9)
+  expect marked(tab) == expected and not tab.is_visible("Play again")
+  expect tab.texts(css(".pillar")) == ["May move the pillar", "May move the pillar"]
+  tab.click("New game")
+  expect not tab.is_visible("Starting ends the game in progress.")
+  for button in ["Cancel", "Latest", "Undo"] { tab.click(button) }
+  expect entries(tab).size == 10 and marked(tab).is_empty()
+  wait(1s)
+  expect marked(tab).is_empty()
+
+  // The same game, with another ending, gets marks of its own.
+  for _ in 0..2 { tab.press("u") }
+  steps(tab, "d6-d7")
+  expect becomes_true(10s, () => marked(tab) == ["8 Allowed a win"])
+  for mode in ["Puzzles", "Game"] { tab.click(mode) }
+  expect becomes_true(10s, () => marked(tab) == ["8 Allowed a win"])
+}
+
+test "a game that the page won is marked where it could still have been saved, by eye too" {
+  tab = open_saved(:vasarely, :watchful, lost_to_watchful)
+  tab.press("s")
+  expect becomes_true(10s, () => marked(tab) == ["11 Allowed a win"])
+  expect entries(tab)[10] == "You moved the shadow."
 }
 
 fn is_within(inner: BoundingBox, outer: BoundingBox) -> Bool {
