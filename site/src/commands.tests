@@ -30,6 +30,10 @@ test "the rules open and close" {
   tab = open_page()
   tab.click("Rules")
   expect tab.is_visible(css("h2", text: "How to play"))
+  for topic in ["Play from here", "fallen piece", "Missed a win", "Allowed a win", "Back a turn"] {
+    expect tab.has_text(css("dialog"), topic)
+  }
+
   tab.click("Got it")
   expect not tab.is_visible(css("h2", text: "How to play"))
 }

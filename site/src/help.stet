@@ -31,6 +31,24 @@ pub view Help(on.close) {
       "Make four captures, reach the far row, or leave the other side with no move. If one ambush "
       "brings both sides to four or more, the higher score wins, and a tie is a draw."
     </p>
+    <h3>"Looking back"</h3>
+    <p>
+      "Choose a turn in a game's list to see the position after it, or step with First, Back, "
+      "Forward and Latest. That changes nothing: no piece can be picked up, and the page waits until "
+      "you return. " <b>"Play from here"</b> " drops the later turns, and the game goes on from the "
+      "one that's shown. Puzzles have no list."
+    </p>
+    <p>
+      "After an ambush, a line for each fallen piece names the strongest enemy beside it under the "
+      "new shadow, even one that fell too. The board joins those pairs, as it does while the pillar "
+      "is held. By eye, the lines have no strengths and no pairs are drawn."
+    </p>
+    <p>
+      "Once a game is over, the list shows where it was lost. " <b>"Missed a win"</b> " means that "
+      "another move would have won at once. " <b>"Allowed a win"</b> " means that the other side had "
+      "then won, or could force a win within two of its moves, and another move would have avoided "
+      "that. A draw is nobody's win."
+    </p>
     <h3>"Keys"</h3>
     <p>
       "Hold " <kbd>"B"</kbd> " to strip the background away. With the board in focus, the arrow "
