@@ -128,6 +128,48 @@ class Sound(PageTest):
         self.assertEqual(self.notes_for_a_move("AudioContext = function () { throw Error() }"), 0)
 
 
+class Marks(PageTest):
+    """A page test's clock stands still while the page works, and it always has a worker."""
+
+    LONG_GAME = """
+        31 27 b1-c2 e7-e6 31 3 f1-e2 f6-f5 6 2 b2-a3 g7-g6 1 3 a1-a2 b7-a6 1 3 c2-b3 b6-a5 6 5 d1-c2
+        e6-d5 9 12 a3-a4 f5-g4 13 12 d2-e3 d7-c6 13 12 c2-c3 g6-g5 13 12 c1-c2 d6-c5 13 12 a2-a3
+        a7-b6 13 12 e3-d4 f7-e6 c3-b4 g4-g3 e1-d2 g3-g2 a4-b5 g5-g4 f2-f3 c5-c4 d2-d3 b6-c5 b5-b6
+        g4-g3 b3-a4 c4-c3 e2-e3 c3-b2 g1-f2 c5-c4 f3-e4 a6-b5 e4-f5 c7-d6 f2-f3 c4-b3 f3-g4 b3-a2
+        c2-b3 d5-c4 f5-f6 d6-d5 e3-e4 c4-c3 b4-c5 g3-f2 g4-f5 b5-c4 d4-e5 c3-c2 d3-d4 c4-c3 c5-d6
+        c3-d2 a4-b5 a5-a4 b3-b4 d5-c4 b4-a5 c4-c3 e4-d5 a4-b3 d4-c5 e6-f6 f5-g6 f6-f5 d5-e6 f5-g4
+        a3-b4 c6-d5 b5-a6 g4-f3 b4-b5 d5-d4 b5-c6 f3-e2 e5-f6 d4-d3 11 8 d6-c7
+    """
+    MARKED = "[...turns.querySelectorAll('li:has(.verdict)')].map(li => li.innerText).join()"
+    TIME_TASKS = """
+        window.longest = 0;
+        new PerformanceObserver(found => {
+            longest = Math.max(longest, ...found.getEntries().map(task => task.duration));
+        }).observe({ type: "longtask" });
+    """
+
+    BREAK_WORKERS = """
+        Worker = class extends Worker { constructor(_, options) { super("/missing.js", options) } };
+    """
+
+    def marks(self, fault):
+        square = lambda name: 9 * (8 - int(name[1])) + " abcdefg".index(name[0])
+        moves = [{"pillar": int(word)} if word.isdigit()
+                 else {"step": [square(word), square(word[3:])]} for word in self.LONG_GAME.split()]
+        saved = json.dumps({"choices": {"floor": "vasarely"}, "moves": moves})
+        self.call("Page.addScriptToEvaluateOnNewDocument",
+                  source=f"localStorage.game = {saved!r}; {self.TIME_TASKS} {fault}")
+        self.load()
+        self.expect_soon(lambda: self.evaluate(self.MARKED), "the marks never came")
+
+        # In milliseconds. Loading the page takes up to 200 by itself.
+        self.assertLess(self.evaluate("longest"), 1000)
+        return self.evaluate(self.MARKED)
+
+    def test_a_long_game_gets_the_same_marks_without_a_worker_and_the_page_never_freezes(self):
+        self.assertEqual(self.marks(""), self.marks(self.BREAK_WORKERS))
+
+
 class Keyboards(PageTest):
     """A page test's keyboard is always an American one."""
 
