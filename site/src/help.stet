@@ -35,7 +35,9 @@ pub view Help(on.close) {
     <p>
       "Choose a turn in a game's list to see the position after it, or step with First, Back, "
       "Forward and Latest. That changes nothing: no piece can be picked up, and the page waits until "
-      "you return. " <b>"Play from here"</b> " drops the later turns, and the game goes on from the "
+      "you return. "
+      <b>"Play from here"</b>
+      " drops the later turns, and the game goes on from the "
       "one that's shown. Puzzles have no list."
     </p>
     <p>
@@ -45,7 +47,9 @@ pub view Help(on.close) {
     </p>
     <p>
       "Once a game is over, the list shows where it was lost. " <b>"Missed a win"</b> " means that "
-      "another move would have won at once. " <b>"Allowed a win"</b> " means that the other side had "
+      "another move would have won at once. "
+      <b>"Allowed a win"</b>
+      " means that the other side had "
       "then won, or could force a win within two of its moves, and another move would have avoided "
       "that. A draw is nobody's win."
     </p>

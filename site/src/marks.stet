@@ -9,7 +9,7 @@ pub table Mark | title: Str {
 }
 
 pub fn mark_of(turn: Turn) -> Mark? {
-  proved require turn.is_legal()
+  proved require turn.is_legal() and turn.after.turn != turn.before.turn
   spec start = turn.before
   spec mover = start.turn
   spec could_win = any move: Move { start.allows(move) and is_won(start.after(move), mover) }

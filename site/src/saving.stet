@@ -70,6 +70,17 @@ pub proof fn comes_back_the_same(choices: Setup, played: Game) {
   prove restored.turns.size == played.turns.size
 }
 
+// What's shown for a turn is what the moves up to it lead to, and Play from here saves just those.
+pub proof fn an_earlier_turn_comes_back(choices: Setup, played: Game, count: Int) {
+  require played.position_at(0) == rules.opening(choices.floor) and 0 <= count <= played.turns.size
+
+  spec kept = record(choices, played.up_to(count))
+  claim kept.moves == record(choices, played).moves[..count]
+  claim kept.replay() == played.up_to(count)
+
+  comes_back_the_same(choices, played.up_to(count))
+}
+
 pub proof fn survives_as_text(saved: Saved) {
   claim json.try_decode<Saved>(json.encode(saved)) == saved
 }

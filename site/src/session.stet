@@ -107,19 +107,23 @@ pub fn can_look_at(count: Int) -> Bool {
   @puzzle is none and 0 <= count <= @current.turns.size and count != @shown_count
 }
 
-// Shows the position after this many turns.
 pub fn look_at(count: Int) {
-  claim @current == old @current and @choices == old @choices
   claim never uses Storage
   claim never uses chimes.play
 
   if not can_look_at(count) { return }
+  find_hint.stop()
+  show(count)
+}
 
-  // The pointer hasn't moved, so it's still on its square.
-  pointing_at = @pointer.at
-  forget_old_position()
-  @pointer.hover(pointing_at)
-  if count < @current.turns.size { @looking_at = count }
+// Puts the position after this many turns on the board, with nothing held or suggested.
+fn show(count: Int) {
+  claim @current == old @current and @choices == old @choices
+
+  @looking_at = if count < @current.turns.size { count } else { none }
+  let_go()
+  @hint = none
+  @intent = none
 }
 
 pub fn play_from_here() {
@@ -163,12 +167,9 @@ fn after_change() {
 }
 
 fn forget_old_position() {
-  @looking_at = none
   @pointer = Hand()
-  @refused = none
   find_hint.stop()
-  @hint = none
-  @intent = none
+  show(@current.turns.size)
 }
 
 fn save() {
