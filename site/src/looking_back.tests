@@ -4,7 +4,8 @@ import ./geometry { foot }
 import ./grid { at }
 import ./helpers { deep_trap, game_a, spot }
 import ./playing {
-  carry, click, color, drag, news, open_page, open_saved, piece_on, point_at, reasons, saves, steps,
+  carry, click, color, drag, entries, news, open_page, open_saved, piece_on, point_at, reasons,
+  saves, steps,
 }
 
 with test_tabs
@@ -124,9 +125,11 @@ test "the page waits while I look back, and then replies once" {
   back(tab, 2)
   wait(10s)
   expect news(tab) == ["Looking back: the opening."] and saves(tab) == saved
+  expect entries(tab).size == 1 and tab.is_disabled("First") and tab.is_disabled("Back")
   tab.press("k")
   expect news(tab) == ["The page is thinking…", "You moved d2 to d3."]
   wait(5s)
+  expect entries(tab).size == 2
   back(tab, 1)
   wait(3s)
   expect news(tab) == ["Looking back: turn 1 of 2.", "You moved d2 to d3."]
