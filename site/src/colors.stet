@@ -36,3 +36,13 @@ pub table mark(side: Side) -> Literal {
   :rings   => "#ffd257"
   :crosses => "#2b1065"
 }
+
+// A fallen piece's mark lies on the bare tile, where gold would be lost in the light and violet in
+// the shadow. So it keeps a trace of its hue, and is just far enough from the tile's tone to show.
+pub fn faded_mark(side: Side, tone: F64) -> Rgb {
+  level = if tone < 5.0 { 125.0 + 19.0 * tone } else { 16.0 * tone - 28.0 }
+  match side {
+    :rings => Rgb { red: level + 16.0, green: level, blue: level - 48.0 }
+    :crosses => Rgb { red: level + 4.0, green: level - 6.0, blue: level + 32.0 }
+  }
+}

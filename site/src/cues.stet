@@ -1,5 +1,5 @@
 // What's drawn over the floor to help a person play.
-import ./board { Board }
+import ./board { Board, Side }
 import ./game { Turn }
 import ./geometry { Point }
 import ./grid { Square, Tile }
@@ -8,6 +8,9 @@ import ./rules { Move, Position }
 import ./shadow
 
 pub data Arrow { from: Tile, to: Tile }
+
+// A piece that an ambush took, where it stood.
+pub data Fallen { square: Square, side: Side }
 
 pub data Cues {
   held: Square? = none,
@@ -18,6 +21,7 @@ pub data Cues {
   strikes: List<Arrow> = [],
   last_move: Arrow? = none,
   ambushed: List<Square> = [],
+  fallen: List<Fallen> = [],
   // From each hunter to the piece that it took in that ambush.
   fell_to: List<Arrow> = [],
   hint: Arrow? = none,
@@ -93,4 +97,9 @@ pub fn strengths_on(board: Board) -> List<(Square, Int)> {
 pub fn ambushed_in(turn: Turn) -> List<Square> {
   if turn.move is not :pillar(_) { return [] }
   turn.before.board.occupied().filter(square => turn.after.board.pieces[square] is none)
+}
+
+pub fn fallen_in(turn: Turn) -> List<Fallen> {
+  ambushed_in(turn)
+    .filter_map(square => turn.before.board.pieces[square].map(side => Fallen { square, side }))
 }

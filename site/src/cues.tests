@@ -1,5 +1,5 @@
 import ./grid { at }
-import ./helpers { board_with, spot }
+import ./helpers { board_with, spot, step }
 
 test "each piece is labeled with its own strength" {
   expect strengths_on(board_with("c4 c1", "c3")) == [(at("c4"), 24), (at("c3"), 9), (at("c1"), -16)]
@@ -19,4 +19,13 @@ test "an ambush leaves a trace where each piece fell" {
   before = Position { board: board_with("c2 f3", "b3 e2", pillar: 1) }
   turn = Turn { before, move: :pillar(4), after: before.after(:pillar(4)) }
   expect ambushed_in(turn) == [at("b3"), at("f3")]
+}
+
+test "the fallen pieces keep their own sides, and a step leaves none" {
+  before = Position { board: board_with("c2 f3", "b3 e2", pillar: 1) }
+  expect fallen_in(Turn { before, move: :pillar(4), after: before.after(:pillar(4)) })
+    == [Fallen { square: at("b3"), side: :crosses }, Fallen { square: at("f3"), side: :rings }]
+
+  (duel, move) = (Position { board: board_with("c4", "c3") }, step("c4", "c3"))
+  expect fallen_in(Turn { before: duel, move, after: duel.after(move) }).is_empty()
 }

@@ -1,4 +1,5 @@
 import ./board { Board }
+import ./colors { Rgb }
 import ./floors { Floor }
 import ./geometry { Point }
 import ./grid { at }
@@ -30,6 +31,17 @@ pub fn board_after(floor: Floor, moves: Str) -> Board {
   for move in moves_in(moves) { position = position.after(move) }
   position.board
 }
+
+// The ratio that WCAG uses, from 1 to 21. It asks for 3 between a symbol and its ground.
+pub fn contrast(a: Rgb, b: Rgb) -> F64 {
+  (max(luminance(a), luminance(b)) + 0.05) / (min(luminance(a), luminance(b)) + 0.05)
+}
+
+fn luminance(color: Rgb) -> F64 {
+  0.2126 * linear(color.red) + 0.7152 * linear(color.green) + 0.0722 * linear(color.blue)
+}
+
+fn linear(level: F64) -> F64 { ((level / 255.0 + 0.055) / 1.055).pow(2.4) }
 
 // With these moves on Vasarely, the rings win by reaching the far row.
 pub const won_game = "d2-d3 d6-c5 d3-d4 d7-c6 d4-d5 b6-a5 d5-d6 a5-a4 d6-d7"

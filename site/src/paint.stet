@@ -8,7 +8,7 @@ import ./geometry { Point, canvas_span, margin, middle }
 import ./grid { Tile }
 import ./paint_cues
 import ./scene { Scene, Sprite }
-import ./shapes { Pen, circle, digit_height, disc, label, line }
+import ./shapes { Pen, circle, digit_height, disc, label, line, mark }
 
 // Both are in tiles.
 data Sizes { text_height: F64, piece_radius: F64 }
@@ -154,14 +154,7 @@ fn draw_piece(pen: Pen, side: Side, at: Point, radius: F64, size: F64) {
   claim before disc(_, _, _, fill) { fill == "rgb(128 128 128)" }
 
   disc(pen, at, radius * size, colors.piece)
-  (arm, color, thickness) = (0.06 * size, colors.mark(side), 0.042 * size)
-  match side {
-    :rings => circle(pen, at, 0.07 * size, color, thickness)
-    :crosses => {
-      line(pen, at.shifted(-arm, -arm), at.shifted(arm, arm), color, thickness)
-      line(pen, at.shifted(-arm, arm), at.shifted(arm, -arm), color, thickness)
-    }
-  }
+  mark(pen, side, at, size, colors.mark(side))
 }
 
 fn draw_ripple(pen: Pen, sprite: Sprite, piece_radius: F64) {

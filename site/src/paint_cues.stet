@@ -1,11 +1,12 @@
 // Draws the cues. They lie under the pieces, whose gray is never covered or tinted.
 import browser
+import ./board { Side }
 import ./colors
 import ./cues { Arrow, Cues }
 import ./geometry { center }
 import ./grid { Square }
 import ./scene { Scene }
-import ./shapes { Pen, circle, corners, digit_height, disc, frame, label, line }
+import ./shapes { Pen, circle, corners, digit_height, disc, frame, label, line, mark }
 import ./words
 
 pub fn draw(pen: Pen, scene: Scene, cues: Cues, text_height: F64) {
@@ -26,6 +27,7 @@ pub fn draw(pen: Pen, scene: Scene, cues: Cues, text_height: F64) {
   }
 
   for square in cues.ambushed { circle(pen, center(square), 0.29, "{colors.danger}99", 0.02) }
+  for piece in cues.fallen { draw_fallen(pen, scene, piece.square, piece.side) }
   for pair in cues.fell_to { draw_join(pen, pair, 0.29, 0.05) }
   for tile in cues.targets {
     disc(pen, center(tile), 0.12, colors.pillar_edge)
@@ -44,6 +46,11 @@ pub fn draw(pen: Pen, scene: Scene, cues: Cues, text_height: F64) {
   for (square, strength) in cues.strengths {
     draw_strength(pen, scene, square, strength, text_height)
   }
+}
+
+// It has no body, since a faded gray would be a second gray.
+fn draw_fallen(pen: Pen, scene: Scene, square: Square, side: Side) {
+  mark(pen, side, center(square), 1.0, colors.faded_mark(side, scene.tone(square)).css())
 }
 
 fn draw_strike(pen: Pen, strike: Arrow) {

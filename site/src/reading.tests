@@ -1,9 +1,11 @@
-// Helpers that read text off the canvas. They compare one character with another, so they don't
-// depend on the font.
+// Helpers that read text and marks off the canvas. They compare one character with another, so they
+// don't depend on the font.
 import test_tabs { BrowserTab }
+import ./board { Side }
+import ./colors { Rgb }
 import ./geometry { Point }
-import ./grid { Tile }
-import ./helpers { spot }
+import ./grid { Square, Tile }
+import ./helpers { contrast, spot }
 import ./playing { canvas, pixel, tone }
 import ./shadow { Post }
 
@@ -119,4 +121,29 @@ pub fn figure(tab: BrowserTab, digits: [(Int, Glyph)], name: Str) -> Text {
   if written.size < 2 { return written.map(glyph => digit(glyph, digits)).join("") }
   sign = if written[0].all(dot => dot.1 < 5) { "−" } else { "+" }
   sign + written[1..].map(glyph => digit(glyph, digits)).join("")
+}
+
+// The side whose mark stands out from a square's bare tile. The shadow's edge may cross any one
+// point, so the tile and the mark are each read at several.
+pub fn fallen_on(tab: BrowserTab, square: Square) -> Side? {
+  middle = pixel(tab, geometry.center(square))
+  unit = middle.0 / (geometry.center(square).x + 0.6)
+  grounds = [(-0.2, 0.0), (0.2, 0.0), (0.0, -0.2)].map(to => color_near(tab, middle, unit, to))
+  ground = grounds.sorted_by(found => found.green)[1]
+  if ground == (Rgb { red: 128.0, green: 128.0, blue: 128.0 }) { return none }
+  for (side, x, y) in [(Side.rings, 0.07, 0.0), (Side.crosses, 0.025, 0.025)] {
+    var misses = 0
+    for to in [(x, y), (-y, x), (-x, -y), (y, -x)] {
+      if misses < 2 and contrast(color_near(tab, middle, unit, to), ground) < 2.0 { misses += 1 }
+    }
+
+    if misses < 2 { return side }
+  }
+
+  none
+}
+
+fn color_near(tab: BrowserTab, middle: (F64, F64), unit: F64, to: (F64, F64)) -> Rgb {
+  found = tab.color_at(canvas(), middle.0 + unit * to.0, middle.1 + unit * to.1)
+  Rgb { red: F64(found.r), green: F64(found.g), blue: F64(found.b) }
 }

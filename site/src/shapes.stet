@@ -1,6 +1,7 @@
 // Simple shapes on a canvas whose unit is one tile.
 import browser
 import math { tau }
+import ./board { Side }
 import ./geometry { Point }
 
 pub type Pen = CanvasRenderingContext2D
@@ -37,6 +38,18 @@ pub fn line(pen: Pen, from: Point, to: Point, color: Str, thickness: F64) {
   pen.move_to(from.x, from.y)
   pen.line_to(to.x, to.y)
   pen.stroke()
+}
+
+// A side's ring or cross. At a size of 1, it's as large as a piece's.
+pub fn mark(pen: Pen, side: Side, at: Point, size: F64, color: Str) {
+  (arm, thickness) = (0.06 * size, 0.042 * size)
+  match side {
+    :rings => circle(pen, at, 0.07 * size, color, thickness)
+    :crosses => {
+      line(pen, at.shifted(-arm, -arm), at.shifted(arm, arm), color, thickness)
+      line(pen, at.shifted(-arm, arm), at.shifted(arm, -arm), color, thickness)
+    }
+  }
 }
 
 // Digits are centered on `at`. That's measured from the baseline, since browsers and fonts differ

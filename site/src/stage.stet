@@ -18,6 +18,7 @@ var wipes = 0
 
 // What was worked out for the shadow as it stands is put away while that's held somewhere else.
 live is_shadow_held = session.aim is some(:pillar(_))
+live explained_turn = if @is_shadow_held { none } else { session.shown_turn }
 
 live all_cues = Cues {
   ..cues.for_hand(session.position, session.pointer, session.aim),
@@ -26,10 +27,8 @@ live all_cues = Cues {
   strengths: cues.strengths_on(session.shown_board),
   cursor: @cursor,
   ambushed: session.shown_turn.map(cues.ambushed_in) else [],
-  fell_to: match session.shown_turn {
-    some(turn) if not @is_shadow_held => cues.ambush_strikes(turn.before, turn.move)
-    else => []
-  },
+  fallen: @explained_turn.map(cues.fallen_in) else [],
+  fell_to: @explained_turn.map(turn => cues.ambush_strikes(turn.before, turn.move)) else [],
   hint: session.hint.map(move => cues.arrow(session.position, move)),
   last_move: session.shown_turn.map(turn => cues.arrow(turn.before, turn.move)),
 }

@@ -1,0 +1,136 @@
+// The pieces that an ambush took, as the board shows them.
+import test_tabs { BrowserTab, css, wait }
+import ./board { Side }
+import ./geometry { foot }
+import ./grid { Square }
+import ./helpers { game_a, great_ambush, lost_to_watchful, spot }
+import ./playing {
+  carry, click, color, drag, has_piece, news, open_page, open_saved, point_at, steps,
+}
+import ./reading { fallen_on }
+
+with test_tabs
+
+fn open_game(moves: Str) -> BrowserTab {
+  tab = open_saved(:vasarely, none, moves)
+  tab.resize(1280, 800, pixel_ratio: 2.0)
+  tab.set_reduced_motion(true)
+  tab
+}
+
+fn squares_where(is_wanted: fn(Square) -> Bool) -> Text {
+  var names = List<Text>()
+  for tile in 0..grid.tile_count {
+    if grid.is_square(tile) and is_wanted(tile) { names.push(grid.name(tile)) }
+  }
+
+  names.join(" ")
+}
+
+// Where the board shows fallen rings, and where it shows fallen crosses.
+fn fallen(tab: BrowserTab) -> List<Text> {
+  wait(200ms)
+  shown = List.filled_by(grid.tile_count, tile => if grid.is_square(tile) {
+    fallen_on(tab, tile)
+  } else {
+    none
+  })
+
+  Side.all.map(side => squares_where(square => shown[square] == side))
+}
+
+fn circled(tab: BrowserTab) -> Text {
+  squares_where(square => {
+    found = color(tab, geometry.center(square).shifted(-0.268, -0.111))
+    found.r > found.g + 40
+  })
+}
+
+test "an ambush's circles show which side each piece was on, after a reload and by eye too" {
+  set_time_limit(180s)
+  (width, pixel_ratio) = each((1280, 2.0), (390, 3.0))
+  tab = open_game(game_a.replace(" 27", ""))
+  tab.resize(width, 800, pixel_ratio: pixel_ratio)
+  expect fallen(tab) == ["", ""]
+  drag(tab, foot(28), foot(27))
+  expect fallen(tab) == ["e6", "d7 e7"]
+  tab.reload()
+  expect fallen(tab) == ["e6", "d7 e7"]
+  tab.press("s")
+  expect fallen(tab) == ["e6", "d7 e7"]
+
+  // They're part of the background, as their circles are.
+  tab.key_down("b")
+  wait(200ms)
+  expect color(tab, spot("d7")).a == 0 and color(tab, spot("e6").shifted(0.07, 0.0)).a == 0
+}
+
+test "the circles are empty while the pillar is held elsewhere, and go with the next turn" {
+  set_time_limit(180s)
+  tab = open_game(game_a)
+  carry(tab, foot(27), foot(28))
+  expect fallen(tab) == ["", ""] and circled(tab) == "d7 e7 e6"
+  point_at(tab, foot(27))
+  expect fallen(tab) == ["e6", "d7 e7"]
+  tab.pointer_up()
+  expect fallen(tab) == ["e6", "d7 e7"]
+  steps(tab, "b2-b3")
+  expect fallen(tab) == ["", ""] and circled(tab) == ""
+  tab.click("Undo")
+  expect fallen(tab) == ["e6", "d7 e7"] and circled(tab) == "d7 e7 e6"
+}
+
+test "looking back shows the fallen pieces of the turn on the board, and no others" {
+  set_time_limit(180s)
+  tab = open_game(lost_to_watchful)
+  expect fallen(tab) == ["f5 e1 f1", ""]
+  for _ in 0..4 { tab.press("j") }
+  expect fallen(tab) == ["c2 d2", ""]
+  tab.press("k")
+  expect news(tab)[0] == "Looking back: turn 11 of 14." and fallen(tab) == ["", ""]
+}
+
+test "a piece that's taken by a step leaves nothing" {
+  set_time_limit(120s)
+  tab = open_game(game_a)
+  for _ in 0..3 { tab.press("j") }
+  expect news(tab)[1] == "Rings took e5 with f4, +16 against +6."
+  expect fallen(tab) == ["", ""] and circled(tab) == ""
+}
+
+test "a fallen piece can't be inspected or picked up, and a piece may step onto its square" {
+  set_time_limit(180s)
+  tab = open_game(lost_to_watchful.words().list()[..10].join(" "))
+  said = news(tab)
+  point_at(tab, spot("c2"))
+  expect tab.is_visible("Rechecked for that shadow") and tab.count(css(".can-grab")) == 0
+  steps(tab, "c2-c3")
+  expect news(tab) == said and fallen(tab) == ["c2 d2", ""]
+
+  click(tab, spot("c1"))
+  wait(200ms)
+  expect squares_where(square => color(tab, geometry.center(square)).g == 0xd3) == "b2 c2 d2"
+  click(tab, spot("c2"))
+  expect news(tab)[1] == "Rings moved c1 to c2."
+  expect tab.texts(css(".score small:not(.pillar)")) == ["0 of 4 captures", "2 of 4 captures"]
+  expect fallen(tab) == ["", ""] and circled(tab) == "" and has_piece(tab, spot("c2"))
+}
+
+test "a puzzle shows its fallen pieces until it's tried again" {
+  set_time_limit(120s)
+  tab = open_game("")
+  for button in ["Puzzles", "Friendly fire"] { tab.click(button) }
+  drag(tab, foot(24), foot(25))
+  expect fallen(tab) == ["c4", "d4"]
+  tab.click("Try again")
+  expect fallen(tab) == ["", ""] and circled(tab) == ""
+}
+
+test "of 19 fallen pieces each has its own side, and only the one in play has a gray body" {
+  set_time_limit(180s)
+  (width, pixel_ratio) = each((1280, 2.0), (390, 3.0))
+  tab = open_game(great_ambush)
+  tab.resize(width, 800, pixel_ratio: pixel_ratio)
+  expect fallen(tab) == ["b6 f6 d5 e5 b4 e4 a3 c3 d3 f2", "e6 g6 b5 c5 d4 e3 f3 g3 b2"]
+  expect squares_where(square => has_piece(tab, geometry.center(square))) == "e2"
+}
