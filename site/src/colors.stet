@@ -32,6 +32,8 @@ pub fn ink(tone: F64) -> Literal {
   if tone < 5.0 { "#f7f5ef" } else { "#141519" }
 }
 
+pub fn faded_ink(tone: F64) -> Text { "{ink(tone)}cc" }
+
 pub table mark(side: Side) -> Literal {
   :rings   => "#ffd257"
   :crosses => "#2b1065"

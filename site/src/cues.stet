@@ -9,8 +9,8 @@ import ./shadow
 
 pub data Arrow { from: Tile, to: Tile }
 
-// A piece that an ambush took, where it stood.
-pub data Fallen { square: Square, side: Side }
+// A piece that an ambush took, where it stood. By eye, it has no strength.
+pub data Fallen { square: Square, side: Side, strength: Int? }
 
 pub data Cues {
   held: Square? = none,
@@ -34,7 +34,17 @@ pub data Cues {
 // Leaves out whatever would tell which of two pieces is the stronger.
 pub fn Cues.by_eye(self) -> Cues {
   targets = @targets.filter(tile => not @strikes.any(strike => strike.to == tile))
-  Cues { ..self, targets, strikes: [], fell_to: [], inspected: none, endangered: [], strengths: [] }
+  fallen = @fallen.map(piece => Fallen { ..piece, strength: none })
+  Cues {
+    ..self,
+    targets,
+    fallen,
+    strikes: [],
+    fell_to: [],
+    inspected: none,
+    endangered: [],
+    strengths: [],
+  }
 }
 
 // `aim` is the move that's about to be made, which may be the page's and not this hand's.
@@ -100,6 +110,8 @@ pub fn ambushed_in(turn: Turn) -> List<Square> {
 }
 
 pub fn fallen_in(turn: Turn) -> List<Fallen> {
-  ambushed_in(turn)
-    .filter_map(square => turn.before.board.pieces[square].map(side => Fallen { square, side }))
+  ambushed_in(turn).filter_map(square => {
+    side = try turn.before.board.pieces[square]
+    Fallen { square, side, strength: turn.after.board.light.strength(square) }
+  })
 }

@@ -21,10 +21,13 @@ test "an ambush leaves a trace where each piece fell" {
   expect ambushed_in(turn) == [at("b3"), at("f3")]
 }
 
-test "the fallen pieces keep their own sides, and a step leaves none" {
+test "the fallen pieces have their own sides and their new strengths, and a step leaves none" {
+  // From the north, each has four shaded tiles around it.
   before = Position { board: board_with("c2 f3", "b3 e2", pillar: 1) }
-  expect fallen_in(Turn { before, move: :pillar(4), after: before.after(:pillar(4)) })
-    == [Fallen { square: at("b3"), side: :crosses }, Fallen { square: at("f3"), side: :rings }]
+  expect fallen_in(Turn { before, move: :pillar(4), after: before.after(:pillar(4)) }) == [
+    Fallen { square: at("b3"), side: :crosses, strength: 4 },
+    Fallen { square: at("f3"), side: :rings, strength: 4 },
+  ]
 
   (duel, move) = (Position { board: board_with("c4", "c3") }, step("c4", "c3"))
   expect fallen_in(Turn { before: duel, move, after: duel.after(move) }).is_empty()

@@ -5,9 +5,10 @@ import ./geometry { foot }
 import ./grid { Square }
 import ./helpers { game_a, great_ambush, lost_to_watchful, spot }
 import ./playing {
-  carry, click, color, drag, has_piece, news, open_page, open_saved, point_at, steps,
+  carry, click, color, drag, has_piece, news, open_page, open_saved, point_at, steps, tone,
 }
-import ./reading { fallen_on }
+import ./reading { fallen_on, figure, glyphs, has_red_in_figure, learn_digits }
+import ./shadow { Post }
 
 with test_tabs
 
@@ -133,4 +134,63 @@ test "of 19 fallen pieces each has its own side, and only the one in play has a 
   tab.resize(width, 800, pixel_ratio: pixel_ratio)
   expect fallen(tab) == ["b6 f6 d5 e5 b4 e4 a3 c3 d3 f2", "e6 g6 b5 c5 d4 e3 f3 g3 b2"]
   expect squares_where(square => has_piece(tab, geometry.center(square))) == "e2"
+}
+
+fn figures(tab: BrowserTab, pillar: Post, names: Str) -> Text {
+  wait(200ms)
+  digits = learn_digits(tab, pillar)
+  names.words().list().map(name => figure(tab, digits, name)).join(" ")
+}
+
+test "a fallen piece's figure is its strength under the shadow that took it, clear of any red" {
+  set_time_limit(300s)
+  (width, pixel_ratio, character) = each((1280, 2.0, 14), (390, 3.0, 19))
+  tab = open_game(game_a)
+  tab.resize(width, 800, pixel_ratio: pixel_ratio)
+  expect figures(tab, 27, "d7 e7 e6 f6") == "−13 −8 −2 +12"
+  for (name, size) in [("d7", 3), ("e7", 2), ("e6", 2)] {
+    expect not has_red_in_figure(tab, name, character * size)
+  }
+}
+
+test "a figure can be read where four red lines meet, and where one passes behind its digits" {
+  set_time_limit(300s)
+  (width, pixel_ratio, character) = each((1280, 2.0, 14), (390, 3.0, 19))
+  tab = open_game(great_ambush)
+  tab.resize(width, 800, pixel_ratio: pixel_ratio)
+  expect figures(tab, 2, "d4 a3 e3 e2") == "+12 −18 +16 +18"
+  for name in ["d4", "a3", "e3"] { expect not has_red_in_figure(tab, name, character * 3) }
+}
+
+test "fallen pieces have their own turn's figures while looking back, and in a puzzle" {
+  set_time_limit(300s)
+  tab = open_game(lost_to_watchful)
+  expect figures(tab, 22, "f5 e1 f1") == "+8 −13 −16"
+  for _ in 0..4 { tab.press("j") }
+  expect figures(tab, 24, "c2 d2") == "+8 −4"
+  for button in ["Puzzles", "Friendly fire"] { tab.click(button) }
+  drag(tab, foot(24), foot(25))
+  expect figures(tab, 25, "c4 d4") == "+15 +20"
+}
+
+// Whether each of game A's fallen pieces has any ink where its figure goes.
+fn have_figures(tab: BrowserTab) -> List<Bool> {
+  wait(200ms)
+  ["d7", "e7", "e6"].map(name => {
+    is_lit = tone(tab, spot(name)) > 5.0
+    not glyphs(tab, spot(name).shifted(0.17, 0.39), (22, 1), is_lit).is_empty()
+  })
+}
+
+test "a fallen piece has no figure by eye, or while the pillar is held elsewhere" {
+  set_time_limit(180s)
+  tab = open_game(game_a)
+  expect have_figures(tab) == [true, true, true]
+  tab.press("s")
+  expect have_figures(tab) == [false, false, false]
+  tab.press("s")
+  carry(tab, foot(27), foot(28))
+  expect have_figures(tab) == [false, false, false]
+  point_at(tab, foot(27))
+  expect have_figures(tab) == [true, true, true]
 }

@@ -49,7 +49,7 @@ fn draw_background(pen: Pen, pixels: F64, sizes: Sizes, scene: Scene, cues: Cues
   pen.scale(scale, scale)
   pen.translate(margin, margin)
   draw_rim(pen)
-  paint_cues.draw(pen, scene, cues, sizes.text_height)
+  paint_cues.draw(pen, scene, cues, sizes.text_height, sizes.piece_radius)
   draw_pillar(pen, geometry.along_rim(scene.pillar))
   draw_labels(pen, scene, sizes.text_height)
   if scene.bareness > 0.0 { strip(pen, scene.bareness) }

@@ -9,9 +9,10 @@ import ./scene { Scene }
 import ./shapes { Pen, circle, corners, digit_height, disc, frame, label, line, mark }
 import ./words
 
-pub fn draw(pen: Pen, scene: Scene, cues: Cues, text_height: F64) {
+pub fn draw(pen: Pen, scene: Scene, cues: Cues, text_height: F64, piece_radius: F64) {
   claim before draw_strength(square: place, strength: figure) {
     cues.strengths.has((place, figure))
+      or cues.fallen.any(piece => piece.square == place and piece.strength == figure)
   }
 
   // No figure is left out, whatever it is and whatever else is showing.
@@ -26,9 +27,14 @@ pub fn draw(pen: Pen, scene: Scene, cues: Cues, text_height: F64) {
     }
   }
 
-  for square in cues.ambushed { circle(pen, center(square), 0.29, "{colors.danger}99", 0.02) }
+  // A circle is no larger than its piece was, which leaves room for the figure.
+  radius = piece_radius - 0.02
+  for square in cues.ambushed {
+    circle(pen, center(square), radius, "{colors.danger}99", 0.02)
+  }
+
   for piece in cues.fallen { draw_fallen(pen, scene, piece.square, piece.side) }
-  for pair in cues.fell_to { draw_join(pen, pair, 0.29, 0.05) }
+  for pair in cues.fell_to { draw_join(pen, pair, radius, 0.05) }
   for tile in cues.targets {
     disc(pen, center(tile), 0.12, colors.pillar_edge)
     disc(pen, center(tile), 0.095, colors.pillar)
@@ -44,7 +50,13 @@ pub fn draw(pen: Pen, scene: Scene, cues: Cues, text_height: F64) {
   for strike in cues.strikes { draw_strike(pen, strike) }
   if cues.held is some(square) { circle(pen, center(square), 0.37, colors.selection, 0.05) }
   for (square, strength) in cues.strengths {
-    draw_strength(pen, scene, square, strength, text_height)
+    draw_strength(pen, scene, square, strength, text_height, colors.ink(scene.tone(square)))
+  }
+
+  for piece in cues.fallen {
+    strength = piece.strength else continue
+    ink = colors.faded_ink(scene.tone(piece.square))
+    draw_strength(pen, scene, piece.square, strength, text_height, ink)
   }
 }
 
@@ -67,14 +79,14 @@ fn draw_join(pen: Pen, pair: Arrow, gap: F64, thickness: F64) {
 
 // The figure is on a plate of its tile's own color, which hides any circle or line that passes
 // behind it. An outline wouldn't do, since a minus sign is thinner than those are.
-fn draw_strength(pen: Pen, scene: Scene, square: Square, strength: Int, height: F64) {
+fn draw_strength(pen: Pen, scene: Scene, square: Square, strength: Int, height: F64, ink: Str) {
   claim label.calls.size == 1
   claim before label(text: written) { written == words.signed(strength) }
 
   // At any height, it stands just clear of its tile's lower edge.
   at = center(square).shifted(0.17, 0.46 - digit_height * height / 2.0)
   plate = colors.tile(scene.tone(square), scene.shade[square]).css()
-  label(pen, words.signed(strength), at, height, colors.ink(scene.tone(square)), plate: plate)
+  label(pen, words.signed(strength), at, height, ink, plate: plate)
 }
 
 fn draw_warning(pen: Pen, square: Square) {

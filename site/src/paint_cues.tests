@@ -2,7 +2,7 @@ import test_tabs { BrowserTab, TestColor, becomes_true, wait }
 import ./geometry { Point, foot }
 import ./helpers { board_after, deep_trap, game_a, spot }
 import ./playing { canvas, carry, color, news, open_page, open_saved, pixel, point_at, tone }
-import ./reading { figure, learn_digits }
+import ./reading { figure, has_red_in_figure, learn_digits }
 
 with test_tabs
 
@@ -135,20 +135,6 @@ test "the board joins the same pairs under a held pillar and after the ambush, b
   expect joined_to_e6(tab).is_empty()
   point_at(tab, foot(27))
   expect joined_to_e6(tab) == ["d7", "e7", "f6"]
-}
-
-// Whether any red lies in or just before a figure that's this many hundredths of a tile wide.
-fn has_red_in_figure(tab: BrowserTab, name: Str, width: Int) -> Bool {
-  (x, y) = pixel(tab, spot(name))
-  unit = pixel(tab, spot(name).shifted(0.01, 0.0)).0 - x
-  for across in 12 - width / 2..=17 + width / 2 by 2 {
-    for down in 33..=45 by 2 {
-      found = tab.color_at(canvas(), x + unit * F64(across), y + unit * F64(down))
-      if found.r > found.g + 40 { return true }
-    }
-  }
-
-  false
 }
 
 test "a struck piece's figure keeps its minus sign, clear of the ring and the line" {

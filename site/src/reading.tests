@@ -123,6 +123,20 @@ pub fn figure(tab: BrowserTab, digits: [(Int, Glyph)], name: Str) -> Text {
   sign + written[1..].map(glyph => digit(glyph, digits)).join("")
 }
 
+// Whether any red lies in or just before a figure that's this many hundredths of a tile wide.
+pub fn has_red_in_figure(tab: BrowserTab, name: Str, width: Int) -> Bool {
+  (x, y) = pixel(tab, spot(name))
+  unit = pixel(tab, spot(name).shifted(0.01, 0.0)).0 - x
+  for across in 12 - width / 2..=17 + width / 2 by 2 {
+    for down in 33..=45 by 2 {
+      found = tab.color_at(canvas(), x + unit * F64(across), y + unit * F64(down))
+      if found.r > found.g + 40 { return true }
+    }
+  }
+
+  false
+}
+
 // The side whose mark stands out from a square's bare tile. The shadow's edge may cross any one
 // point, so the tile and the mark are each read at several.
 pub fn fallen_on(tab: BrowserTab, square: Square) -> Side? {

@@ -67,7 +67,7 @@ pub fn label(pen: Pen, text: Str, at: Point, height: F64, color: Str, plate: Str
     pen.fill_style = ground
 
     // There's more room before the sign, which would look like the end of a line that met it.
-    pen.fill_rect(-wide / 2.0 - 8.0, -tall - 2.0, wide + 9.0, tall + 4.0)
+    pen.fill_rect(-wide / 2.0 - 8.0, -tall - 2.0, wide + 11.0, tall + 4.0)
   }
 
   pen.fill_style = color
