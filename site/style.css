@@ -171,6 +171,7 @@ dialog.help { width: min(38rem, 100vw - 2rem); }
   background: var(--background);
   animation: arrive 0.4s;
 }
+.ending.below { inset: 88% 0 auto; }
 .ending strong { font: clamp(1rem, 3vw, 1.5rem) / 1.15 var(--font-heading); }
 .ending button { flex: none; }
 
@@ -186,7 +187,10 @@ dialog.help { width: min(38rem, 100vw - 2rem); }
   main { grid-template: "header" auto "board" auto "side" 1fr / minmax(0, 44rem); padding: 0 0 1rem; }
   main > header { padding: 1rem 1.25rem 0; }
   h1 { font-size: 1.7rem; }
-  .stage { position: relative; top: 0; }
+
+  /* A banner that's below the squares has room to hang over the board's edge. */
+  .stage { position: relative; top: 0; margin-bottom: max(0px, 3.6rem - 12%); }
+  .ending.below { padding-block: 0.25rem; }
   aside { padding: 0 1.25rem; }
   .score { column-gap: 0.4rem; padding-inline: 0.5rem; }
   .score .token { width: 1.5rem; height: 1.5rem; }

@@ -1,4 +1,4 @@
-import test_tabs { BoundingBox, becomes_true, wait }
+import test_tabs { BoundingBox, becomes_true, css, wait }
 import ./geometry { foot }
 import ./playing { canvas, drag, news, open_page, pixel, start_game, steps }
 
@@ -45,7 +45,7 @@ test "the page defends in a longer puzzle" {
   expect becomes_true(10s, () => news(tab)[0] == "Lying in wait: win in 1 move.")
 }
 
-test "a tap that ends a puzzle doesn't also press the button that appears under it" {
+test "a tap that ends a puzzle doesn't also press the banner's button" {
   tab = open_page()
   for button in ["Puzzles", "Three at a stroke"] { tab.click(button) }
   (pillar, wrong) = (pixel(tab, foot(4)), pixel(tab, foot(5).shifted(0.0, -0.3)))
@@ -58,7 +58,7 @@ test "a tap that ends a puzzle doesn't also press the button that appears under 
   expect news(tab)[0] == "Not quite."
   board = tab.bounding_box(canvas())
   finger = BoundingBox { x: board.x + wrong.0, y: board.y + wrong.1, width: 1.0, height: 1.0 }
-  expect tab.bounding_box("Try again").overlaps(finger)
+  expect not tab.bounding_box(css(".ending")).overlaps(finger)
 }
 
 test "a puzzle that's lost or drawn isn't ticked" {

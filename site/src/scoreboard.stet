@@ -2,8 +2,10 @@
 import ./board { Side }
 import ./colors
 import ./display
+import ./grid
 import ./puzzles
 import ./session
+import ./shadow
 import ./words
 
 fn headline() -> Text {
@@ -97,9 +99,12 @@ pub view Token(side: Side) {
   </svg>
 }
 
-// Lies over the edge of the board once play has stopped, and offers what to do next.
+// Lies over an edge of the board that the pillar isn't on once play has stopped, and offers what to
+// do next.
 pub view Ending() {
-  <div class="ending">
+  live is_pillar_on_top = grid.row(shadow.tile_of(session.position.board.light.pillar)) == 0
+
+  <div class="ending" class.below={@is_pillar_on_top}>
     <strong>{headline()}</strong>
     match session.puzzle {
       none => <button class="primary" on.click={session.start(session.choices)}>

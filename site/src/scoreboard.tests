@@ -1,7 +1,9 @@
-import test_tabs { BrowserTab, css }
-import ./geometry { foot }
-import ./helpers { game_a, spot, won_game }
-import ./playing { drag, news, open_page, open_saved, reasons, steps }
+import test_tabs { BoundingBox, BrowserTab, css, open_blank_tab }
+import ./geometry { Point, foot, middle }
+import ./helpers { game_a, great_ambush, spot, won_game }
+import ./playing { canvas, drag, news, open_page, open_saved, pixel, reasons, saved_text, steps }
+import ./rules { Move }
+import ./shadow { Post }
 
 with test_tabs
 
@@ -61,4 +63,56 @@ test "an ambush in a puzzle has its lines too" {
   for button in ["Puzzles", "The ambush"] { tab.click(button) }
   drag(tab, foot(17), foot(20))
   expect reasons(tab) == ["d4 fell to d3, +12 against +14.", "c3 fell to d4, +1 against +12."]
+}
+
+// The pillar is walked to this post, and otherwise the first piece that can step does.
+fn game_ending_at(post: Post) -> Text {
+  var position = rules.opening(:vasarely), written = List<Text>()
+  while position.outcome() is none {
+    gap = shadow.distance(position.board.light.pillar, post)
+    move = position.moves().min_by(move => match move {
+      :step(_, _) => gap
+      :pillar(to) => shadow.distance(to, post)
+    }) else panic("there's no move")
+
+    written.push(match move {
+      :step(from, to) => "{grid.name(from)}-{grid.name(to)}"
+      :pillar(to) => "{to}"
+    })
+
+    position = position.after(move)
+  }
+
+  expect position.board.light.pillar == post
+  written.join(" ")
+}
+
+// Where a square part of the drawing is in the window. Its side is in tiles.
+fn box_at(tab: BrowserTab, center: Point, side: F64) -> BoundingBox {
+  board = tab.bounding_box(canvas())
+  (x, y) = pixel(tab, center.shifted(-side / 2.0, -side / 2.0))
+  width = board.width * side / geometry.canvas_span
+  BoundingBox { x: board.x + x, y: board.y + y, width, height: width }
+}
+
+test "wherever the pillar ends, the banner is in view and clear of it, the squares and the panels" {
+  set_time_limit(300s)
+  (width, is_by_touch) = each((1280, false), (390, false), (390, true))
+  tab = open_blank_tab()
+  if is_by_touch { tab.add_touch_screen() }
+  tab.resize(width, 800)
+  var games: List<(Post, Text)> = [(2, great_ambush)]
+  for post in 0..shadow.post_count { games.push((post, game_ending_at(post))) }
+  for (post, moves) in games {
+    tab.store(:local, "game", saved_text(:vasarely, none, moves))
+    tab.store(:tab, "own game", saved_text(:vasarely, none, moves))
+    tab.visit("/")
+    expect tab.count(css("#turns li")) == moves.words().list().size
+    banner = tab.bounding_box(css(".ending"))
+    expect not banner.overlaps(box_at(tab, foot(post), 1.0))
+    expect not banner.overlaps(box_at(tab, middle, 7.0))
+    expect not banner.overlaps(tab.bounding_box(css("aside")))
+    expect 0.0 <= banner.y <= 800.0 - banner.height
+    expect 0.0 <= banner.x <= F64(width) - banner.width
+  }
 }

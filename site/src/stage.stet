@@ -83,7 +83,7 @@ pub view Stage() {
     on.pointermove={follow(event)}
     on.pointerup={release(event)}
     on.pointercancel={cancel()}
-    // Otherwise a tap that ends the game would also click the banner that appears under it.
+    // Otherwise a tap that ends the game could also click the banner that appears beside it.
     on.touchend.prevent={}
     on.pointerleave={if @pressing is none and not event.touch { session.hover(none) }}
     on.keydown={if @pressing is none { steer(event) }}
