@@ -194,3 +194,9 @@ test "a fallen piece has no figure by eye, or while the pillar is held elsewhere
   point_at(tab, foot(27))
   expect have_figures(tab) == [true, true, true]
 }
+
+test "the Rules explain fallen pieces" {
+  tab = open_page()
+  tab.click("Rules")
+  expect tab.is_visible("Fallen pieces") and tab.has_text(css(".help"), "its square is empty")
+}

@@ -31,6 +31,13 @@ pub view Help(on.close) {
       "Make four captures, reach the far row, or leave the other side with no move. If one ambush "
       "brings both sides to four or more, the higher score wins, and a tie is a draw."
     </p>
+    <h3>"Fallen pieces"</h3>
+    <p>
+      "Until the next turn, each piece that an ambush took is shown faded in a red circle, with its "
+      "mark and its strength under the shadow that took it. By eye, it has only its mark. It's out "
+      "of play: its square is empty, and a piece may step there. The circles are empty while the "
+      "pillar is held somewhere else, and a piece that's taken by a step leaves nothing."
+    </p>
     <h3>"Looking back"</h3>
     <p>
       "Choose a turn in a game's list to see the position after it, or step with First, Back, "
