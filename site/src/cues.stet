@@ -33,6 +33,11 @@ pub data Cues {
 
 // Leaves out whatever would tell which of two pieces is the stronger.
 pub fn Cues.by_eye(self) -> Cues {
+  claim result.fallen.size == @fallen.size
+  claim every i, piece in result.fallen {
+    piece.square == @fallen[i].square and piece.side == @fallen[i].side and piece.strength is none
+  }
+
   targets = @targets.filter(tile => not @strikes.any(strike => strike.to == tile))
   fallen = @fallen.map(piece => Fallen { ..piece, strength: none })
   Cues {
@@ -105,13 +110,42 @@ pub fn strengths_on(board: Board) -> List<(Square, Int)> {
 }
 
 pub fn ambushed_in(turn: Turn) -> List<Square> {
+  claim every i in 1..result.size { result[i - 1] < result[i] }
+
   if turn.move is not :pillar(_) { return [] }
   turn.before.board.occupied().filter(square => turn.after.board.pieces[square] is none)
 }
 
 pub fn fallen_in(turn: Turn) -> List<Fallen> {
-  ambushed_in(turn).filter_map(square => {
-    side = try turn.before.board.pieces[square]
-    Fallen { square, side, strength: turn.after.board.light.strength(square) }
-  })
+  // Each circle has its own piece, and no piece is listed twice.
+  claim every square: Square {
+    result.any(piece => piece.square == square) == ambushed_in(turn).has(square)
+  }
+
+  claim every i in 1..result.size { result[i - 1].square < result[i].square }
+  claim every piece in result { turn.before.board.pieces[piece.square] == piece.side }
+
+  // They're the pieces that had a stronger enemy beside them under the new shadow.
+  claim if turn.move is :step(_, _) { result.is_empty() }
+  claim if turn.is_legal() and turn.move is :pillar(to) {
+    relit = turn.before.board.relit(to)
+    every square: Square {
+      result.any(piece => piece.square == square) == (relit.hunter_of(square) is not none)
+    }
+  }
+
+  claim if turn.is_legal() and turn.move is :pillar(to) {
+    relit = turn.before.board.relit(to)
+    every piece in result { piece.strength == relit.light.strength(piece.square) }
+  }
+
+  // A piece that's still in play is never shown as fallen.
+  claim every piece in result { turn.after.board.pieces[piece.square] is none }
+
+  ambushed_in(turn).filter_map(square => fallen_from(turn, square))
+}
+
+fn fallen_from(turn: Turn, square: Square) -> Fallen? {
+  side = try turn.before.board.pieces[square]
+  Fallen { square, side, strength: turn.after.board.light.strength(square) }
 }

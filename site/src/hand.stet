@@ -21,6 +21,9 @@ pub type Hand {
 pub fn Hand.new() -> Hand { Hand {} }
 
 pub fn grip_at(position: Position, point: Point) -> Grip? {
+  // Nothing can be picked up from an empty square, whatever is drawn there.
+  claim if result is some(:piece(held)) { position.board.pieces[held] is not none }
+
   if point.tile() == shadow.tile_of(position.board.light.pillar) { return :pillar }
   square = try point.square()
   if position.board.pieces[square] == position.turn { :piece(square) } else { none }

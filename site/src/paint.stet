@@ -29,6 +29,17 @@ pub fn draw(pen: Pen, pixels: F64, scene: Scene, cues: Cues) {
     paint_cues.draw_strength(square: figure.0, strength: figure.1) called
   }
 
+  // And it has all of its fallen pieces.
+  claim every piece in cues.fallen {
+    paint_cues.draw_fallen(square: piece.square, side: piece.side) called
+  }
+
+  claim every piece in cues.fallen {
+    if piece.strength is some(figure) {
+      paint_cues.draw_strength(square: piece.square, strength: figure) called
+    }
+  }
+
   sizes = sizes_for(pixels)
   draw_background(pen, pixels, sizes, scene, cues)
 

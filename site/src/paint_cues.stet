@@ -20,6 +20,18 @@ pub fn draw(pen: Pen, scene: Scene, cues: Cues, text_height: F64, piece_radius: 
     draw_strength(square: figure.0, strength: figure.1) called
   }
 
+  // Each fallen piece is drawn on its own square, with its own side and figure, and no other is.
+  claim before draw_fallen(square: place, side: owner) {
+    cues.fallen.any(piece => piece.square == place and piece.side == owner)
+  }
+
+  claim every piece in cues.fallen { draw_fallen(square: piece.square, side: piece.side) called }
+  claim every piece in cues.fallen {
+    if piece.strength is some(figure) {
+      draw_strength(square: piece.square, strength: figure) called
+    }
+  }
+
   if cues.last_move is some(move) {
     for tile in [move.from, move.to] {
       has_figure = cues.strengths.any(figure => figure.0 == tile)

@@ -3,7 +3,7 @@ import browser
 import ./cues { Cues }
 import ./display
 import ./geometry { Point, canvas_span, margin }
-import ./grid { Tile }
+import ./grid { Square, Tile }
 import ./hand
 import ./paint
 import ./scene { Scene }
@@ -39,6 +39,10 @@ live shown_cues = if display.shows_strengths { @all_cues } else { @all_cues.by_e
 tested claim if display.shows_strengths {
   @shown_cues.strengths == cues.strengths_on(session.shown_board)
 }
+
+// Every circle has its fallen piece, unless the shadow is held, and then none does.
+tested claim @shown_cues.fallen.map(piece => piece.square)
+  == (if @is_shadow_held { List<Square>() } else { @shown_cues.ambushed })
 
 live can_grab = session.can_play
   and session.pointer.at is some(point)
