@@ -69,3 +69,71 @@ In a scratch copy, `stet prove` still passed with all of these slips at once: pi
 the cues, every piece painted as a ring, a stray figure and a stray mark on the board, and a press
 that picks up from an empty square. The program has none of them, but README.md read as if some were
 ruled out.
+
+## 2027-01-08, of 6fac2a1
+
+A second look at the same code, where the review above didn't go. Three small bugs, none of which
+loses a game or changes its result. The two bugs above are still open.
+
+### What was tried
+
+All of it was on the built page, in Chromium. Phones, fingers and keyboards were emulated, and what
+a screen reader says was read from the page's live text.
+
+- About 2,000 random keys, presses and moves that overlap, such as a shortcut or a dialog in the
+  middle of a drag. Nothing crashed, and the list always had as many turns as the save.
+- Every first move of the two longer puzzles, 32 in all, each followed by the page's reply and the
+  hinted move. Only g4-f5 and c3-b4 led to "Solved!".
+- Shortcuts after the focused button is disabled or gone, with a switch in focus, and with a capital
+  letter. Enter held on a button, both mouse buttons at once, and a move with the strip button held.
+- Double presses on New game, Play from here, Cancel and Got it at 13 sizes, and on "Play a game" at
+  two. None lost a turn. Back and Undo were pressed in one place through a whole game. They stayed
+  under the finger, except that Undo moved at 844 by 390.
+- Blocked storage, which the page reports, and unreadable switches and puzzle ticks. Going offline,
+  a missing worker, a frozen tab, and leaving the page and coming back in its turn. A browser that
+  was killed two seconds after a move, and one that quit at once, both kept the game.
+- Forty hints in a row, and hints in 19 positions of the 19-piece game, which took 0.4 s at most.
+- Forced colors, and a 24 px default font. That font brings the second bug above to 1280 by 800,
+  where 26 px of the banner are off the top.
+
+A blockade still hasn't been seen on the page.
+
+### Bugs
+
+**1. A screen reader hears the rim's rows upside down.**
+
+- Input: with the board in focus, press Up, and then Left four times. The cursor is on the rim
+  beside a2, on the tile that's labeled 2. Then press Up five times, to the tile labeled 7.
+- Right answer: those tiles are on rows 2 and 7, as their labels, the squares beside them and
+  README.md have it. These words are all that a listener has to place the pillar by.
+- What it did: it says "The rim, row 7, column 1" beside a2, and "The rim, row 2, column 1" beside
+  a7. One step to the right of that "row 2", it says "a7".
+
+**2. On a phone 320 px wide, New game runs off the screen.**
+
+- Input: open the page on a touch screen of 320 by 568.
+- Right answer: the page fits the screen's width, as it does at 360.
+- What it did: the button ends at 334 px, which makes the whole page 14 px too wide. It still works.
+
+**3. On a Turkish F keyboard, Ç strips the background.**
+
+- Input: hold the key that spells `ç` and has the code `KeyB`, as it does on that keyboard.
+- Right answer: nothing happens. README.md gives the key in B's place only to a keyboard for another
+  alphabet, and this one is Latin, with a B of its own.
+- What it did: the background is stripped, as if B were held.
+
+### For the owner to decide
+
+Each was seen.
+
+- **Should the news be in view with the board on an upright phone or tablet?** At 390 by 664, tap d2
+  and then d4. The reason for the refusal is 745 px down the page, and the headline 715 px, so
+  neither shows. The reason is off the screen at 768 by 1024 too. At 390 by 800, Undo and New game
+  can't be in view with the board, and after Start the new board is wholly above the screen.
+- **Should a screen reader be told where the pillar goes?** The news says only "Rings moved the
+  shadow.", and a hint "Try moving the pillar to the circled tile."
+- **Should a game by eye keep strengths from the ear too?** With "Show strengths" off, the cursor
+  still reads "b7: crosses, strength −16", as README.md says. It doesn't say that a step's note also
+  gives the strength away: 392 Hz for −11, 440 for −1 and 523 for +12.
+- **Should the board keep Alt+Left from the browser?** While it has the focus, that key is taken
+  for an arrow, so it can't go back a page. The letter shortcuts are left alone while Alt is down.
