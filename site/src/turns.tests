@@ -3,6 +3,7 @@ import ./helpers { game_a, great_ambush, long_game, lost_to_watchful, slow_win, 
 import ./playing {
   canvas, entries, news, open_page, open_saved, pixel, reasons, saved_text, saves, steps,
 }
+import ./screens { is_within }
 
 with test_tabs
 
@@ -165,13 +166,6 @@ test "a game that the page won is marked where it could still have been saved, b
   tab.press("s")
   expect becomes_true(10s, () => marked(tab) == ["11 Allowed a win"])
   expect entries(tab)[10] == "You moved the shadow."
-}
-
-fn is_within(inner: BoundingBox, outer: BoundingBox) -> Bool {
-  inner.x >= outer.x
-    and inner.y >= outer.y
-    and inner.x + inner.width <= outer.x + outer.width
-    and inner.y + inner.height <= outer.y + outer.height
 }
 
 test "on a desktop and a phone, the board and buttons stay put, and the list follows the board" {
