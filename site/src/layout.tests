@@ -1,8 +1,9 @@
 // What's in view, and what can be reached, on each size of screen.
-import test_tabs { css }
-import ./helpers { spot }
+import test_tabs { BrowserTab, css }
+import ./geometry { foot }
+import ./helpers { game_a, spot }
 import ./playing { canvas, entries, news }
-import ./screens { Screen, drag_by_finger }
+import ./screens { Screen, drag_by_finger, screens }
 
 with test_tabs
 
@@ -23,4 +24,47 @@ test "New game fits a phone that's 320 px wide" {
   tab = Screen { width: 320, height: 568 }.open("")
   button = tab.bounding_box("New game")
   expect button.x + button.width <= 320.0 and not tab.overflows_horizontally(css("html"))
+}
+
+// The list of turns scrolls by itself, so it counts as one control.
+fn expect_controls_within_reach(tab: BrowserTab, screen: Screen) {
+  controls = css("aside :is(button:not(#turns *), input, #turns)")
+  var seen = Set<Int>()
+  tab.scroll_by(canvas(), 0.0, -2000.0)
+  for _ in 0..12 {
+    for index, box in tab.bounding_boxes(controls) {
+      if screen.holds(box) { seen.add(index) }
+    }
+
+    if seen.size == tab.count(controls) { break }
+    screen.swipe(tab)
+  }
+
+  expect seen.size == tab.count(controls) and not tab.overflows_horizontally(css("html"))
+}
+
+test "every screen opens on the whole board, fits its width, and swipes to every button" {
+  set_time_limit(180s)
+  screen = screens[each(0..screens.size)]
+  tab = screen.open(game_a)
+  expect screen.shows(tab, canvas())
+  expect_controls_within_reach(tab, screen)
+
+  // Looking back and the puzzles each have buttons of their own.
+  for button in ["Back", "Puzzles"] {
+    tab.tap(button)
+    expect_controls_within_reach(tab, screen)
+  }
+}
+
+test "on every screen, dragging a piece or the pillar never scrolls" {
+  set_time_limit(180s)
+  tab = screens[each(0..screens.size)].open("")
+  page = tab.bounding_box(css("main")).y
+  for (from, to) in [(spot("d2"), spot("d3")), (foot(28), foot(31))] {
+    drag_by_finger(tab, from, to)
+    expect tab.bounding_box(css("main")).y == page
+  }
+
+  expect entries(tab) == ["Rings moved d2 to d3.", "Crosses moved the shadow."]
 }

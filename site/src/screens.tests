@@ -5,6 +5,19 @@ import ./playing { canvas, pixel, saved_text }
 
 pub data Screen { width: Int, height: Int, is_touch: Bool = true }
 
+// This is what README.md means by every screen.
+pub const screens = [
+  Screen { width: 320, height: 568 },
+  Screen { width: 390, height: 664 },
+  Screen { width: 390, height: 800 },
+  Screen { width: 768, height: 1024 },
+  Screen { width: 640, height: 360 },
+  Screen { width: 667, height: 375 },
+  Screen { width: 844, height: 390 },
+  Screen { width: 700, height: 600, is_touch: false },
+  Screen { width: 1280, height: 800, is_touch: false },
+]
+
 // Opens a game between friends on Vasarely, after these moves.
 pub fn Screen.open(self, moves: Str) -> BrowserTab {
   tab = open_blank_tab(browser: "{@width} {@height} {@is_touch} {moves.size}")
@@ -32,11 +45,14 @@ pub fn Screen.shows(self, tab: BrowserTab, target: Str) -> Bool {
   tab.bounding_boxes(target).all(box => @holds(box))
 }
 
-// Drags a finger up from the screen's bottom right corner, by a third of its height.
+// Drags a finger up from the screen's bottom right corner, by half of its height. A finger on the
+// strip button holds that, so if it's there, the swipe starts above it.
 pub fn Screen.swipe(self, tab: BrowserTab) {
-  (x, y) = (F64(@width - 18), F64(@height - 4) - tab.bounding_box(css("main")).y)
+  (strip, bottom) = (tab.bounding_box(css(".strip")), F64(@height - 4))
+  start = if (bottom - strip.y - strip.height / 2.0).abs() < 40.0 { strip.y - 20.0 } else { bottom }
+  (x, y) = (F64(@width - 18), min(start, bottom) - tab.bounding_box(css("main")).y)
   tab.finger_down(css("main"), x, y)
-  tab.finger_move(css("main"), x, y - F64(@height / 3))
+  tab.finger_move(css("main"), x, y - F64(@height / 2))
   tab.finger_up()
 }
 
