@@ -33,7 +33,7 @@ aside .row { --gap: 1.5rem; }
 
 .token { width: 1.15rem; height: 1.15rem; flex: none; }
 
-.scores { display: grid; grid-template-columns: 1fr 1fr; gap: 0.6rem; }
+.scores { display: grid; grid-template-columns: 1fr 1fr; gap: 0.6rem; container-type: inline-size; }
 .score {
   display: grid;
   grid-template-columns: auto 1fr;
@@ -76,7 +76,7 @@ aside .row { --gap: 1.5rem; }
 }
 .reasons li { margin: 0; }
 
-.commands { display: flex; gap: 0.4rem; }
+.commands { display: flex; flex-wrap: wrap; gap: 0.4rem; }
 .commands button { flex: auto; padding-inline: 0.5rem; }
 
 .choices { display: grid; grid-auto-flow: column; grid-auto-columns: minmax(0, 1fr); gap: 0.4rem; }
@@ -183,18 +183,35 @@ dialog.help { width: min(38rem, 100vw - 2rem); }
   main > header p { display: none; }
 }
 
-@media (max-width: 52rem) and (orientation: portrait), (max-width: 42rem) {
+/* In a narrow window the board gets over half of the width, and the column beside it is squeezed. */
+@media (max-width: 52rem) {
+  :root { --board: min(100dvh - 1rem, 55vw); }
+  main { grid-template-columns: var(--board) minmax(0, 27rem); column-gap: 0.5rem; padding-right: 0.75rem; }
+  h1 { font-size: 1.7rem; }
+  .score { column-gap: 0.4rem; padding-inline: 0.5rem; }
+  .score .token { width: 1.5rem; height: 1.5rem; }
+  .inspector { height: 13.5rem; }
+  .steps button { padding-inline: 0.5rem; }
+  .commands button { padding-inline: 0.3rem; font-size: 0.875rem; }
+  #turns { flex-basis: 6rem; }
+}
+
+/* A card's lines don't wrap, even in the narrowest column. */
+@container (max-width: 20rem) {
+  .score small { font-size: 0.72rem; }
+  .score .token { grid-row: span 2; }
+  .score .pillar { grid-column: span 2; }
+}
+
+/* Upright, or with no room for that column, everything else goes under the board. */
+@media (max-width: 52rem) and (orientation: portrait), (max-width: 480px) {
   main { grid-template: "header" auto "board" auto "side" 1fr / minmax(0, 44rem); padding: 0 0 1rem; }
   main > header { padding: 1rem 1.25rem 0; }
-  h1 { font-size: 1.7rem; }
 
   /* A banner that's below the squares has room to hang over the board's edge. */
   .stage { position: relative; top: 0; margin-bottom: max(0px, 3.6rem - 12%); }
   .ending.below { padding-block: 0.25rem; }
   aside { padding: 0 1.25rem; }
-  .score { column-gap: 0.4rem; padding-inline: 0.5rem; }
-  .score .token { width: 1.5rem; height: 1.5rem; }
-  .inspector { height: 13.5rem; }
   .reasons { max-height: none; }
   #turns { flex-basis: 10rem; }
   #turns button { padding-block: 0.45rem; }
@@ -204,5 +221,4 @@ dialog.help { width: min(38rem, 100vw - 2rem); }
 
   /* So it does while these are used, and nothing above them changes its height. */
   .report, #turns { order: 1; }
-  .steps button { padding-inline: 0.5rem; }
 }
