@@ -3,7 +3,7 @@ import test_tabs { BrowserTab, css }
 import ./geometry { foot }
 import ./helpers { game_a, spot }
 import ./playing { canvas, entries, news }
-import ./screens { Screen, drag_by_finger, screens }
+import ./screens { Screen, drag_by_finger, screens, tap_at }
 
 with test_tabs
 
@@ -67,4 +67,30 @@ test "on every screen, dragging a piece or the pillar never scrolls" {
   }
 
   expect entries(tab) == ["Rings moved d2 to d3.", "Crosses moved the shadow."]
+}
+
+// The board, the headline and the line under it.
+fn board_and_news() -> Text { css("#board, .news > :nth-child(-n + 2)") }
+
+test "held upright, a phone or a tablet shows a refusal with the board" {
+  screen = each(Screen { width: 390, height: 664 }, Screen { width: 768, height: 1024 })
+  tab = screen.open("")
+  board = tab.bounding_box(canvas())
+  for name in ["d2", "d4"] { tap_at(tab, spot(name)) }
+  expect news(tab)
+    == ["Rings to move.", "A piece steps to an empty square, straight or diagonally forward."]
+  expect screen.shows(tab, board_and_news()) and tab.bounding_box(canvas()) == board
+}
+
+test "an upright phone shows the board with the buttons for playing, and again after Start" {
+  screen = Screen { width: 390, height: 800 }
+  tab = screen.open("")
+  drag_by_finger(tab, spot("d2"), spot("d3"))
+  for target in [canvas(), "Undo", "Hint", "Back", "Forward", css(".strip")] {
+    expect screen.shows(tab, target)
+  }
+
+  screen.swipe(tab)
+  for button in ["New game", "Start"] { tab.tap(button) }
+  expect entries(tab).is_empty() and screen.shows(tab, board_and_news())
 }

@@ -66,6 +66,12 @@ pub fn Screen.swipe_to(self, tab: BrowserTab, target: Str) -> Bool {
   false
 }
 
+pub fn tap_at(tab: BrowserTab, point: Point) {
+  (x, y) = pixel(tab, point)
+  tab.finger_down(canvas(), x, y)
+  tab.finger_up()
+}
+
 pub fn drag_by_finger(tab: BrowserTab, from: Point, to: Point) {
   (start, end) = (pixel(tab, from), pixel(tab, to))
   tab.finger_down(canvas(), start.0, start.1)
