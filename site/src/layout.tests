@@ -1,13 +1,16 @@
 // What's in view, and what can be reached, on each size of screen.
 import test_tabs { BrowserTab, css }
 import ./geometry { foot }
-import ./helpers { game_a, spot }
+import ./helpers { game_a, great_ambush, lost_to_watchful, moves_in, spot }
 import ./playing { canvas, entries, news }
 import ./screens { Screen, drag_by_finger, screens, tap_at }
+import ./rules
+import ./cues
 
 with test_tabs
 
 test "on a small phone held sideways, a finger can move a piece, and swipe to Undo" {
+  set_time_limit(120s)
   screen = each(Screen { width: 667, height: 375 }, Screen { width: 640, height: 360 })
   tab = screen.open("")
   expect screen.shows(tab, canvas())
@@ -73,6 +76,7 @@ test "on every screen, dragging a piece or the pillar never scrolls" {
 fn board_and_news() -> Text { css("#board, .news > :nth-child(-n + 2)") }
 
 test "held upright, a phone or a tablet shows a refusal with the board" {
+  set_time_limit(120s)
   screen = each(Screen { width: 390, height: 664 }, Screen { width: 768, height: 1024 })
   tab = screen.open("")
   board = tab.bounding_box(canvas())
@@ -83,6 +87,7 @@ test "held upright, a phone or a tablet shows a refusal with the board" {
 }
 
 test "an upright phone shows the board with the buttons for playing, and again after Start" {
+  set_time_limit(120s)
   screen = Screen { width: 390, height: 800 }
   tab = screen.open("")
   drag_by_finger(tab, spot("d2"), spot("d3"))
@@ -93,4 +98,47 @@ test "an upright phone shows the board with the buttons for playing, and again a
   screen.swipe(tab)
   for button in ["New game", "Start"] { tab.tap(button) }
   expect entries(tab).is_empty() and screen.shows(tab, board_and_news())
+}
+
+test "on every screen, a whole game is played with the news in view, and the board never shifts" {
+  set_time_limit(300s)
+  screen = screens[each(0..screens.size)]
+  tab = screen.open("")
+  board = tab.bounding_box(canvas())
+  expect screen.shows(tab, board_and_news())
+  var position = rules.opening(:vasarely)
+
+  // The first step and the first move of the pillar are refused.
+  for move in moves_in("d2-d4 4 {lost_to_watchful}") {
+    arrow = cues.arrow(position, move)
+    for tile in [arrow.from, arrow.to] { tap_at(tab, geometry.center(tile)) }
+    expect tab.count(css(".news .warning")) == (if position.allows(move) { 0 } else { 1 })
+    expect screen.shows(tab, board_and_news()) and tab.bounding_box(canvas()) == board
+    if position.allows(move) { position = position.after(move) }
+  }
+
+  expect news(tab)[0] == "Crosses won on captures."
+}
+
+test "on every screen, the board and the news are in view after a reload, and after Start" {
+  set_time_limit(180s)
+  screen = screens[each(0..screens.size)]
+  tab = screen.open(great_ambush)
+  expect screen.shows(tab, board_and_news())
+  tab.scroll_by(canvas(), 0.0, 2000.0)
+  tab.reload()
+  expect screen.shows(tab, board_and_news())
+  tab.scroll_by(canvas(), 0.0, 2000.0)
+  for button in ["New game", "Start"] { tab.tap(button) }
+  expect entries(tab).is_empty() and screen.shows(tab, board_and_news())
+}
+
+test "on every screen, a board that's scrolled nearly away stays put as an ambush's lines go" {
+  set_time_limit(180s)
+  tab = screens[each(0..screens.size)].open(great_ambush)
+  top = tab.bounding_box(canvas())
+  tab.scroll_by(canvas(), 0.0, top.y + top.height - 20.0)
+  board = tab.bounding_box(canvas())
+  tab.press("u")
+  expect tab.count(css(".reasons")) == 0 and tab.bounding_box(canvas()) == board
 }
