@@ -190,6 +190,8 @@ dialog.help { width: min(38rem, 100vw - 2rem); }
   h1 { font-size: 1.7rem; }
   .score { column-gap: 0.4rem; padding-inline: 0.5rem; }
   .score .token { width: 1.5rem; height: 1.5rem; }
+  .news { line-height: 1.25; }
+  .news h2 { font-size: 1.3rem; }
   .inspector { height: 13.5rem; }
   .steps button { padding-inline: 0.5rem; }
   .commands button { padding-inline: 0.3rem; font-size: 0.875rem; }
@@ -205,20 +207,28 @@ dialog.help { width: min(38rem, 100vw - 2rem); }
 
 /* Upright, or with no room for that column, everything else goes under the board. */
 @media (max-width: 52rem) and (orientation: portrait), (max-width: 480px) {
+  /* The board leaves room for the title and the news. */
+  :root { --board: min(100%, max(100svh - 14rem, 50svh)); }
   main { grid-template: "header" auto "board" auto "side" 1fr / minmax(0, 44rem); padding: 0 0 1rem; }
   main > header { padding: 1rem 1.25rem 0; }
 
   /* A banner that's below the squares has room to hang over the board's edge. */
-  .stage { position: relative; top: 0; margin-bottom: max(0px, 3.6rem - 12%); }
+  .stage { position: relative; top: 0; justify-self: center; width: var(--board); margin-bottom: max(0px, 3.6rem - 12%); }
   .ending.below { padding-block: 0.25rem; }
-  aside { padding: 0 1.25rem; }
+
+  /* It's a screen high, so the page can't get shorter and scroll back while the board is showing. */
+  aside { min-height: 100lvh; gap: 0.3rem; padding: 0 1.25rem; }
+  .score { padding-block: 0.25rem; }
   .reasons { max-height: none; }
   #turns { flex-basis: 10rem; }
   #turns button { padding-block: 0.45rem; }
 
-  /* The board has to stay in view while this is held. */
-  .strip { order: -1; }
+  /* The news comes first, and keeps room for four lines, so that the buttons stay put. */
+  [role="tabpanel"], .report { display: contents; }
+  .news { order: -4; min-height: 6.7rem; }
+  .scores { order: -3; }
 
-  /* So it does while these are used, and nothing above them changes its height. */
-  .report, #turns { order: 1; }
+  /* The board has to stay in view while these are used, so whatever is long comes after them. */
+  .strip { order: -2; }
+  aside .choices, .steps, .commands { order: -1; }
 }

@@ -1,4 +1,5 @@
 // Lighter by Comparison: a capture game in which every piece is the same gray.
+import browser
 import widgets/dialog
 import ./chimes { Speaker, WebAudio }
 import ./commands
@@ -26,6 +27,9 @@ claim never uses paint.draw_background except [paint.draw]
 
 // No turn is dropped unasked.
 claim before session.play_from_here() { dialog.confirm returned true }
+
+// Otherwise a reload would scroll to where the page was left, which may be far from the board.
+task open_at_top { window.history.scroll_restoration = :manual }
 
 view Page() {
   <main class="dark" on.keydown={commands.key_down(event)} on.keyup={commands.key_up(event)}>

@@ -15,6 +15,9 @@ pub view NewGame(on.close) {
   fn begin() {
     session.start(@draft)
     on.close()
+
+    // The board and the news are at the top, and the button that opened this may be far below.
+    Window.scroll("html", 0, 0)
   }
 
   <dialog.Dialog aria-label="Set up a game" aria-describedby="ends-game" on.close={on.close()}>
