@@ -22,6 +22,15 @@ IS_DRAWN = """
 """
 
 
+def save_game(text):
+    """A script that saves a game between friends on Vasarely. A number is a post for the pillar."""
+    square = lambda name: 9 * (8 - int(name[1])) + " abcdefg".index(name[0])
+    moves = [{"pillar": int(word)} if word.isdigit()
+             else {"step": [square(word), square(word[3:])]} for word in text.split()]
+    saved = json.dumps({"choices": {"floor": "vasarely"}, "moves": moves})
+    return f"sessionStorage.clear(); localStorage.game = {saved!r};"
+
+
 class QuietHandler(http.server.SimpleHTTPRequestHandler):
     def log_message(self, *_):
         pass
@@ -153,12 +162,8 @@ class Marks(PageTest):
     """
 
     def marks(self, fault):
-        square = lambda name: 9 * (8 - int(name[1])) + " abcdefg".index(name[0])
-        moves = [{"pillar": int(word)} if word.isdigit()
-                 else {"step": [square(word), square(word[3:])]} for word in self.LONG_GAME.split()]
-        saved = json.dumps({"choices": {"floor": "vasarely"}, "moves": moves})
         self.call("Page.addScriptToEvaluateOnNewDocument",
-                  source=f"localStorage.game = {saved!r}; {self.TIME_TASKS} {fault}")
+                  source=f"{save_game(self.LONG_GAME)} {self.TIME_TASKS} {fault}")
         self.load()
         self.expect_soon(lambda: self.evaluate(self.MARKED), "the marks never came")
 
@@ -168,6 +173,42 @@ class Marks(PageTest):
 
     def test_a_long_game_gets_the_same_marks_without_a_worker_and_the_page_never_freezes(self):
         self.assertEqual(self.marks(""), self.marks(self.BREAK_WORKERS))
+
+
+class LargeText(PageTest):
+    """A page test's default font is always 16 px."""
+
+    WON_GAME = "d2-d3 d6-c5 d3-d4 d7-c6 d4-d5 b6-a5 d5-d6 a5-a4 d6-d7"
+    GREAT_AMBUSH = """
+        26 27 f2-e3 f7-e6 30 31 g1-f2 f6-g5 27 29 b2-a3 g5-g4 28 0 a1-a2 b6-b5 3 5 a3-b4 a7-b6 a2-b3
+        b7-c6 f1-g2 c6-d5 b4-a5 b5-b4 c1-b2 d5-e4 g2-f3 e6-f5 d1-c2 g7-g6 e3-f4 e4-e3 c2-c3 f5-e4
+        b1-c2 d6-e5 c2-d3 e3-e2 b3-c4 e5-d4 f2-g3 b4-b3 f4-g5 c7-d6 g5-f6 b6-b5 c3-b4 d7-e6 b2-a3
+        e6-f5 a5-b6 d6-c5 e1-f2 b3-b2 g3-f4 e4-e3 f3-e4 e7-e6 d2-c3 g4-f3 f4-e5 f5-g4 c4-d5 g4-g3 2
+    """
+
+    def box(self, selector):
+        return json.loads(self.evaluate(
+            f"JSON.stringify(document.querySelector({selector!r}).getBoundingClientRect())"))
+
+    def test_with_a_24_px_font_the_banner_is_in_view_and_clear_of_the_squares_and_the_pillar(self):
+        self.call("Page.setFontSizes", fontSizes={"standard": 24})
+        self.call("Emulation.setDeviceMetricsOverride",
+                  width=1280, height=800, deviceScaleFactor=1, mobile=False)
+        for moves, is_pillar_on_top in [(self.WON_GAME, False), (self.GREAT_AMBUSH, True)]:
+            with self.subTest(is_pillar_on_top=is_pillar_on_top):
+                self.call("Page.addScriptToEvaluateOnNewDocument", source=save_game(moves))
+                self.load()
+                board, banner = self.box("#board"), self.box(".ending")
+                for box in [board, banner]:
+                    self.assertGreaterEqual(min(box["top"], box["left"]), 0)
+                    self.assertLessEqual(box["bottom"], 800)
+                    self.assertLessEqual(box["right"], self.box("aside")["left"])
+
+                to_squares = board["height"] * 1.6 / 10.2
+                if is_pillar_on_top:
+                    self.assertGreaterEqual(banner["top"], board["bottom"] - to_squares)
+                else:
+                    self.assertLessEqual(banner["bottom"], board["top"] + to_squares)
 
 
 class Keyboards(PageTest):

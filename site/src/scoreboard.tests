@@ -3,6 +3,7 @@ import ./geometry { Point, foot, middle }
 import ./helpers { game_a, great_ambush, spot, won_game }
 import ./playing { canvas, drag, news, open_page, open_saved, pixel, reasons, saved_text, steps }
 import ./rules { Move }
+import ./screens { Screen }
 import ./shadow { Post }
 
 with test_tabs
@@ -114,5 +115,29 @@ test "wherever the pillar ends, the banner is in view and clear of it, the squar
     expect not banner.overlaps(tab.bounding_box(css("aside")))
     expect 0.0 <= banner.y <= 800.0 - banner.height
     expect 0.0 <= banner.x <= F64(width) - banner.width
+  }
+}
+
+test "the banner is in view on a small, wide screen, and clear of the tagline on an upright one" {
+  set_time_limit(120s)
+  screen = each(
+    Screen { width: 844, height: 390 },
+    Screen { width: 700, height: 600, is_touch: false },
+    Screen { width: 390, height: 800 },
+  )
+
+  for (moves, post, verdict) in [
+    (won_game, 28, "Rings won by reaching the far row."),
+    (great_ambush, 2, "Crosses won on captures."),
+  ] {
+    tab = screen.open(moves)
+    expect tab.texts(css(".ending > *")) == [verdict, "Play again"]
+    expect screen.shows(tab, css(".ending, .ending > *"))
+    for other in [box_at(tab, foot(post), 1.0), box_at(tab, middle, 7.0)] {
+      expect not tab.bounding_box(css(".ending")).overlaps(other)
+    }
+
+    expect not tab.bounding_box(css(".ending")).overlaps(tab.bounding_box(css("main > header")))
+    tab.close()
   }
 }
