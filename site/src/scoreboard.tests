@@ -3,7 +3,7 @@ import ./geometry { Point, foot, middle }
 import ./helpers { game_a, great_ambush, spot, won_game }
 import ./playing { canvas, drag, news, open_page, open_saved, pixel, reasons, saved_text, steps }
 import ./rules { Move }
-import ./screens { Screen }
+import ./screens { Screen, screens }
 import ./shadow { Post }
 
 with test_tabs
@@ -96,12 +96,24 @@ fn box_at(tab: BrowserTab, center: Point, side: F64) -> BoundingBox {
   BoundingBox { x: board.x + x, y: board.y + y, width, height: width }
 }
 
-test "wherever the pillar ends, the banner is in view and clear of it, the squares and the panels" {
-  set_time_limit(300s)
-  (width, is_by_touch) = each((1280, false), (390, false), (390, true))
+// A mouse is tried at a phone's size too.
+fn expect_clear_banner(tab: BrowserTab, is_by_touch: Bool, post: Post) {
+  for screen in screens[..] + [Screen { width: 390, height: 800, is_touch: false }] {
+    if screen.is_touch != is_by_touch { continue }
+    tab.resize(screen.width, screen.height)
+    banner = tab.bounding_box(css(".ending"))
+    expect screen.shows(tab, css("#board, .ending, .ending > *"))
+    expect not banner.overlaps(box_at(tab, foot(post), 1.0))
+    expect not banner.overlaps(box_at(tab, middle, 7.0))
+    expect not tab.bounding_boxes(css("main > header, aside")).any(box => banner.overlaps(box))
+  }
+}
+
+test "wherever the pillar ends, every screen has the banner in view, and clear of all else" {
+  set_time_limit(600s)
+  is_by_touch = each(false, true)
   tab = open_blank_tab()
   if is_by_touch { tab.add_touch_screen() }
-  tab.resize(width, 800)
   var games: List<(Post, Text)> = [(2, great_ambush)]
   for post in 0..shadow.post_count { games.push((post, game_ending_at(post))) }
   for (post, moves) in games {
@@ -109,13 +121,26 @@ test "wherever the pillar ends, the banner is in view and clear of it, the squar
     tab.store(:tab, "own game", saved_text(:vasarely, none, moves))
     tab.visit("/")
     expect tab.count(css("#turns li")) == moves.words().list().size
-    banner = tab.bounding_box(css(".ending"))
-    expect not banner.overlaps(box_at(tab, foot(post), 1.0))
-    expect not banner.overlaps(box_at(tab, middle, 7.0))
-    expect not banner.overlaps(tab.bounding_box(css("aside")))
-    expect 0.0 <= banner.y <= 800.0 - banner.height
-    expect 0.0 <= banner.x <= F64(width) - banner.width
+    expect_clear_banner(tab, is_by_touch, post)
   }
+}
+
+test "on every screen, the banner has room for the longest verdict and the widest button" {
+  set_time_limit(120s)
+  is_by_touch = each(false, true)
+  tab = open_blank_tab()
+  if is_by_touch { tab.add_touch_screen() }
+  moves = "d1-e2 d6-d5 b2-a3 d5-d4 a3-a4 d4-d3 a4-a5 d3-c2 f2-g3 c2-d1"
+  tab.store(:local, "game", saved_text(:vasarely, :drowsy, moves))
+  tab.visit("/")
+  expect tab.texts(css(".ending strong")) == ["The page won by reaching the far row."]
+  expect_clear_banner(tab, is_by_touch, 28)
+
+  tab.resize(1280, 800)
+  tab.click("Puzzles")
+  steps(tab, "c4-b5")
+  expect tab.is_visible("Next puzzle")
+  expect_clear_banner(tab, is_by_touch, 28)
 }
 
 test "the banner is in view on a small, wide screen, and clear of the tagline on an upright one" {
