@@ -22,7 +22,7 @@ main > header p { margin-top: 0.15rem; color: var(--muted-foreground); }
 h1 { margin: 0; font-size: 2.2rem; font-weight: 400; line-height: 1.1; letter-spacing: -0.01em; }
 h1 em { color: #808080; }
 
-.stage { grid-area: board; position: sticky; top: 0.5rem; align-self: start; }
+.stage { grid-area: board; position: sticky; top: 0.5rem; align-self: start; container-type: inline-size; }
 #board { display: block; width: 100%; aspect-ratio: 1; touch-action: none; }
 #board.can-grab { cursor: grab; }
 #board.dragging { cursor: grabbing; }
@@ -156,23 +156,28 @@ dialog.help { width: min(38rem, 100vw - 2rem); }
 .steps button { padding-inline: 0.8rem; font-size: 0.875rem; }
 .steps .primary { margin-inline-start: auto; }
 
+/* The squares begin 15.7% of the way in from the board's edge, and the banner is sized to fit in
+   that band. So it's in view whenever the board is, and covers nothing else on the page. */
 .ending {
+  --offset: clamp(84.7%, 100% - 4.5rem, 88%);
+  --padding: clamp(1px, 5cqw - 1rem, 0.6rem);
   position: absolute;
-  inset: auto 0 88%;
+  inset: auto 0 var(--offset);
   display: flex;
   align-items: center;
-  gap: 1rem;
+  gap: min(2.5cqw, 1rem);
   width: fit-content;
   max-width: 92%;
   margin-inline: auto;
-  padding: 0.6rem 0.7rem 0.6rem 1.2rem;
+  padding: var(--padding);
+  padding-left: min(3cqw, 1.2rem);
   border: 1px solid var(--primary);
   border-radius: 0.8rem;
   background: var(--background);
   animation: arrive 0.4s;
 }
-.ending.below { inset: 88% 0 auto; }
-.ending strong { font: clamp(1rem, 3vw, 1.5rem) / 1.15 var(--font-heading); }
+.ending.below { inset: var(--offset) 0 auto; }
+.ending strong { font: min(4.2cqw, 1.5rem) / 1.15 var(--font-heading); text-wrap: balance; }
 .ending button { flex: none; }
 
 @keyframes arrive { from { opacity: 0; } }
@@ -211,10 +216,7 @@ dialog.help { width: min(38rem, 100vw - 2rem); }
   :root { --board: min(100%, max(100svh - 14rem, 50svh)); }
   main { grid-template: "header" auto "board" auto "side" 1fr / minmax(0, 44rem); padding: 0 0 1rem; }
   main > header { padding: 1rem 1.25rem 0; }
-
-  /* A banner that's below the squares has room to hang over the board's edge. */
-  .stage { position: relative; top: 0; justify-self: center; width: var(--board); margin-bottom: max(0px, 3.6rem - 12%); }
-  .ending.below { padding-block: 0.25rem; }
+  .stage { position: relative; top: 0; justify-self: center; width: var(--board); }
 
   /* It's a screen high, so the page can't get shorter and scroll back while the board is showing. */
   aside { min-height: 100lvh; gap: 0.3rem; padding: 0 1.25rem; }
