@@ -78,3 +78,22 @@ test "on each keyboard, just the key that's marked B strips the background" {
     expect is_strip_key(KeyEvent { key, code: codes[i] }) == (codes[i] == marked_b)
   }
 }
+
+test "a screen reader hears a tile of the rim by the square that it borders" {
+  tab = open_page()
+  tab.press_in(canvas(), "up")
+  for (key, times, heard) in [
+    ("left", 4, "The rim, left of a2"),
+    ("up", 2, "The pillar"),
+    ("up", 3, "The rim, left of a7"),
+    ("up", 1, "The rim, top left corner"),
+    ("right", 1, "The rim, above a7"),
+    ("right", 7, "The rim, top right corner"),
+    ("down", 1, "The rim, right of g7"),
+    ("down", 7, "The rim, bottom right corner"),
+    ("left", 1, "The rim, below g1"),
+  ] {
+    for _ in 0..times { tab.press(key) }
+    expect tab.texts(css("#cursor")) == [heard]
+  }
+}
