@@ -43,3 +43,32 @@ test "neither a capture by a step nor a shadow that takes nothing has any lines"
   before = Position { board }
   expect why_they_fell(Turn { before, move, after: before.after(move) }, true).is_empty()
 }
+
+// Where a listener would look, who knows only how the squares are named.
+fn tile_heard(said: Str) -> Tile? {
+  (where, name) = (try said.strip_prefix("The rim, ")).cut_last(' ')
+  (square, across, down) = match (where, try name) {
+    ("top left", "corner") => ("a7", -1, -1)
+    ("top right", "corner") => ("g7", 1, -1)
+    ("bottom left", "corner") => ("a1", -1, 1)
+    ("bottom right", "corner") => ("g1", 1, 1)
+    ("left of", beside) => (beside, -1, 0)
+    ("right of", beside) => (beside, 1, 0)
+    ("above", beside) => (beside, 0, -1)
+    ("below", beside) => (beside, 0, 1)
+    else => return none
+  }
+
+  helpers.spot(square).shifted(F64(across), F64(down)).tile()
+}
+
+test "wherever the pillar is, the words for a rim tile lead to it, and no two tiles share theirs" {
+  pillar = each(0..shadow.post_count)
+  board = board_with("a1", "g7", pillar: pillar)
+  said = List.filled_by(grid.tile_count, tile => place(board, tile))
+  expect Set.of(said).size == grid.tile_count
+  for post in 0..shadow.post_count {
+    tile = shadow.tile_of(post)
+    expect if post == pillar { said[tile] == "The pillar" } else { tile_heard(said[tile]) == tile }
+  }
+}
