@@ -115,8 +115,22 @@ pub fn verdict(outcome: Outcome, is_against_page: Bool) -> Text {
 // What a screen reader says of a tile.
 pub fn place(board: Board, tile: Tile) -> Text {
   if tile == shadow.tile_of(board.light.pillar) { return "The pillar" }
-  square =
-    Square.of(tile) else return "The rim, row {grid.row(tile) + 1}, column {grid.column(tile) + 1}"
+  square = Square.of(tile) else return "The rim, {rim_place(tile)}"
   owner = board.pieces[square]?.name else "empty"
   "{name(square)}: {owner}, strength {signed(board.light.strength(square))}"
+}
+
+fn rim_place(tile: Tile) -> Text {
+  require not grid.is_square(tile)
+
+  match (grid.column(tile), grid.row(tile)) {
+    (0, 0) => "top left corner"
+    (8, 0) => "top right corner"
+    (0, 8) => "bottom left corner"
+    (8, 8) => "bottom right corner"
+    (0, _) => "left of {name(tile + 1)}"
+    (8, _) => "right of {name(tile - 1)}"
+    (_, 0) => "above {name(tile + grid.width)}"
+    else => "below {name(tile - grid.width)}"
+  }
 }
