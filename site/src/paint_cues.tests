@@ -1,8 +1,8 @@
 import test_tabs { BrowserTab, TestColor, becomes_true, wait }
 import ./geometry { Point, foot }
-import ./helpers { board_after, deep_trap, game_a, spot }
+import ./helpers { board_after, deep_trap, game_a, lost_to_watchful, spot }
 import ./playing { canvas, carry, color, news, open_page, open_saved, pixel, point_at, tone }
-import ./reading { figure, has_red_in_figure, learn_digits }
+import ./reading { figure, has_in_figure, has_red_in_figure, is_warm, learn_digits }
 
 with test_tabs
 
@@ -151,4 +151,15 @@ test "a struck piece's figure keeps its minus sign, clear of the ring and the li
     expect color(tab, spot(name).shifted(-0.37, 0.0)).r == 0xf0
     expect figure(tab, digits, name) == written
   }
+}
+
+test "the shadow's edge splits no minus sign, on a phone or a desktop" {
+  set_time_limit(180s)
+  (moves, pillar, width, pixel_ratio, character, name, written) =
+    each((lost_to_watchful, 22, 390, 3.0, 19, "b3", "−2"), ("", 28, 1280, 2.0, 14, "d6", "−9"))
+  tab = open_saved(:vasarely, none, moves)
+  tab.resize(width, 800, pixel_ratio: pixel_ratio)
+  wait(200ms)
+  expect not has_in_figure(tab, name, 2 * character, is_warm)
+  expect figure(tab, learn_digits(tab, pillar), name) == written
 }

@@ -1,6 +1,6 @@
 // Helpers that read text and marks off the canvas. They compare one character with another, so they
 // don't depend on the font.
-import test_tabs { BrowserTab }
+import test_tabs { BrowserTab, TestColor }
 import ./board { Side }
 import ./colors { Rgb }
 import ./geometry { Point }
@@ -123,14 +123,20 @@ pub fn figure(tab: BrowserTab, digits: [(Int, Glyph)], name: Str) -> Text {
   sign + written[1..].map(glyph => digit(glyph, digits)).join("")
 }
 
-// Whether any red lies in or just before a figure that's this many hundredths of a tile wide.
+// The shadow's edge is warmer than any tile or ink.
+pub fn is_warm(found: TestColor) -> Bool { found.r > found.b + 14 }
+
 pub fn has_red_in_figure(tab: BrowserTab, name: Str, width: Int) -> Bool {
+  has_in_figure(tab, name, width, found => found.r > found.g + 40)
+}
+
+// Whether a color lies in or just before a figure that's this many hundredths of a tile wide.
+pub fn has_in_figure(tab: BrowserTab, name: Str, width: Int, is_it: fn(TestColor) -> Bool) -> Bool {
   (x, y) = pixel(tab, spot(name))
   unit = pixel(tab, spot(name).shifted(0.01, 0.0)).0 - x
   for across in 12 - width / 2..=17 + width / 2 by 2 {
     for down in 33..=45 by 2 {
-      found = tab.color_at(canvas(), x + unit * F64(across), y + unit * F64(down))
-      if found.r > found.g + 40 { return true }
+      if is_it(tab.color_at(canvas(), x + unit * F64(across), y + unit * F64(down))) { return true }
     }
   }
 
