@@ -1,8 +1,9 @@
 import test_tabs { BrowserTab, TestColor, becomes_true, wait }
-import ./geometry { Point, foot }
-import ./helpers { board_after, deep_trap, game_a, lost_to_watchful, spot }
+import ./geometry { Point, foot, middle }
+import ./helpers { board_after, deep_trap, game_a, great_ambush, lost_to_watchful, spot }
 import ./playing { canvas, carry, color, news, open_page, open_saved, pixel, point_at, tone }
 import ./reading { figure, has_in_figure, has_red_in_figure, is_warm, learn_digits }
+import ./shadow { Post }
 
 with test_tabs
 
@@ -162,4 +163,67 @@ test "the shadow's edge splits no minus sign, on a phone or a desktop" {
   wait(200ms)
   expect not has_in_figure(tab, name, 2 * character, is_warm)
   expect figure(tab, learn_digits(tab, pillar), name) == written
+}
+
+// Points on one of the shadow's edges, which starts half a tile aside and spreads by a quarter.
+fn along_edge(post: Post, side: F64) -> List<Point> {
+  angle = foot(post).angle_to(middle)
+  List.filled_by(240, i => {
+    ahead = F64(i) / 20.0
+    aside = side * (0.5 + ahead / 4.0)
+    foot(post)
+      .shifted(ahead * angle.cos() - aside * angle.sin(), ahead * angle.sin() + aside * angle.cos())
+  })
+}
+
+// `character` is how wide a figure's characters are, in tiles.
+fn expect_edges_behind_figures(
+  tab: BrowserTab,
+  shown: board.Board,
+  figured: [Int],
+  character: F64,
+) {
+  wait(200ms)
+  (x, y) = pixel(tab, Point { x: 0.0, y: 0.0 })
+  unit = pixel(tab, Point { x: 1.0, y: 0.0 }).0 - x
+  for side in [-1.0, 1.0] {
+    var shows = 0
+    for point in along_edge(shown.light.pillar, side) {
+      square = point.square() else continue
+      at = point.shifted(-geometry.center(square).x, -geometry.center(square).y)
+      width = character * F64(words.signed(shown.light.strength(square)).char_count())
+      is_in_figure =
+        figured.has(square) and (at.x - 0.17).abs() < width / 2.0 and 0.32 < at.y < 0.46
+      if not is_in_figure and (shows == 3 or at.x.hypot(at.y) < 0.45) { continue }
+      found = tab.color_at(canvas(), x + unit * point.x, y + unit * point.y)
+      if is_in_figure { expect not is_warm(found) }
+      if is_warm(found) and found.r < found.g + 40 { shows += 1 }
+    }
+
+    expect shows == 3
+  }
+}
+
+test "wherever the pillar is, both edges show, and neither crosses a figure, even a fallen one" {
+  set_time_limit(300s)
+  (width, pixel_ratio, character) = each((1280, 2.0, 0.14), (390, 3.0, 0.19))
+
+  // All twenty pieces are spread over the board, until the last move takes 19.
+  moves = great_ambush.words().list()
+  crowded = moves[..moves.size - 1].join(" ")
+  tab = open_saved(:vasarely, none, crowded)
+  tab.resize(width, 800, pixel_ratio: pixel_ratio)
+  tab.set_reduced_motion(true)
+  shown = board_after(:vasarely, crowded)
+  figured = shown.occupied().map(square => Int(square))
+  carry(tab, foot(shown.light.pillar), foot(0))
+  for post in 0..shadow.post_count {
+    point_at(tab, foot(post))
+    expect_edges_behind_figures(tab, shown.relit(post), figured, character)
+  }
+
+  point_at(tab, foot(2))
+  tab.pointer_up()
+  expect news(tab)[0] == "Crosses won on captures."
+  expect_edges_behind_figures(tab, shown.relit(2), figured, character)
 }
