@@ -54,14 +54,19 @@ pub fn draw(pen: Pen, pixels: F64, scene: Scene, cues: Cues) {
 }
 
 fn draw_background(pen: Pen, pixels: F64, sizes: Sizes, scene: Scene, cues: Cues) {
+  // A figure's plate can only hide what was drawn before it.
+  claim before draw_shadow_edges(_, _) { not paint_cues.draw_strength called }
+
   pen.reset()
   scale = pixels / canvas_span
   draw_tiles(pen, scale, scene)
   pen.scale(scale, scale)
   pen.translate(margin, margin)
   draw_rim(pen)
+  pillar = geometry.along_rim(scene.pillar)
+  draw_shadow_edges(pen, pillar)
   paint_cues.draw(pen, scene, cues, sizes.text_height, sizes.piece_radius)
-  draw_pillar(pen, geometry.along_rim(scene.pillar))
+  draw_pillar(pen, pillar)
   draw_labels(pen, scene, sizes.text_height)
   if scene.bareness > 0.0 { strip(pen, scene.bareness) }
   for sprite in scene.fallen { draw_ripple(pen, sprite, sizes.piece_radius) }
@@ -103,9 +108,7 @@ fn draw_label(pen: Pen, scene: Scene, text: Str, tile: Tile, offset: (F64, F64),
   label(pen, text, at, height, colors.ink(scene.tone(tile)))
 }
 
-// It's a green cylinder, after the one in Adelson's checker shadow illusion.
-fn draw_pillar(pen: Pen, at: Point) {
-  draw_lamp(pen, at.pushed_out(4.78))
+fn draw_shadow_edges(pen: Pen, at: Point) {
   pen.save()
   pen.begin_path()
   pen.rect(0, 0, 9, 9)
@@ -117,6 +120,16 @@ fn draw_pillar(pen: Pen, at: Point) {
     line(pen, foot.shifted(0.0, 0.5 * edge), foot.shifted(12.0, 3.5 * edge), "#ffe2a866", 0.015)
   }
 
+  pen.restore()
+}
+
+// It's a green cylinder, after the one in Adelson's checker shadow illusion.
+fn draw_pillar(pen: Pen, at: Point) {
+  draw_lamp(pen, at.pushed_out(4.78))
+  pen.save()
+  pen.translate(at.x, at.y)
+  pen.rotate(at.angle_to(middle))
+  foot = Point { x: 0.0, y: 0.0 }
   body = pen.create_linear_gradient(-0.4, 0, 0.4, 0)
   body.add_color_stop(0, "#c4ffd9")
   body.add_color_stop(0.45, "#2f9c68")
