@@ -1,14 +1,18 @@
 // The pieces that an ambush took, as the board shows them.
+import math
 import test_tabs { BrowserTab, css, wait }
 import ./board { Side }
 import ./geometry { foot }
 import ./grid { Square }
-import ./helpers { game_a, great_ambush, lost_to_watchful, spot }
+import ./helpers { board_after, game_a, great_ambush, lost_to_watchful, spot }
+import ./light { Light }
 import ./playing {
-  carry, click, color, drag, has_piece, news, open_page, open_saved, point_at, steps, tone,
+  canvas, pixel, carry, click, color, drag, has_piece, news, open_page, open_saved, point_at, steps,
+  tone,
 }
 import ./reading { fallen_on, figure, glyphs, has_red_in_figure, learn_digits }
 import ./shadow { Post }
+import ./colors
 
 with test_tabs
 
@@ -134,6 +138,40 @@ test "of 19 fallen pieces each has its own side, and only the one in play has a 
   tab.resize(width, 800, pixel_ratio: pixel_ratio)
   expect fallen(tab) == ["b6 f6 d5 e5 b4 e4 a3 c3 d3 f2", "e6 g6 b5 c5 d4 e3 f3 g3 b2"]
   expect squares_where(square => has_piece(tab, geometry.center(square))) == "e2"
+}
+
+// Whether a square has its tile's own color all the way from a mark out to a circle. The shadow's
+// edge and the red lines may cross it, so a quarter of the points at each distance may differ.
+fn is_bare(tab: BrowserTab, lit: Light, square: Square) -> Bool {
+  shade = if shadow.covers(lit.pillar, square) { 1.0 } else { 0.0 }
+  own = colors.tile(F64(lit.tone(square)), shade).css()
+  (x, y) = pixel(tab, geometry.center(square))
+  unit = x / (geometry.center(square).x + geometry.margin)
+  [0.13, 0.17, 0.21].all(radius => {
+    found = List.filled_by(8, eighth => {
+      angle = math.tau * (F64(eighth) + 0.5) / 8.0
+      tab.color_at(canvas(), x + unit * radius * angle.cos(), y + unit * radius * angle.sin())
+    })
+
+    found.count(dot => "rgb({dot.r} {dot.g} {dot.b})" == own) >= 6
+  })
+}
+
+test "a fallen piece has no body, not even a faint one, on either side and by eye too" {
+  set_time_limit(180s)
+  (moves, width, pixel_ratio, names) = each(
+    (lost_to_watchful, 390, 3.0, "f5 e1 f1"),
+    (great_ambush, 1280, 2.0, "b6 f6 d5 e5 b4 e4 a3 c3 d3 f2 e6 g6 b5 c5 d4 e3 f3 g3 b2"),
+  )
+
+  tab = open_game(moves)
+  tab.resize(width, 800, pixel_ratio: pixel_ratio)
+  lit = board_after(:vasarely, moves).light
+  for is_by_eye in [false, true] {
+    if is_by_eye { tab.press("s") }
+    expect fallen(tab).join(" ").trim() == names
+    for name in names.words() { expect is_bare(tab, lit, grid.at(name)) }
+  }
 }
 
 fn figures(tab: BrowserTab, pillar: Post, names: Str) -> Text {

@@ -74,6 +74,8 @@ pub fn draw(pen: Pen, scene: Scene, cues: Cues, text_height: F64, piece_radius: 
 
 // It has no body, since a faded gray would be a second gray.
 fn draw_fallen(pen: Pen, scene: Scene, square: Square, side: Side) {
+  claim mark.calls.size == 1 and disc never called
+
   mark(pen, side, center(square), 1.0, colors.faded_mark(side, scene.tone(square)).css())
 }
 
