@@ -1,9 +1,11 @@
-import test_tabs { BoundingBox, BrowserTab, css, open_blank_tab }
+import test_tabs { BoundingBox, BrowserTab, css, open_blank_tab, wait }
 import ./geometry { Point, foot, middle }
 import ./helpers { game_a, great_ambush, spot, won_game }
-import ./playing { canvas, drag, news, open_page, open_saved, pixel, reasons, saved_text, steps }
+import ./playing {
+  canvas, drag, entries, news, open_page, open_saved, pixel, reasons, saved_text, steps,
+}
 import ./rules { Move }
-import ./screens { Screen, screens }
+import ./screens { Screen, drag_by_finger, is_within, screens, tap_at }
 import ./shadow { Post }
 
 with test_tabs
@@ -165,4 +167,35 @@ test "the banner is in view on a small, wide screen, and clear of the tagline on
     expect not tab.bounding_box(css(".ending")).overlaps(tab.bounding_box(css("main > header")))
     tab.close()
   }
+}
+
+// Plays all but the last tap of a game between friends.
+fn tap_until_last(tab: BrowserTab, moves: Str) {
+  names = moves.replace("-", " ").words().list().map(name => spot(name))
+  for point in names[..names.size - 1] { tap_at(tab, point) }
+}
+
+test "a game that's ended by a tap at the very top of d7 stays ended" {
+  set_time_limit(120s)
+  tab = Screen { width: 390, height: 800 }.open("")
+  tap_until_last(tab, won_game)
+  tap_at(tab, spot("d7").shifted(0.0, -0.48))
+  wait(1s)
+  expect news(tab)[0] == "Rings won by reaching the far row." and entries(tab).size == 9
+}
+
+test "a tap that ends a game doesn't also press the button that appears under it" {
+  set_time_limit(120s)
+  tab = Screen { width: 390, height: 800 }.open("")
+  tap_until_last(tab, "f2-f3 f6-e5 f3-g4 f7-e6 g4-g5 b6-a5 g5-g6 a5-a4 g6-f7")
+
+  // The finger lands on the rim and rolls onto f7, which is still a tap. The move goes by where it
+  // lifts, and the browser's click by where it landed.
+  landing = spot("f7").shifted(0.0, -0.72)
+  drag_by_finger(tab, landing, spot("f7").shifted(0.0, -0.47))
+  wait(1s)
+  expect news(tab)[0] == "Rings won by reaching the far row." and entries(tab).size == 9
+
+  // If the banner moves, so must this tap, or it no longer tests anything.
+  expect is_within(box_at(tab, landing, 0.01), tab.bounding_box("Play again"))
 }
