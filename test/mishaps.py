@@ -282,6 +282,11 @@ class Keyboards(PageTest):
         self.press("u", "KeyF")
         self.expect_shown("Rings moved d2 to d3.")
 
+    def test_on_turkish_f_the_key_in_the_place_of_b_strips_the_background_while_held(self):
+        for kind, has_floor in [("keyDown", False), ("keyUp", True)]:
+            self.call("Input.dispatchKeyEvent", type=kind, key="ç", code="KeyB")
+            self.expect_soon(lambda: self.evaluate(IS_DRAWN) is has_floor, f"{kind} did nothing")
+
     def test_each_keyboard_runs_a_shortcut_once_and_from_just_the_right_key(self):
         answers = {"J": "Looking back: turn 1 of 2.", "K": "Rings to move.",
                    "S": "Judge it by eye.", "H": "Try ", "U": "Rings moved d2", "N": "Set up"}

@@ -79,6 +79,27 @@ test "on each keyboard, just the key that's marked B strips the background" {
   }
 }
 
+test "on a Turkish F keyboard, the ç in B's place strips the background, and so does its own B" {
+  expect is_strip_key(KeyEvent { key: "ç", code: "KeyB" })
+  expect is_strip_key(KeyEvent { key: "b", code: "Comma" })
+  expect not is_strip_key(KeyEvent { key: "ö", code: "KeyX" })
+}
+
+test "a screen reader hears each square's piece and strength, and the cursor stops at the rim" {
+  tab = open_page()
+  tab.focus(canvas())
+  for (key, times, heard) in [
+    ("up", 1, "d2: rings, strength −9"),
+    ("up", 1, "d3: empty, strength −1"),
+    ("up", 1, "d4: empty, strength +12"),
+    ("down", 6, "The rim, below d1"),
+    ("up", 1, "d1: rings, strength −18"),
+  ] {
+    for _ in 0..times { tab.press(key) }
+    expect tab.texts(css("#cursor")) == [heard]
+  }
+}
+
 test "a screen reader hears a tile of the rim by the square that it borders" {
   tab = open_page()
   tab.press_in(canvas(), "up")

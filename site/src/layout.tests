@@ -142,3 +142,38 @@ test "on every screen, a board that's scrolled nearly away stays put as an ambus
   tab.press("u")
   expect tab.count(css(".reasons")) == 0 and tab.bounding_box(canvas()) == board
 }
+
+table Part | selector: Str {
+  board    | "#board"
+  tabs     | "[role=tablist]"
+  cards    | ".scores"
+  news     | ".news"
+  reasons  | ".reasons"
+  list     | "#turns"
+  back_row | ".steps"
+  strip    | ".strip"
+  panel    | ".inspector"
+  undo_row | ".commands"
+  switches | "aside > .row"
+}
+
+fn expect_top_to_bottom(tab: BrowserTab, parts: [Part]) {
+  boxes = parts.map(part => tab.bounding_box(css(part.selector)))
+  for i in 1..boxes.size { expect boxes[i].y >= boxes[i - 1].y + boxes[i - 1].height }
+}
+
+test "held upright, a phone has the news and the buttons under the board, and then the rest" {
+  tab = Screen { width: 390, height: 800 }.open(game_a)
+  expect_top_to_bottom(tab, [
+    :board, :news, :cards, :strip, :back_row, :undo_row, :tabs, :reasons, :list, :panel, :switches,
+  ])
+}
+
+test "held sideways, a phone has one column beside the board, from the tabs to the switches" {
+  tab = Screen { width: 667, height: 375 }.open(game_a)
+  board = tab.bounding_box(canvas())
+  expect tab.bounding_box(css("aside")).x >= board.x + board.width
+  expect_top_to_bottom(tab, [
+    :tabs, :cards, :news, :reasons, :list, :back_row, :strip, :panel, :undo_row, :switches,
+  ])
+}

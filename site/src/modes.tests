@@ -1,6 +1,6 @@
 import test_tabs { BoundingBox, becomes_true, css, wait }
 import ./geometry { foot }
-import ./playing { canvas, drag, news, open_page, pixel, start_game, steps }
+import ./playing { canvas, drag, entries, news, open_page, open_saved, pixel, start_game, steps }
 
 with test_tabs
 
@@ -43,6 +43,24 @@ test "the page defends in a longer puzzle" {
   for button in ["Puzzles", "Lying in wait"] { tab.click(button) }
   steps(tab, "g4-f5")
   expect becomes_true(10s, () => news(tab)[0] == "Lying in wait: win in 1 move.")
+}
+
+test "solving the last puzzle ticks just that one, and its banner leads back to the game" {
+  set_time_limit(120s)
+  tab = open_saved(:vasarely, none, "")
+  steps(tab, "d2-d3")
+  for button in ["Puzzles", "Down the well"] { tab.click(button) }
+  steps(tab, "c3-b4")
+  expect becomes_true(10s, () => news(tab)[0] == "Down the well: win in 1 move.")
+  drag(tab, foot(6), foot(5))
+  expect tab.texts(css(".ending > *")) == ["Solved!", "Play a game"]
+
+  tab.click("Play a game")
+  expect tab.texts(css("[role=tab][aria-selected=true]")) == ["Game"]
+  expect news(tab) == ["Crosses to move.", "Rings moved d2 to d3."] and entries(tab).size == 1
+  tab.click("Puzzles")
+  expect news(tab)[0] == "Dark company: win in 1 move."
+  expect tab.texts(css(".choices button")) == ["1", "2", "3", "4", "5", "6 ✓"]
 }
 
 test "a tap that ends a puzzle doesn't also press the banner's button" {

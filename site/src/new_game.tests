@@ -1,6 +1,6 @@
-import test_tabs { wait }
+import test_tabs { css, wait }
 import ./helpers { deep_trap, spot, won_game }
-import ./playing { has_piece, news, open_saved, steps }
+import ./playing { has_piece, news, open_page, open_saved, steps }
 
 with test_tabs
 
@@ -100,4 +100,21 @@ test "if the page wins behind the dialog, the warning goes and the focus stays p
   expect tab.is_visible(warning)
   wait(3s)
   expect not tab.is_visible(warning) and tab.is_focused("Cancel")
+}
+
+test "the dialog describes the opponent and the floor that are chosen" {
+  tab = open_page()
+  tab.click("New game")
+  for (opponent, description) in [
+    ("Drowsy", "The page looks 1 move ahead."),
+    ("Watchful", "The page looks 3 moves ahead."),
+    ("Unblinking", "The page looks 4 moves ahead."),
+    ("A friend", "Two people take turns on this device."),
+  ] {
+    tab.click(opponent)
+    expect tab.texts(css("fieldset small"))[0] == description
+  }
+
+  tab.click("Mach")
+  expect tab.texts(css("fieldset small"))[1] == "Bands that brighten, and then fall off a cliff."
 }

@@ -98,14 +98,26 @@ test "a piece that's in danger has a badge, unless the game is played by eye" {
   expect not has_warning(tab, "c5")
 }
 
+fn has_hint_circle(tab: BrowserTab, center: Point) -> Bool {
+  wait(200ms)
+  color(tab, center.shifted(-0.42, 0.0)) == TestColor { r: 0x2f, g: 0x8c, b: 0xff, a: 255 }
+}
+
 test "a hint circles both ends of its move" {
   tab = open_saved(:vasarely, none, deep_trap)
   tab.click("Hint")
   expect becomes_true(10s, () => news(tab)[1] == "Try d6 to c5.")
-  wait(200ms)
-  blue = TestColor { r: 0x2f, g: 0x8c, b: 0xff, a: 255 }
-  expect ["d6", "c5", "d5"].map(name => color(tab, spot(name).shifted(-0.42, 0.0)) == blue)
-    == [true, true, false]
+  expect ["d6", "c5", "d5"].map(name => has_hint_circle(tab, spot(name))) == [true, true, false]
+}
+
+test "a hint to move the pillar circles the tile of the rim that it should go to" {
+  tab = open_page()
+  for button in ["Puzzles", "The ambush"] { tab.click(button) }
+  below_d1 = spot("d1").shifted(0.0, 1.0)
+  expect not has_hint_circle(tab, below_d1)
+  tab.click("Hint")
+  expect becomes_true(10s, () => news(tab)[1] == "Try moving the pillar to the circled tile.")
+  expect has_hint_circle(tab, below_d1)
 }
 
 // Which of e6's neighbors a red line joins it to.

@@ -2,7 +2,8 @@ import test_tabs { BoundingBox, BrowserTab, css, open_blank_tab, wait }
 import ./geometry { Point, foot, middle }
 import ./helpers { game_a, great_ambush, spot, won_game }
 import ./playing {
-  canvas, drag, entries, news, open_page, open_saved, pixel, reasons, saved_text, steps,
+  canvas, drag, entries, news, open_page, open_saved, pixel, point_at, reasons, saved_text, saves,
+  steps,
 }
 import ./rules { Move }
 import ./screens { Screen, drag_by_finger, is_within, screens, tap_at }
@@ -66,6 +67,15 @@ test "an ambush in a puzzle has its lines too" {
   for button in ["Puzzles", "The ambush"] { tab.click(button) }
   drag(tab, foot(17), foot(20))
   expect reasons(tab) == ["d4 fell to d3, +12 against +14.", "c3 fell to d4, +1 against +12."]
+}
+
+test "Play again keeps the floor and the opponent" {
+  tab = open_saved(:klee, :drowsy, won_game)
+  expect news(tab)[0] == "You won by reaching the far row."
+  tab.click("Play again")
+  point_at(tab, spot("d2"))
+  expect news(tab)[0] == "Your move." and tab.texts(css(".total")) == ["−5"]
+  expect saves(tab).all(save => save == saved_text(:klee, :drowsy, ""))
 }
 
 // The pillar is walked to this post, and otherwise the first piece that can step does.

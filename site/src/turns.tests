@@ -168,6 +168,15 @@ test "a game that the page won is marked where it could still have been saved, b
   expect entries(tab)[10] == "You moved the shadow."
 }
 
+test "a draw is announced and scored, and its turns are marked" {
+  tab = open_saved(:vasarely, none, "f2-e3 b6-c5 e3-d4 c5-c4 d2-d3 c4-d3 d4-d5 d3-e2 d5-d6 27")
+  verdict = "It's a draw, with the captures equal."
+  expect news(tab) == [verdict, "Crosses ambushed d1, e1 and f1, but lost c7, d7 and e7."]
+  expect tab.texts(css(".ending > *")) == [verdict, "Play again"]
+  expect tab.texts(css(".score small")) == ["4 captures", "4 captures"]
+  expect becomes_true(10s, () => marked(tab) == ["9 Allowed a win", "10 Missed a win"])
+}
+
 test "on a desktop and a phone, the board and buttons stay put, and the list follows the board" {
   set_time_limit(180s)
   (width, in_view) = each((1280, "main"), (390, "#board, .steps"))
