@@ -4,7 +4,7 @@ import test_tabs { BrowserTab, css, wait }
 import ./board { Side }
 import ./geometry { foot }
 import ./grid { Square }
-import ./helpers { board_after, game_a, great_ambush, lost_to_watchful, spot }
+import ./helpers { board_after, great_ambush, lost_to_watchful, small_ambush, spot, without_last }
 import ./light { Light }
 import ./playing {
   canvas, pixel, carry, click, color, drag, has_piece, news, open_page, open_saved, point_at, steps,
@@ -54,7 +54,7 @@ fn circled(tab: BrowserTab) -> Text {
 test "an ambush's circles show which side each piece was on, after a reload and by eye too" {
   set_time_limit(180s)
   (width, pixel_ratio) = each((1280, 2.0), (390, 3.0))
-  tab = open_game(game_a.replace(" 27", ""))
+  tab = open_game(without_last(small_ambush))
   tab.resize(width, 800, pixel_ratio: pixel_ratio)
   expect fallen(tab) == ["", ""]
   drag(tab, foot(28), foot(27))
@@ -72,7 +72,7 @@ test "an ambush's circles show which side each piece was on, after a reload and 
 
 test "the circles are empty while the pillar is held elsewhere, and go with the next turn" {
   set_time_limit(180s)
-  tab = open_game(game_a)
+  tab = open_game(small_ambush)
   carry(tab, foot(27), foot(28))
   expect fallen(tab) == ["", ""] and circled(tab) == "d7 e7 e6"
   point_at(tab, foot(27))
@@ -97,7 +97,7 @@ test "looking back shows the fallen pieces of the turn on the board, and no othe
 
 test "a piece that's taken by a step leaves nothing" {
   set_time_limit(120s)
-  tab = open_game(game_a)
+  tab = open_game(small_ambush)
   for _ in 0..3 { tab.press("j") }
   expect news(tab)[1] == "Rings took e5 with f4, +16 against +6."
   expect fallen(tab) == ["", ""] and circled(tab) == ""
@@ -105,7 +105,7 @@ test "a piece that's taken by a step leaves nothing" {
 
 test "a fallen piece can't be inspected or picked up, and a piece may step onto its square" {
   set_time_limit(180s)
-  tab = open_game(lost_to_watchful.words().list()[..10].join(" "))
+  tab = open_game(without_last(lost_to_watchful, count: 4))
   said = news(tab)
   point_at(tab, spot("c2"))
   expect tab.is_visible("Rechecked for that shadow") and tab.count(css(".can-grab")) == 0
@@ -183,7 +183,7 @@ fn figures(tab: BrowserTab, pillar: Post, names: Str) -> Text {
 test "a fallen piece's figure is its strength under the shadow that took it, clear of any red" {
   set_time_limit(300s)
   (width, pixel_ratio, character) = each((1280, 2.0, 14), (390, 3.0, 19))
-  tab = open_game(game_a)
+  tab = open_game(small_ambush)
   tab.resize(width, 800, pixel_ratio: pixel_ratio)
   expect figures(tab, 27, "d7 e7 e6 f6") == "−13 −8 −2 +12"
   for (name, size) in [("d7", 3), ("e7", 2), ("e6", 2)] {
@@ -211,7 +211,7 @@ test "fallen pieces have their own turn's figures while looking back, and in a p
   expect figures(tab, 25, "c4 d4") == "+15 +20"
 }
 
-// Whether each of game A's fallen pieces has any ink where its figure goes.
+// Whether each of the small ambush's fallen pieces has any ink where its figure goes.
 fn have_figures(tab: BrowserTab) -> List<Bool> {
   wait(200ms)
   ["d7", "e7", "e6"].map(name => {
@@ -222,7 +222,7 @@ fn have_figures(tab: BrowserTab) -> List<Bool> {
 
 test "a fallen piece has no figure by eye, or while the pillar is held elsewhere" {
   set_time_limit(180s)
-  tab = open_game(game_a)
+  tab = open_game(small_ambush)
   expect have_figures(tab) == [true, true, true]
   tab.press("s")
   expect have_figures(tab) == [false, false, false]

@@ -1,4 +1,4 @@
-import ./helpers { board_with, game_a, moves_in, step }
+import ./helpers { board_with, moves_in, small_ambush, step }
 
 test "taking a move back removes the reply too" {
   var game = Game(rules.opening(:klee))
@@ -24,7 +24,7 @@ test "no move is played once the game is over" {
 test "a game up to each of its turns is the game as it was then" {
   var game = Game(rules.opening(:vasarely))
   var stages: List<Game> = [game]
-  for move in moves_in(game_a) {
+  for move in moves_in(small_ambush) {
     expect game.play(move)
     stages.push(game)
   }

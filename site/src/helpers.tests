@@ -26,6 +26,11 @@ pub fn moves_in(text: Str) -> List<Move> {
   })
 }
 
+pub fn without_last(moves: Str, count: Int = 1) -> Text {
+  written = moves.words().list()
+  written[..written.size - count].join(" ")
+}
+
 pub fn board_after(floor: Floor, moves: Str) -> Board {
   var position = rules.opening(floor)
   for move in moves_in(moves) { position = position.after(move) }
@@ -50,7 +55,7 @@ pub const won_game = "d2-d3 d6-c5 d3-d4 d7-c6 d4-d5 b6-a5 d5-d6 a5-a4 d6-d7"
 pub const deep_trap = "b2-c3 d6-c5 d1-c2 d7-d6 c3-c4 b6-b5 29 30 c4-b5"
 
 // On Vasarely, the crosses end this with an ambush in which d7, e7 and e6 fall.
-pub const game_a = "d2-e3 d6-e5 e3-f4 c7-c6 f4-e5 c6-c5 e5-e6 27"
+pub const small_ambush = "d2-e3 d6-e5 e3-f4 c7-c6 f4-e5 c6-c5 e5-e6 27"
 
 // A search of games on Vasarely found these. One lasts 117 turns, and the other ends with an ambush
 // that takes 19 pieces.

@@ -1,7 +1,7 @@
 // What's in view, and what can be reached, on each size of screen.
 import test_tabs { BrowserTab, css }
 import ./geometry { foot }
-import ./helpers { game_a, great_ambush, lost_to_watchful, moves_in, spot }
+import ./helpers { great_ambush, lost_to_watchful, moves_in, small_ambush, spot }
 import ./playing { canvas, entries, news }
 import ./screens { Screen, drag_by_finger, screens, tap_at }
 import ./rules
@@ -49,7 +49,7 @@ fn expect_controls_within_reach(tab: BrowserTab, screen: Screen) {
 test "every screen opens on the whole board, fits its width, and swipes to every button" {
   set_time_limit(180s)
   screen = screens[each(0..screens.size)]
-  tab = screen.open(game_a)
+  tab = screen.open(small_ambush)
   expect screen.shows(tab, canvas())
   expect_controls_within_reach(tab, screen)
 
@@ -163,14 +163,14 @@ fn expect_top_to_bottom(tab: BrowserTab, parts: [Part]) {
 }
 
 test "held upright, a phone has the news and the buttons under the board, and then the rest" {
-  tab = Screen { width: 390, height: 800 }.open(game_a)
+  tab = Screen { width: 390, height: 800 }.open(small_ambush)
   expect_top_to_bottom(tab, [
     :board, :news, :cards, :strip, :back_row, :undo_row, :tabs, :reasons, :list, :panel, :switches,
   ])
 }
 
 test "held sideways, a phone has one column beside the board, from the tabs to the switches" {
-  tab = Screen { width: 667, height: 375 }.open(game_a)
+  tab = Screen { width: 667, height: 375 }.open(small_ambush)
   board = tab.bounding_box(canvas())
   expect tab.bounding_box(css("aside")).x >= board.x + board.width
   expect_top_to_bottom(tab, [

@@ -2,7 +2,7 @@
 import test_tabs { BrowserTab, becomes_true, css, wait }
 import ./geometry { foot }
 import ./grid { at }
-import ./helpers { deep_trap, game_a, spot }
+import ./helpers { deep_trap, small_ambush, spot }
 import ./playing {
   carry, click, color, drag, entries, news, open_page, open_saved, piece_on, point_at, reasons,
   saves, steps,
@@ -16,7 +16,7 @@ fn back(tab: BrowserTab, turns: Int) {
 
 test "an earlier turn has its own news, board and cards, and can't be played in" {
   set_time_limit(120s)
-  tab = open_saved(:vasarely, none, game_a)
+  tab = open_saved(:vasarely, none, small_ambush)
   tab.set_reduced_motion(true)
   saved = saves(tab)
   back(tab, 3)
@@ -48,7 +48,7 @@ test "an earlier turn has its own news, board and cards, and can't be played in"
 }
 
 test "Escape, a reload and a visit to Puzzles each return to the latest position" {
-  tab = open_saved(:vasarely, none, game_a)
+  tab = open_saved(:vasarely, none, small_ambush)
   latest = tab.screen()
   for way in ["escape", "reload", "puzzles"] {
     back(tab, 3)

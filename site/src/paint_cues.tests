@@ -1,6 +1,8 @@
 import test_tabs { BrowserTab, TestColor, becomes_true, wait }
 import ./geometry { Point, foot, middle }
-import ./helpers { board_after, deep_trap, game_a, great_ambush, lost_to_watchful, spot }
+import ./helpers {
+  board_after, deep_trap, great_ambush, lost_to_watchful, small_ambush, spot, without_last,
+}
 import ./playing { canvas, carry, color, news, open_page, open_saved, pixel, point_at, tone }
 import ./reading { figure, has_in_figure, has_red_in_figure, is_warm, learn_digits }
 import ./shadow { Post }
@@ -131,7 +133,7 @@ fn joined_to_e6(tab: BrowserTab) -> List<Text> {
 
 test "the board joins the same pairs under a held pillar and after the ambush, but not by eye" {
   set_time_limit(120s)
-  tab = open_saved(:vasarely, none, game_a.replace(" 27", ""))
+  tab = open_saved(:vasarely, none, without_last(small_ambush))
   tab.set_reduced_motion(true)
   expect joined_to_e6(tab).is_empty()
   carry(tab, foot(28), foot(27))
@@ -153,7 +155,7 @@ test "the board joins the same pairs under a held pillar and after the ambush, b
 test "a struck piece's figure keeps its minus sign, clear of the ring and the line" {
   set_time_limit(300s)
   (width, pixel_ratio, character) = each((1280, 2.0, 14), (390, 3.0, 19))
-  tab = open_saved(:vasarely, none, game_a.replace(" 27", ""))
+  tab = open_saved(:vasarely, none, without_last(small_ambush))
   tab.resize(width, 800, pixel_ratio: pixel_ratio)
   tab.set_reduced_motion(true)
   carry(tab, foot(28), foot(27))
@@ -221,8 +223,7 @@ test "wherever the pillar is, both edges show, and neither crosses a figure, eve
   (width, pixel_ratio, character) = each((1280, 2.0, 0.14), (390, 3.0, 0.19))
 
   // All twenty pieces are spread over the board, until the last move takes 19.
-  moves = great_ambush.words().list()
-  crowded = moves[..moves.size - 1].join(" ")
+  crowded = without_last(great_ambush)
   tab = open_saved(:vasarely, none, crowded)
   tab.resize(width, 800, pixel_ratio: pixel_ratio)
   tab.set_reduced_motion(true)

@@ -1,6 +1,6 @@
 import test_tabs { BoundingBox, BrowserTab, css, open_blank_tab, wait }
 import ./geometry { Point, foot, middle }
-import ./helpers { game_a, great_ambush, spot, won_game }
+import ./helpers { great_ambush, small_ambush, spot, won_game }
 import ./playing {
   canvas, drag, entries, news, open_page, open_saved, pixel, point_at, reasons, saved_text, saves,
   steps,
@@ -44,7 +44,7 @@ test "however a puzzle ends, the cards offer no move, and Undo brings back what 
 }
 
 test "each piece that an ambush took has a line, until the next turn" {
-  tab = open_saved(:vasarely, none, game_a)
+  tab = open_saved(:vasarely, none, small_ambush)
   expect reasons(tab) == [
     "d7 fell to e6, −13 against −2.",
     "e7 fell to e6, −8 against −2.",

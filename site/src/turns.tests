@@ -1,5 +1,5 @@
 import test_tabs { BoundingBox, BrowserTab, becomes_true, css, open_blank_tab, wait }
-import ./helpers { game_a, great_ambush, long_game, lost_to_watchful, slow_win, spot }
+import ./helpers { great_ambush, long_game, lost_to_watchful, slow_win, small_ambush, spot }
 import ./playing {
   canvas, entries, news, open_page, open_saved, pixel, reasons, saved_text, saves, steps,
 }
@@ -17,7 +17,7 @@ fn choose_entry(tab: BrowserTab, number: Int) {
 }
 
 test "each turn is listed in the news's words, and choosing one shows it" {
-  tab = open_saved(:vasarely, none, game_a)
+  tab = open_saved(:vasarely, none, small_ambush)
   saved = saves(tab)
   expect tab.texts(css("#turns li")) == [
     "1 Rings moved d2 to e3.",
@@ -42,7 +42,7 @@ test "each turn is listed in the news's words, and choosing one shows it" {
 }
 
 test "the four buttons step through a game, and are off when there's nowhere to go" {
-  tab = open_saved(:vasarely, none, game_a)
+  tab = open_saved(:vasarely, none, small_ambush)
   expect enabled(tab) == "First Back"
   for (button, headline, on) in [
     ("Back", "Looking back: turn 7 of 8.", "First Back Forward Latest"),
@@ -73,7 +73,7 @@ test "the list grows as a game is played, names the page, and isn't there in a p
 }
 
 test "a piece that was tapped doesn't keep the panel once a button steps back" {
-  tab = open_saved(:vasarely, none, "{game_a} a1-a2")
+  tab = open_saved(:vasarely, none, "{small_ambush} a1-a2")
   (x, y) = pixel(tab, spot("f6"))
   tab.finger_down(canvas(), x, y)
   tab.finger_up()
@@ -84,7 +84,7 @@ test "a piece that was tapped doesn't keep the panel once a button steps back" {
 
 test "Play from here asks first, and then drops just the later turns" {
   set_time_limit(120s)
-  tab = open_saved(:vasarely, none, game_a)
+  tab = open_saved(:vasarely, none, small_ambush)
   (saved, listed) = (saves(tab), entries(tab))
   expect not tab.is_visible("Play from here")
   choose_entry(tab, 5)
