@@ -2,6 +2,7 @@
 import math
 import test_tabs { BrowserTab, css, wait }
 import ./board { Side }
+import ./colors
 import ./geometry { foot }
 import ./grid { Square }
 import ./helpers { board_after, great_ambush, lost_to_watchful, small_ambush, spot, without_last }
@@ -11,17 +12,10 @@ import ./playing {
   tone,
 }
 import ./reading { fallen_on, figure, glyphs, has_red_in_figure, learn_digits }
+import ./screens { sharp_desktop, sharp_phone }
 import ./shadow { Post }
-import ./colors
 
 with test_tabs
-
-fn open_game(moves: Str) -> BrowserTab {
-  tab = open_saved(:vasarely, none, moves)
-  tab.resize(1280, 800, pixel_ratio: 2.0)
-  tab.set_reduced_motion(true)
-  tab
-}
 
 fn squares_where(is_wanted: fn(Square) -> Bool) -> Text {
   var names = List<Text>()
@@ -53,9 +47,8 @@ fn circled(tab: BrowserTab) -> Text {
 
 test "an ambush's circles show which side each piece was on, after a reload and by eye too" {
   set_time_limit(180s)
-  (width, pixel_ratio) = each((1280, 2.0), (390, 3.0))
-  tab = open_game(without_last(small_ambush))
-  tab.resize(width, 800, pixel_ratio: pixel_ratio)
+  screen = each(sharp_desktop, sharp_phone)
+  tab = open_saved(:vasarely, none, without_last(small_ambush), on: screen)
   expect fallen(tab) == ["", ""]
   drag(tab, foot(28), foot(27))
   expect fallen(tab) == ["e6", "d7 e7"]
@@ -72,7 +65,7 @@ test "an ambush's circles show which side each piece was on, after a reload and 
 
 test "the circles are empty while the pillar is held elsewhere, and go with the next turn" {
   set_time_limit(180s)
-  tab = open_game(small_ambush)
+  tab = open_saved(:vasarely, none, small_ambush, on: sharp_desktop)
   carry(tab, foot(27), foot(28))
   expect fallen(tab) == ["", ""] and circled(tab) == "d7 e7 e6"
   point_at(tab, foot(27))
@@ -87,7 +80,7 @@ test "the circles are empty while the pillar is held elsewhere, and go with the 
 
 test "looking back shows the fallen pieces of the turn on the board, and no others" {
   set_time_limit(180s)
-  tab = open_game(lost_to_watchful)
+  tab = open_saved(:vasarely, none, lost_to_watchful, on: sharp_desktop)
   expect fallen(tab) == ["f5 e1 f1", ""]
   for _ in 0..4 { tab.press("j") }
   expect fallen(tab) == ["c2 d2", ""]
@@ -97,7 +90,7 @@ test "looking back shows the fallen pieces of the turn on the board, and no othe
 
 test "a piece that's taken by a step leaves nothing" {
   set_time_limit(120s)
-  tab = open_game(small_ambush)
+  tab = open_saved(:vasarely, none, small_ambush, on: sharp_desktop)
   for _ in 0..3 { tab.press("j") }
   expect news(tab)[1] == "Rings took e5 with f4, +16 against +6."
   expect fallen(tab) == ["", ""] and circled(tab) == ""
@@ -105,7 +98,7 @@ test "a piece that's taken by a step leaves nothing" {
 
 test "a fallen piece can't be inspected or picked up, and a piece may step onto its square" {
   set_time_limit(180s)
-  tab = open_game(without_last(lost_to_watchful, count: 4))
+  tab = open_saved(:vasarely, none, without_last(lost_to_watchful, count: 4), on: sharp_desktop)
   said = news(tab)
   point_at(tab, spot("c2"))
   expect tab.is_visible("Rechecked for that shadow") and tab.count(css(".can-grab")) == 0
@@ -123,7 +116,7 @@ test "a fallen piece can't be inspected or picked up, and a piece may step onto 
 
 test "a puzzle shows its fallen pieces until it's tried again" {
   set_time_limit(120s)
-  tab = open_game("")
+  tab = open_saved(:vasarely, none, "", on: sharp_desktop)
   for button in ["Puzzles", "Friendly fire"] { tab.click(button) }
   drag(tab, foot(24), foot(25))
   expect fallen(tab) == ["c4", "d4"]
@@ -133,9 +126,8 @@ test "a puzzle shows its fallen pieces until it's tried again" {
 
 test "of 19 fallen pieces each has its own side, and only the one in play has a gray body" {
   set_time_limit(180s)
-  (width, pixel_ratio) = each((1280, 2.0), (390, 3.0))
-  tab = open_game(great_ambush)
-  tab.resize(width, 800, pixel_ratio: pixel_ratio)
+  screen = each(sharp_desktop, sharp_phone)
+  tab = open_saved(:vasarely, none, great_ambush, on: screen)
   expect fallen(tab) == ["b6 f6 d5 e5 b4 e4 a3 c3 d3 f2", "e6 g6 b5 c5 d4 e3 f3 g3 b2"]
   expect squares_where(square => has_piece(tab, geometry.center(square))) == "e2"
 }
@@ -159,13 +151,12 @@ fn is_bare(tab: BrowserTab, lit: Light, square: Square) -> Bool {
 
 test "a fallen piece has no body, not even a faint one, on either side and by eye too" {
   set_time_limit(180s)
-  (moves, width, pixel_ratio, names) = each(
-    (lost_to_watchful, 390, 3.0, "f5 e1 f1"),
-    (great_ambush, 1280, 2.0, "b6 f6 d5 e5 b4 e4 a3 c3 d3 f2 e6 g6 b5 c5 d4 e3 f3 g3 b2"),
+  (moves, screen, names) = each(
+    (lost_to_watchful, sharp_phone, "f5 e1 f1"),
+    (great_ambush, sharp_desktop, "b6 f6 d5 e5 b4 e4 a3 c3 d3 f2 e6 g6 b5 c5 d4 e3 f3 g3 b2"),
   )
 
-  tab = open_game(moves)
-  tab.resize(width, 800, pixel_ratio: pixel_ratio)
+  tab = open_saved(:vasarely, none, moves, on: screen)
   lit = board_after(:vasarely, moves).light
   for is_by_eye in [false, true] {
     if is_by_eye { tab.press("s") }
@@ -182,9 +173,8 @@ fn figures(tab: BrowserTab, pillar: Post, names: Str) -> Text {
 
 test "a fallen piece's figure is its strength under the shadow that took it, clear of any red" {
   set_time_limit(300s)
-  (width, pixel_ratio, character) = each((1280, 2.0, 14), (390, 3.0, 19))
-  tab = open_game(small_ambush)
-  tab.resize(width, 800, pixel_ratio: pixel_ratio)
+  (screen, character) = each((sharp_desktop, 14), (sharp_phone, 19))
+  tab = open_saved(:vasarely, none, small_ambush, on: screen)
   expect figures(tab, 27, "d7 e7 e6 f6") == "−13 −8 −2 +12"
   for (name, size) in [("d7", 3), ("e7", 2), ("e6", 2)] {
     expect not has_red_in_figure(tab, name, character * size)
@@ -193,16 +183,15 @@ test "a fallen piece's figure is its strength under the shadow that took it, cle
 
 test "a figure can be read where four red lines meet, and where one passes behind its digits" {
   set_time_limit(300s)
-  (width, pixel_ratio, character) = each((1280, 2.0, 14), (390, 3.0, 19))
-  tab = open_game(great_ambush)
-  tab.resize(width, 800, pixel_ratio: pixel_ratio)
+  (screen, character) = each((sharp_desktop, 14), (sharp_phone, 19))
+  tab = open_saved(:vasarely, none, great_ambush, on: screen)
   expect figures(tab, 2, "d4 a3 e3 e2") == "+12 −18 +16 +18"
   for name in ["d4", "a3", "e3"] { expect not has_red_in_figure(tab, name, character * 3) }
 }
 
 test "fallen pieces have their own turn's figures while looking back, and in a puzzle" {
   set_time_limit(300s)
-  tab = open_game(lost_to_watchful)
+  tab = open_saved(:vasarely, none, lost_to_watchful, on: sharp_desktop)
   expect figures(tab, 22, "f5 e1 f1") == "+8 −13 −16"
   for _ in 0..4 { tab.press("j") }
   expect figures(tab, 24, "c2 d2") == "+8 −4"
@@ -222,7 +211,7 @@ fn have_figures(tab: BrowserTab) -> List<Bool> {
 
 test "a fallen piece has no figure by eye, or while the pillar is held elsewhere" {
   set_time_limit(180s)
-  tab = open_game(small_ambush)
+  tab = open_saved(:vasarely, none, small_ambush, on: sharp_desktop)
   expect have_figures(tab) == [true, true, true]
   tab.press("s")
   expect have_figures(tab) == [false, false, false]

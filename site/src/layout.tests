@@ -2,8 +2,8 @@
 import test_tabs { BrowserTab, css }
 import ./geometry { foot }
 import ./helpers { great_ambush, lost_to_watchful, moves_in, small_ambush, spot }
-import ./playing { canvas, entries, news }
-import ./screens { Screen, drag_by_finger, screens, tap_at }
+import ./playing { canvas, drag_by_finger, entries, news, open_saved, tap_at }
+import ./screens { Screen, phone, screens }
 import ./rules
 import ./cues
 
@@ -12,7 +12,7 @@ with test_tabs
 test "on a small phone held sideways, a finger can move a piece, and swipe to Undo" {
   set_time_limit(120s)
   screen = each(Screen { width: 667, height: 375 }, Screen { width: 640, height: 360 })
-  tab = screen.open("")
+  tab = open_saved(:vasarely, none, "", on: screen)
   expect screen.shows(tab, canvas())
   top = tab.bounding_box(css("main")).y
   drag_by_finger(tab, spot("d2"), spot("d3"))
@@ -24,7 +24,7 @@ test "on a small phone held sideways, a finger can move a piece, and swipe to Un
 }
 
 test "New game fits a phone that's 320 px wide" {
-  tab = Screen { width: 320, height: 568 }.open("")
+  tab = open_saved(:vasarely, none, "", on: Screen { width: 320, height: 568 })
   button = tab.bounding_box("New game")
   expect button.x + button.width <= 320.0 and not tab.overflows_horizontally(css("html"))
 }
@@ -49,7 +49,7 @@ fn expect_controls_within_reach(tab: BrowserTab, screen: Screen) {
 test "every screen opens on the whole board, fits its width, and swipes to every button" {
   set_time_limit(180s)
   screen = screens[each(0..screens.size)]
-  tab = screen.open(small_ambush)
+  tab = open_saved(:vasarely, none, small_ambush, on: screen)
   expect screen.shows(tab, canvas())
   expect_controls_within_reach(tab, screen)
 
@@ -62,7 +62,7 @@ test "every screen opens on the whole board, fits its width, and swipes to every
 
 test "on every screen, dragging a piece or the pillar never scrolls" {
   set_time_limit(180s)
-  tab = screens[each(0..screens.size)].open("")
+  tab = open_saved(:vasarely, none, "", on: screens[each(0..screens.size)])
   page = tab.bounding_box(css("main")).y
   for (from, to) in [(spot("d2"), spot("d3")), (foot(28), foot(31))] {
     drag_by_finger(tab, from, to)
@@ -78,7 +78,7 @@ fn board_and_news() -> Text { css("#board, .news > :nth-child(-n + 2)") }
 test "held upright, a phone or a tablet shows a refusal with the board" {
   set_time_limit(120s)
   screen = each(Screen { width: 390, height: 664 }, Screen { width: 768, height: 1024 })
-  tab = screen.open("")
+  tab = open_saved(:vasarely, none, "", on: screen)
   board = tab.bounding_box(canvas())
   for name in ["d2", "d4"] { tap_at(tab, spot(name)) }
   expect news(tab)
@@ -88,22 +88,21 @@ test "held upright, a phone or a tablet shows a refusal with the board" {
 
 test "an upright phone shows the board with the buttons for playing, and again after Start" {
   set_time_limit(120s)
-  screen = Screen { width: 390, height: 800 }
-  tab = screen.open("")
+  tab = open_saved(:vasarely, none, "", on: phone)
   drag_by_finger(tab, spot("d2"), spot("d3"))
   for target in [canvas(), "Undo", "Hint", "Back", "Forward", css(".strip")] {
-    expect screen.shows(tab, target)
+    expect phone.shows(tab, target)
   }
 
-  screen.swipe(tab)
+  phone.swipe(tab)
   for button in ["New game", "Start"] { tab.tap(button) }
-  expect entries(tab).is_empty() and screen.shows(tab, board_and_news())
+  expect entries(tab).is_empty() and phone.shows(tab, board_and_news())
 }
 
 test "on every screen, a whole game is played with the news in view, and the board never shifts" {
   set_time_limit(300s)
   screen = screens[each(0..screens.size)]
-  tab = screen.open("")
+  tab = open_saved(:vasarely, none, "", on: screen)
   board = tab.bounding_box(canvas())
   expect screen.shows(tab, board_and_news())
   var position = rules.opening(:vasarely)
@@ -123,7 +122,7 @@ test "on every screen, a whole game is played with the news in view, and the boa
 test "on every screen, the board and the news are in view after a reload, and after Start" {
   set_time_limit(180s)
   screen = screens[each(0..screens.size)]
-  tab = screen.open(great_ambush)
+  tab = open_saved(:vasarely, none, great_ambush, on: screen)
   expect screen.shows(tab, board_and_news())
   tab.scroll_by(canvas(), 0.0, 2000.0)
   tab.reload()
@@ -135,7 +134,7 @@ test "on every screen, the board and the news are in view after a reload, and af
 
 test "on every screen, a board that's scrolled nearly away stays put as an ambush's lines go" {
   set_time_limit(180s)
-  tab = screens[each(0..screens.size)].open(great_ambush)
+  tab = open_saved(:vasarely, none, great_ambush, on: screens[each(0..screens.size)])
   top = tab.bounding_box(canvas())
   tab.scroll_by(canvas(), 0.0, top.y + top.height - 20.0)
   board = tab.bounding_box(canvas())
@@ -163,14 +162,14 @@ fn expect_top_to_bottom(tab: BrowserTab, parts: [Part]) {
 }
 
 test "held upright, a phone has the news and the buttons under the board, and then the rest" {
-  tab = Screen { width: 390, height: 800 }.open(small_ambush)
+  tab = open_saved(:vasarely, none, small_ambush, on: phone)
   expect_top_to_bottom(tab, [
     :board, :news, :cards, :strip, :back_row, :undo_row, :tabs, :reasons, :list, :panel, :switches,
   ])
 }
 
 test "held sideways, a phone has one column beside the board, from the tabs to the switches" {
-  tab = Screen { width: 667, height: 375 }.open(small_ambush)
+  tab = open_saved(:vasarely, none, small_ambush, on: Screen { width: 667, height: 375 })
   board = tab.bounding_box(canvas())
   expect tab.bounding_box(css("aside")).x >= board.x + board.width
   expect_top_to_bottom(tab, [

@@ -1,6 +1,8 @@
 import test_tabs { BoundingBox, becomes_true, css, wait }
 import ./geometry { foot }
-import ./playing { canvas, drag, entries, news, open_page, open_saved, pixel, start_game, steps }
+import ./playing {
+  canvas, drag, entries, news, open_page, open_saved, pixel, start_game, steps, tap_at,
+}
 
 with test_tabs
 
@@ -66,16 +68,12 @@ test "solving the last puzzle ticks just that one, and its banner leads back to 
 test "a tap that ends a puzzle doesn't also press the banner's button" {
   tab = open_page()
   for button in ["Puzzles", "Three at a stroke"] { tab.click(button) }
-  (pillar, wrong) = (pixel(tab, foot(4)), pixel(tab, foot(5).shifted(0.0, -0.3)))
-  for (x, y) in [pillar, wrong] {
-    tab.finger_down(canvas(), x, y)
-    tab.finger_up()
-  }
-
+  wrong = foot(5).shifted(0.0, -0.3)
+  for point in [foot(4), wrong] { tap_at(tab, point) }
   wait(1s)
   expect news(tab)[0] == "Not quite."
-  board = tab.bounding_box(canvas())
-  finger = BoundingBox { x: board.x + wrong.0, y: board.y + wrong.1, width: 1.0, height: 1.0 }
+  (board, (x, y)) = (tab.bounding_box(canvas()), pixel(tab, wrong))
+  finger = BoundingBox { x: board.x + x, y: board.y + y, width: 1.0, height: 1.0 }
   expect not tab.bounding_box(css(".ending")).overlaps(finger)
 }
 

@@ -6,6 +6,7 @@ import ./playing {
   point_at, steps,
 }
 import ./reading { Glyph, difference, label_on, on_pillar }
+import ./screens { sharp_desktop, sharp_phone }
 import ./shadow { Post }
 
 with test_tabs
@@ -187,7 +188,6 @@ const labeled: List<Post> = [17, 18, 19, 20, 21, 22, 23, 25, 26, 27, 28, 29, 30,
 
 // What each of those posts' labels looks like, while the pillar is held away from them all.
 fn learn_labels(tab: BrowserTab) -> List<(Post, Glyph)> {
-  tab.set_reduced_motion(true)
   carry(tab, foot(28), foot(0))
   wait(200ms)
   labeled.map(post => (post, label_on(tab, shadow.tile_of(post))))
@@ -205,8 +205,7 @@ fn pillar_has_label(tab: BrowserTab, post: Post, labels: [(Post, Glyph)]) -> Boo
 
 test "row 1's label can be read once the pillar is let go beside it, and row 4's before" {
   set_time_limit(120s)
-  tab = open_saved(:vasarely, none, "d2-d3 d6-c5 d3-d4")
-  tab.resize(1280, 800, pixel_ratio: 2.0)
+  tab = open_saved(:vasarely, none, "d2-d3 d6-c5 d3-d4", on: sharp_desktop)
   labels = learn_labels(tab)
   point_at(tab, foot(25))
   tab.pointer_up()
@@ -217,8 +216,7 @@ test "row 1's label can be read once the pillar is let go beside it, and row 4's
 
 test "on a phone, the pillar hides no label, whether it stands on it or beside it" {
   set_time_limit(300s)
-  tab = open_page()
-  tab.resize(390, 800, pixel_ratio: 3.0)
+  tab = open_page(on: sharp_phone)
   labels = learn_labels(tab)
   for post in labeled + [16, 24, 0] {
     point_at(tab, foot(post))

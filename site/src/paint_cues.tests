@@ -5,15 +5,14 @@ import ./helpers {
 }
 import ./playing { canvas, carry, color, news, open_page, open_saved, pixel, point_at, tone }
 import ./reading { figure, has_in_figure, has_red_in_figure, is_warm, learn_digits }
+import ./screens { Screen, sharp_desktop, sharp_phone }
 import ./shadow { Post }
 
 with test_tabs
 
 test "every piece has its exact figure, even a 0, an 8 or a 9" {
   set_time_limit(300s)
-  tab = open_saved(:klee, none, "d2-d3")
-  (width, pixel_ratio) = each((1280, 2.0), (390, 3.0))
-  tab.resize(width, 800, pixel_ratio: pixel_ratio)
+  tab = open_saved(:klee, none, "d2-d3", on: each(sharp_desktop, sharp_phone))
   wait(200ms)
   digits = learn_digits(tab, 28)
   expect ["d3", "a1", "c1", "g1"].map(name => figure(tab, digits, name))
@@ -26,8 +25,7 @@ test "every piece has its exact figure, even a 0, an 8 or a 9" {
 
 test "the figure by a piece is its strength, and follows a shadow that's held" {
   set_time_limit(300s)
-  tab = open_saved(:adelson, none, "0 4")
-  tab.resize(1280, 800, pixel_ratio: 2.0)
+  tab = open_saved(:adelson, none, "0 4", on: Screen { ..sharp_desktop, is_still: false })
   wait(200ms)
   digits = learn_digits(tab, 4)
 
@@ -72,9 +70,7 @@ fn expect_clear_figure(tab: BrowserTab) {
 
 test "on a phone, a figure is clear of its piece and of the frame" {
   set_time_limit(120s)
-  tab = open_page()
-  tab.resize(390, 800, pixel_ratio: 3.0)
-  expect_clear_figure(tab)
+  expect_clear_figure(open_page(on: sharp_phone))
 }
 
 test "the widest figures are clear too, with either sign, on every size of screen" {
@@ -154,10 +150,8 @@ test "the board joins the same pairs under a held pillar and after the ambush, b
 
 test "a struck piece's figure keeps its minus sign, clear of the ring and the line" {
   set_time_limit(300s)
-  (width, pixel_ratio, character) = each((1280, 2.0, 14), (390, 3.0, 19))
-  tab = open_saved(:vasarely, none, without_last(small_ambush))
-  tab.resize(width, 800, pixel_ratio: pixel_ratio)
-  tab.set_reduced_motion(true)
+  (screen, character) = each((sharp_desktop, 14), (sharp_phone, 19))
+  tab = open_saved(:vasarely, none, without_last(small_ambush), on: screen)
   carry(tab, foot(28), foot(27))
   wait(200ms)
   digits = learn_digits(tab, 27)
@@ -170,10 +164,11 @@ test "a struck piece's figure keeps its minus sign, clear of the ring and the li
 
 test "the shadow's edge splits no minus sign, on a phone or a desktop" {
   set_time_limit(180s)
-  (moves, pillar, width, pixel_ratio, character, name, written) =
-    each((lost_to_watchful, 22, 390, 3.0, 19, "b3", "−2"), ("", 28, 1280, 2.0, 14, "d6", "−9"))
-  tab = open_saved(:vasarely, none, moves)
-  tab.resize(width, 800, pixel_ratio: pixel_ratio)
+  (moves, pillar, screen, character, name, written) = each(
+    (lost_to_watchful, 22, sharp_phone, 19, "b3", "−2"),
+    ("", 28, sharp_desktop, 14, "d6", "−9"),
+  )
+  tab = open_saved(:vasarely, none, moves, on: screen)
   wait(200ms)
   expect not has_in_figure(tab, name, 2 * character, is_warm)
   expect figure(tab, learn_digits(tab, pillar), name) == written
@@ -220,13 +215,11 @@ fn expect_edges_behind_figures(
 
 test "wherever the pillar is, both edges show, and neither crosses a figure, even a fallen one" {
   set_time_limit(300s)
-  (width, pixel_ratio, character) = each((1280, 2.0, 0.14), (390, 3.0, 0.19))
+  (screen, character) = each((sharp_desktop, 0.14), (sharp_phone, 0.19))
 
   // All twenty pieces are spread over the board, until the last move takes 19.
   crowded = without_last(great_ambush)
-  tab = open_saved(:vasarely, none, crowded)
-  tab.resize(width, 800, pixel_ratio: pixel_ratio)
-  tab.set_reduced_motion(true)
+  tab = open_saved(:vasarely, none, crowded, on: screen)
   shown = board_after(:vasarely, crowded)
   figured = shown.occupied().map(square => Int(square))
   carry(tab, foot(shown.light.pillar), foot(0))

@@ -1,6 +1,6 @@
 // Helpers for the page's tests, which work the board as a person would.
 import json
-import test_tabs { BrowserTab, TestColor, css, open_tab }
+import test_tabs { BrowserTab, TestColor, css, open_blank_tab }
 import ./board { Side }
 import ./floors { Floor }
 import ./geometry { Point }
@@ -8,13 +8,35 @@ import ./grid { Square }
 import ./helpers { moves_in, spot }
 import ./opponent { Level }
 import ./saving { Saved }
+import ./screens { Screen, desktop }
 import ./setup { Setup }
 
 pub const piece_gray = TestColor { r: 128, g: 128, b: 128, a: 255 }
 
+pub fn open_page(on: Screen = desktop) -> BrowserTab { load_page(blank_tab(on)) }
+
+// Opens the page on a saved game, whose moves are written as for `moves_in`.
+pub fn open_saved(floor: Floor, level: Level?, moves: Str, on: Screen = desktop) -> BrowserTab {
+  tab = blank_tab(on)
+  tab.store(:local, "game", saved_text(floor, level, moves))
+  load_page(tab)
+}
+
+pub fn saved_text(floor: Floor, level: Level?, moves: Str) -> Text {
+  json.encode(Saved { choices: Setup { floor, level }, moves: moves_in(moves) })
+}
+
+fn blank_tab(screen: Screen) -> BrowserTab {
+  tab = open_blank_tab()
+  if screen.is_touch { tab.add_touch_screen() }
+  tab.resize(screen.width, screen.height, pixel_ratio: screen.pixel_ratio)
+  tab.set_reduced_motion(screen.is_still)
+  tab
+}
+
 // Each frame takes a test real time, so there are fewer than on a screen.
-pub fn open_page() -> BrowserTab {
-  tab = open_tab("/")
+fn load_page(tab: BrowserTab) -> BrowserTab {
+  tab.visit("/")
   tab.set_frame_rate(10)
   tab
 }
@@ -50,6 +72,19 @@ pub fn drag(tab: BrowserTab, from: Point, to: Point) {
 
 pub fn click(tab: BrowserTab, point: Point) { drag(tab, point, point) }
 
+pub fn tap_at(tab: BrowserTab, point: Point) {
+  (x, y) = pixel(tab, point)
+  tab.finger_down(canvas(), x, y)
+  tab.finger_up()
+}
+
+pub fn drag_by_finger(tab: BrowserTab, from: Point, to: Point) {
+  (start, end) = (pixel(tab, from), pixel(tab, to))
+  tab.finger_down(canvas(), start.0, start.1)
+  tab.finger_move(canvas(), end.0, end.1)
+  tab.finger_up()
+}
+
 pub fn has_piece(tab: BrowserTab, center: Point) -> Bool {
   color(tab, center.shifted(-0.2, 0.0)) == piece_gray
 }
@@ -83,16 +118,4 @@ pub fn steps(tab: BrowserTab, moves: Str) {
 
 pub fn start_game(tab: BrowserTab, opponent: Str, floor: Str) {
   for button in ["New game", opponent, floor, "Start"] { tab.click(button) }
-}
-
-// Opens the page on a saved game, whose moves are written as for `moves_in`.
-pub fn open_saved(floor: Floor, level: Level?, moves: Str) -> BrowserTab {
-  tab = open_page()
-  tab.store(:local, "game", saved_text(floor, level, moves))
-  tab.reload()
-  tab
-}
-
-pub fn saved_text(floor: Floor, level: Level?, moves: Str) -> Text {
-  json.encode(Saved { choices: Setup { floor, level }, moves: moves_in(moves) })
 }

@@ -1,12 +1,12 @@
-import test_tabs { BoundingBox, BrowserTab, css, open_blank_tab, wait }
+import test_tabs { BoundingBox, BrowserTab, css, wait }
 import ./geometry { Point, foot, middle }
 import ./helpers { great_ambush, small_ambush, spot, won_game }
 import ./playing {
-  canvas, drag, entries, news, open_page, open_saved, pixel, point_at, reasons, saved_text, saves,
-  steps,
+  canvas, drag, drag_by_finger, entries, news, open_page, open_saved, pixel, point_at, reasons,
+  saved_text, saves, steps, tap_at,
 }
 import ./rules { Move }
-import ./screens { Screen, drag_by_finger, is_within, screens, tap_at }
+import ./screens { Screen, desktop, is_within, phone, screens }
 import ./shadow { Post }
 
 with test_tabs
@@ -124,27 +124,21 @@ fn expect_clear_banner(tab: BrowserTab, is_by_touch: Bool, post: Post) {
 test "wherever the pillar ends, every screen has the banner in view, and clear of all else" {
   set_time_limit(600s)
   is_by_touch = each(false, true)
-  tab = open_blank_tab()
-  if is_by_touch { tab.add_touch_screen() }
   var games: List<(Post, Text)> = [(2, great_ambush)]
   for post in 0..shadow.post_count { games.push((post, game_ending_at(post))) }
   for (post, moves) in games {
-    tab.store(:local, "game", saved_text(:vasarely, none, moves))
-    tab.store(:tab, "own game", saved_text(:vasarely, none, moves))
-    tab.visit("/")
+    tab = open_saved(:vasarely, none, moves, on: Screen { ..desktop, is_touch: is_by_touch })
     expect tab.count(css("#turns li")) == moves.words().list().size
     expect_clear_banner(tab, is_by_touch, post)
+    tab.close()
   }
 }
 
 test "on every screen, the banner has room for the longest verdict and the widest button" {
   set_time_limit(120s)
   is_by_touch = each(false, true)
-  tab = open_blank_tab()
-  if is_by_touch { tab.add_touch_screen() }
   moves = "d1-e2 d6-d5 b2-a3 d5-d4 a3-a4 d4-d3 a4-a5 d3-c2 f2-g3 c2-d1"
-  tab.store(:local, "game", saved_text(:vasarely, :drowsy, moves))
-  tab.visit("/")
+  tab = open_saved(:vasarely, :drowsy, moves, on: Screen { ..desktop, is_touch: is_by_touch })
   expect tab.texts(css(".ending strong")) == ["The page won by reaching the far row."]
   expect_clear_banner(tab, is_by_touch, 28)
 
@@ -160,14 +154,14 @@ test "the banner is in view on a small, wide screen, and clear of the tagline on
   screen = each(
     Screen { width: 844, height: 390 },
     Screen { width: 700, height: 600, is_touch: false },
-    Screen { width: 390, height: 800 },
+    phone,
   )
 
   for (moves, post, verdict) in [
     (won_game, 28, "Rings won by reaching the far row."),
     (great_ambush, 2, "Crosses won on captures."),
   ] {
-    tab = screen.open(moves)
+    tab = open_saved(:vasarely, none, moves, on: screen)
     expect tab.texts(css(".ending > *")) == [verdict, "Play again"]
     expect screen.shows(tab, css(".ending, .ending > *"))
     for other in [box_at(tab, foot(post), 1.0), box_at(tab, middle, 7.0)] {
@@ -187,7 +181,7 @@ fn tap_until_last(tab: BrowserTab, moves: Str) {
 
 test "a game that's ended by a tap at the very top of d7 stays ended" {
   set_time_limit(120s)
-  tab = Screen { width: 390, height: 800 }.open("")
+  tab = open_saved(:vasarely, none, "", on: phone)
   tap_until_last(tab, won_game)
   tap_at(tab, spot("d7").shifted(0.0, -0.48))
   wait(1s)
@@ -196,7 +190,7 @@ test "a game that's ended by a tap at the very top of d7 stays ended" {
 
 test "a tap that ends a game doesn't also press the button that appears under it" {
   set_time_limit(120s)
-  tab = Screen { width: 390, height: 800 }.open("")
+  tab = open_saved(:vasarely, none, "", on: phone)
   tap_until_last(tab, "f2-f3 f6-e5 f3-g4 f7-e6 g4-g5 b6-a5 g5-g6 a5-a4 g6-f7")
 
   // The finger lands on the rim and rolls onto f7, which is still a tap. The move goes by where it

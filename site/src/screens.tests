@@ -1,33 +1,34 @@
-// Helpers for the tests of what's in view on each size of screen.
-import test_tabs { BoundingBox, BrowserTab, css, open_blank_tab }
-import ./geometry { Point }
-import ./playing { canvas, pixel, saved_text }
+// The screens that tests open the page on, and helpers for finding what's in view on one.
+import test_tabs { BoundingBox, BrowserTab, css }
 
-pub data Screen { width: Int, height: Int, is_touch: Bool = true }
+pub data Screen {
+  width: Int,
+  height: Int,
+  is_touch: Bool = true,
+  pixel_ratio: F64 = 1.0,
+  // Motion is reduced, so a change is all there by the next frame.
+  is_still: Bool = false,
+}
+
+pub const desktop = Screen { width: 1280, height: 800, is_touch: false }
+pub const phone = Screen { width: 390, height: 800 }
+
+// These two have enough pixels for the canvas's figures and marks to be read.
+pub const sharp_desktop = Screen { ..desktop, pixel_ratio: 2.0, is_still: true }
+pub const sharp_phone = Screen { ..phone, is_touch: false, pixel_ratio: 3.0, is_still: true }
 
 // This is what README.md means by every screen.
 pub const screens = [
   Screen { width: 320, height: 568 },
   Screen { width: 390, height: 664 },
-  Screen { width: 390, height: 800 },
+  phone,
   Screen { width: 768, height: 1024 },
   Screen { width: 640, height: 360 },
   Screen { width: 667, height: 375 },
   Screen { width: 844, height: 390 },
   Screen { width: 700, height: 600, is_touch: false },
-  Screen { width: 1280, height: 800, is_touch: false },
+  desktop,
 ]
-
-// Opens a game between friends on Vasarely, after these moves.
-pub fn Screen.open(self, moves: Str) -> BrowserTab {
-  tab = open_blank_tab(browser: "{@width} {@height} {@is_touch} {moves.size}")
-  if @is_touch { tab.add_touch_screen() }
-  tab.resize(@width, @height)
-  tab.store(:local, "game", saved_text(:vasarely, none, moves))
-  tab.visit("/")
-  tab.set_frame_rate(10)
-  tab
-}
 
 pub fn is_within(inner: BoundingBox, outer: BoundingBox) -> Bool {
   inner.x >= outer.x
@@ -64,17 +65,4 @@ pub fn Screen.swipe_to(self, tab: BrowserTab, target: Str) -> Bool {
   }
 
   false
-}
-
-pub fn tap_at(tab: BrowserTab, point: Point) {
-  (x, y) = pixel(tab, point)
-  tab.finger_down(canvas(), x, y)
-  tab.finger_up()
-}
-
-pub fn drag_by_finger(tab: BrowserTab, from: Point, to: Point) {
-  (start, end) = (pixel(tab, from), pixel(tab, to))
-  tab.finger_down(canvas(), start.0, start.1)
-  tab.finger_move(canvas(), end.0, end.1)
-  tab.finger_up()
 }

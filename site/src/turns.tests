@@ -1,9 +1,7 @@
-import test_tabs { BoundingBox, BrowserTab, becomes_true, css, open_blank_tab, wait }
+import test_tabs { BrowserTab, becomes_true, css, wait }
 import ./helpers { great_ambush, long_game, lost_to_watchful, slow_win, small_ambush, spot }
-import ./playing {
-  canvas, entries, news, open_page, open_saved, pixel, reasons, saved_text, saves, steps,
-}
-import ./screens { is_within }
+import ./playing { entries, news, open_page, open_saved, reasons, saved_text, saves, steps, tap_at }
+import ./screens { Screen, desktop, is_within, phone }
 
 with test_tabs
 
@@ -74,9 +72,7 @@ test "the list grows as a game is played, names the page, and isn't there in a p
 
 test "a piece that was tapped doesn't keep the panel once a button steps back" {
   tab = open_saved(:vasarely, none, "{small_ambush} a1-a2")
-  (x, y) = pixel(tab, spot("f6"))
-  tab.finger_down(canvas(), x, y)
-  tab.finger_up()
+  tap_at(tab, spot("f6"))
   expect tab.is_visible("Strength on f6")
   tab.tap("Back")
   expect tab.is_visible("Rechecked for that shadow") and reasons(tab).size == 3
@@ -179,21 +175,15 @@ test "a draw is announced and scored, and its turns are marked" {
 
 test "on a desktop and a phone, the board and buttons stay put, and the list follows the board" {
   set_time_limit(180s)
-  (width, in_view) = each((1280, "main"), (390, "#board, .steps"))
-  window = BoundingBox { x: 0.0, y: 0.0, width: F64(width), height: 800.0 }
-  for (moves, is_by_touch) in [(long_game, false), (great_ambush, false), (great_ambush, true)] {
-    tab = open_blank_tab(browser: "{moves.size} {is_by_touch}")
-    if is_by_touch { tab.add_touch_screen() }
-    tab.resize(width, 800)
-    tab.store(:local, "game", saved_text(:vasarely, none, moves))
-    tab.visit("/")
-    tab.set_frame_rate(10)
+  (screen, in_view) = each((desktop, "main"), (phone, "#board, .steps"))
+  for (moves, is_touch) in [(long_game, false), (great_ambush, false), (great_ambush, true)] {
+    tab = open_saved(:vasarely, none, moves, on: Screen { ..screen, is_touch })
     places = tab.bounding_boxes(css("#board, .steps > :nth-child(-n + 4)"))
     for button in ["Back", "First", "Forward", "Latest"] {
       tab.click(button)
       wait(200ms)
       expect tab.bounding_boxes(css("#board, .steps > :nth-child(-n + 4)")) == places
-      expect tab.bounding_boxes(css(in_view)).all(box => is_within(box, window))
+      expect screen.shows(tab, css(in_view))
       expect not tab.overflows_horizontally(css("html"))
       if button == "First" { continue }
       list = tab.bounding_box(css("#turns"))
