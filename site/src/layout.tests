@@ -1,11 +1,11 @@
-// What's in view, and what can be reached, on each size of screen.
-import test_tabs { BrowserTab, css }
-import ./geometry { foot }
-import ./helpers { great_ambush, lost_to_watchful, moves_in, small_ambush, spot }
-import ./playing { canvas, drag_by_finger, entries, news, open_saved, tap_at }
-import ./screens { Screen, phone, screens }
-import ./rules
+// What's in view, and what can be reached, on each size of screen. The banner has its own file.
+import test_tabs { BrowserTab, css, wait }
 import ./cues
+import ./geometry { foot }
+import ./helpers { great_ambush, long_game, lost_to_watchful, moves_in, small_ambush, spot }
+import ./playing { canvas, drag_by_finger, entries, news, open_page, open_saved, tap_at }
+import ./rules
+import ./screens { Screen, desktop, is_within, phone, screens }
 
 with test_tabs
 
@@ -23,10 +23,14 @@ test "on a small phone held sideways, a finger can move a piece, and swipe to Un
   expect entries(tab).is_empty()
 }
 
-test "New game fits a phone that's 320 px wide" {
-  tab = open_saved(:vasarely, none, "", on: Screen { width: 320, height: 568 })
-  button = tab.bounding_box("New game")
-  expect button.x + button.width <= 320.0 and not tab.overflows_horizontally(css("html"))
+test "as its window is resized, the page fits the width, and the column keeps off the board" {
+  tab = open_page()
+  tab.click("Puzzles")
+  for (width, height) in [(320, 640), (740, 360), (800, 1100)] {
+    tab.resize(width, height)
+    expect not tab.overflows_horizontally(css("html"))
+    expect not tab.bounding_box(canvas()).overlaps(tab.bounding_box(css("aside")))
+  }
 }
 
 // The list of turns scrolls by itself, so it counts as one control.
@@ -75,17 +79,6 @@ test "on every screen, dragging a piece or the pillar never scrolls" {
 // The board, the headline and the line under it.
 fn board_and_news() -> Text { css("#board, .news > :nth-child(-n + 2)") }
 
-test "held upright, a phone or a tablet shows a refusal with the board" {
-  set_time_limit(120s)
-  screen = each(Screen { width: 390, height: 664 }, Screen { width: 768, height: 1024 })
-  tab = open_saved(:vasarely, none, "", on: screen)
-  board = tab.bounding_box(canvas())
-  for name in ["d2", "d4"] { tap_at(tab, spot(name)) }
-  expect news(tab)
-    == ["Rings to move.", "A piece steps to an empty square, straight or diagonally forward."]
-  expect screen.shows(tab, board_and_news()) and tab.bounding_box(canvas()) == board
-}
-
 test "an upright phone shows the board with the buttons for playing, and again after Start" {
   set_time_limit(120s)
   tab = open_saved(:vasarely, none, "", on: phone)
@@ -104,7 +97,7 @@ test "on every screen, a whole game is played with the news in view, and the boa
   screen = screens[each(0..screens.size)]
   tab = open_saved(:vasarely, none, "", on: screen)
   board = tab.bounding_box(canvas())
-  expect screen.shows(tab, board_and_news())
+  expect screen.shows(tab, board_and_news()) and not tab.overflows_horizontally(css("html"))
   var position = rules.opening(:vasarely)
 
   // The first step and the first move of the pillar are refused.
@@ -140,6 +133,28 @@ test "on every screen, a board that's scrolled nearly away stays put as an ambus
   board = tab.bounding_box(canvas())
   tab.press("u")
   expect tab.count(css(".reasons")) == 0 and tab.bounding_box(canvas()) == board
+}
+
+test "on a desktop and a phone, the board and buttons stay put, and the list follows the board" {
+  set_time_limit(180s)
+  (screen, in_view) = each((desktop, "main"), (phone, "#board, .steps"))
+  for (moves, is_touch) in [(long_game, false), (great_ambush, false), (great_ambush, true)] {
+    tab = open_saved(:vasarely, none, moves, on: Screen { ..screen, is_touch })
+    places = tab.bounding_boxes(css("#board, .steps > :nth-child(-n + 4)"))
+    for button in ["Back", "First", "Forward", "Latest"] {
+      tab.click(button)
+      wait(200ms)
+      expect tab.bounding_boxes(css("#board, .steps > :nth-child(-n + 4)")) == places
+      expect screen.shows(tab, css(in_view))
+      expect not tab.overflows_horizontally(css("html"))
+      if button == "First" { continue }
+      list = tab.bounding_box(css("#turns"))
+      expect is_within(tab.bounding_box(css("#turns [aria-current=true]")), list)
+    }
+
+    expect entries(tab).size == moves.words().list().size
+    tab.close()
+  }
 }
 
 table Part | selector: Str {

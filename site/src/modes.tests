@@ -1,8 +1,6 @@
-import test_tabs { BoundingBox, becomes_true, css, wait }
+import test_tabs { becomes_true, css, wait }
 import ./geometry { foot }
-import ./playing {
-  canvas, drag, entries, news, open_page, open_saved, pixel, start_game, steps, tap_at,
-}
+import ./playing { drag, entries, news, open_page, open_saved, start_game, steps }
 
 with test_tabs
 
@@ -63,18 +61,6 @@ test "solving the last puzzle ticks just that one, and its banner leads back to 
   tab.click("Puzzles")
   expect news(tab)[0] == "Dark company: win in 1 move."
   expect tab.texts(css(".choices button")) == ["1", "2", "3", "4", "5", "6 ✓"]
-}
-
-test "a tap that ends a puzzle doesn't also press the banner's button" {
-  tab = open_page()
-  for button in ["Puzzles", "Three at a stroke"] { tab.click(button) }
-  wrong = foot(5).shifted(0.0, -0.3)
-  for point in [foot(4), wrong] { tap_at(tab, point) }
-  wait(1s)
-  expect news(tab)[0] == "Not quite."
-  (board, (x, y)) = (tab.bounding_box(canvas()), pixel(tab, wrong))
-  finger = BoundingBox { x: board.x + x, y: board.y + y, width: 1.0, height: 1.0 }
-  expect not tab.bounding_box(css(".ending")).overlaps(finger)
 }
 
 test "a puzzle that's lost or drawn isn't ticked" {

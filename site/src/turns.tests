@@ -1,7 +1,6 @@
 import test_tabs { BrowserTab, becomes_true, css, wait }
-import ./helpers { great_ambush, long_game, lost_to_watchful, slow_win, small_ambush, spot }
+import ./helpers { lost_to_watchful, slow_win, small_ambush, spot }
 import ./playing { entries, news, open_page, open_saved, reasons, saved_text, saves, steps, tap_at }
-import ./screens { Screen, desktop, is_within, phone }
 
 with test_tabs
 
@@ -171,26 +170,4 @@ test "a draw is announced and scored, and its turns are marked" {
   expect tab.texts(css(".ending > *")) == [verdict, "Play again"]
   expect tab.texts(css(".score small")) == ["4 captures", "4 captures"]
   expect becomes_true(10s, () => marked(tab) == ["9 Allowed a win", "10 Missed a win"])
-}
-
-test "on a desktop and a phone, the board and buttons stay put, and the list follows the board" {
-  set_time_limit(180s)
-  (screen, in_view) = each((desktop, "main"), (phone, "#board, .steps"))
-  for (moves, is_touch) in [(long_game, false), (great_ambush, false), (great_ambush, true)] {
-    tab = open_saved(:vasarely, none, moves, on: Screen { ..screen, is_touch })
-    places = tab.bounding_boxes(css("#board, .steps > :nth-child(-n + 4)"))
-    for button in ["Back", "First", "Forward", "Latest"] {
-      tab.click(button)
-      wait(200ms)
-      expect tab.bounding_boxes(css("#board, .steps > :nth-child(-n + 4)")) == places
-      expect screen.shows(tab, css(in_view))
-      expect not tab.overflows_horizontally(css("html"))
-      if button == "First" { continue }
-      list = tab.bounding_box(css("#turns"))
-      expect is_within(tab.bounding_box(css("#turns [aria-current=true]")), list)
-    }
-
-    expect entries(tab).size == moves.words().list().size
-    tab.close()
-  }
 }
