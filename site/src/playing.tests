@@ -13,13 +13,13 @@ import ./setup { Setup }
 
 pub const piece_gray = TestColor { r: 128, g: 128, b: 128, a: 255 }
 
-pub fn open_page(on: Screen = desktop) -> BrowserTab { load_page(blank_tab(on)) }
+pub fn open_page(on: Screen = desktop) -> BrowserTab { load_page(blank_tab(on), on) }
 
 // Opens the page on a saved game, whose moves are written as for `moves_in`.
 pub fn open_saved(floor: Floor, level: Level?, moves: Str, on: Screen = desktop) -> BrowserTab {
   tab = blank_tab(on)
   tab.store(:local, "game", saved_text(floor, level, moves))
-  load_page(tab)
+  load_page(tab, on)
 }
 
 pub fn saved_text(floor: Floor, level: Level?, moves: Str) -> Text {
@@ -29,14 +29,21 @@ pub fn saved_text(floor: Floor, level: Level?, moves: Str) -> Text {
 fn blank_tab(screen: Screen) -> BrowserTab {
   tab = open_blank_tab()
   if screen.is_touch { tab.add_touch_screen() }
-  tab.resize(screen.width, screen.height, pixel_ratio: screen.pixel_ratio)
+  tab.resize(screen.width, screen.height)
   tab.set_reduced_motion(screen.is_still)
   tab
 }
 
-// Each frame takes a test real time, so there are fewer than on a screen.
-fn load_page(tab: BrowserTab) -> BrowserTab {
+fn load_page(tab: BrowserTab, screen: Screen) -> BrowserTab {
   tab.visit("/")
+
+  // Chromium hints a font that it first draws at a pixel ratio of 1, and keeps it so. Unhinted, two
+  // 1s can differ too much for reading.tests to match them.
+  if screen.pixel_ratio != 1.0 {
+    tab.resize(screen.width, screen.height, pixel_ratio: screen.pixel_ratio)
+  }
+
+  // Each frame takes a test real time, so there are fewer than on a screen.
   tab.set_frame_rate(10)
   tab
 }
