@@ -1,11 +1,11 @@
 // The banner that ends a game or a puzzle: where it lies, and what presses its button.
-import test_tabs { BoundingBox, BrowserTab, css, wait }
-import ./geometry { Point, foot, middle }
+import test_tabs { BrowserTab, css, wait }
+import ./geometry { foot, middle }
 import ./grid
 import ./helpers { great_ambush, spot, won_game }
+import ./pixels { Ruler }
 import ./playing {
-  canvas, drag_by_finger, entries, news, open_page, open_saved, pixel, point_at, saved_text, saves,
-  steps, tap_at,
+  drag_by_finger, entries, news, open_page, open_saved, point_at, saved_text, saves, steps, tap_at,
 }
 import ./rules
 import ./screens { Screen, desktop, is_within, phone, screens }
@@ -44,19 +44,11 @@ fn game_ending_at(post: Post) -> Text {
   written.join(" ")
 }
 
-// Where a square part of the drawing is in the window. Its side is in tiles.
-fn box_at(tab: BrowserTab, center: Point, side: F64) -> BoundingBox {
-  board = tab.bounding_box(canvas())
-  (x, y) = pixel(tab, center.shifted(-side / 2.0, -side / 2.0))
-  width = board.width * side / geometry.canvas_span
-  BoundingBox { x: board.x + x, y: board.y + y, width, height: width }
-}
-
 fn expect_clear_banner(tab: BrowserTab, screen: Screen, pillar: Post) {
-  banner = tab.bounding_box(css(".ending"))
+  (banner, ruler) = (tab.bounding_box(css(".ending")), Ruler(tab))
   expect screen.shows(tab, css("#board, .ending, .ending > *"))
-  expect not banner.overlaps(box_at(tab, foot(pillar), 1.0))
-  expect not banner.overlaps(box_at(tab, middle, 7.0))
+  expect not banner.overlaps(ruler.box(foot(pillar), 1.0))
+  expect not banner.overlaps(ruler.box(middle, 7.0))
   expect not tab.bounding_boxes(css("main > header, aside")).any(box => banner.overlaps(box))
 }
 
@@ -145,7 +137,7 @@ test "a tap that ends a game doesn't also press the button that appears under it
   expect news(tab)[0] == "Rings won by reaching the far row." and entries(tab).size == 9
 
   // If the banner moves, so must this tap, or it no longer tests anything.
-  expect is_within(box_at(tab, landing, 0.01), tab.bounding_box("Play again"))
+  expect is_within(Ruler(tab).box(landing, 0.01), tab.bounding_box("Play again"))
 }
 
 test "when a tap on the top rim ends a puzzle, the banner appears clear of the finger" {
@@ -155,5 +147,5 @@ test "when a tap on the top rim ends a puzzle, the banner appears clear of the f
   for point in [foot(4), wrong] { tap_at(tab, point) }
   wait(1s)
   expect news(tab)[0] == "Not quite."
-  expect not tab.bounding_box(css(".ending")).overlaps(box_at(tab, wrong, 0.05))
+  expect not tab.bounding_box(css(".ending")).overlaps(Ruler(tab).box(wrong, 0.05))
 }

@@ -1,6 +1,7 @@
 import test_tabs { css, wait }
 import ./helpers { deep_trap, spot }
-import ./playing { canvas, carry, news, open_page, open_saved }
+import ./pixels { canvas }
+import ./playing { carry, news, open_page, open_saved }
 
 with test_tabs
 

@@ -2,9 +2,8 @@ import test_tabs { BrowserTab, css, wait }
 import ./geometry { foot }
 import ./grid
 import ./helpers { spot }
-import ./playing {
-  carry, color, has_piece, news, open_page, open_saved, point_at, start_game, steps,
-}
+import ./pixels { color }
+import ./playing { carry, has_piece, news, open_page, open_saved, point_at, start_game, steps }
 import ./rules
 
 with test_tabs

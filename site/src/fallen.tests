@@ -7,11 +7,11 @@ import ./geometry { foot }
 import ./grid { Square }
 import ./helpers { board_after, great_ambush, lost_to_watchful, small_ambush, spot, without_last }
 import ./light { Light }
+import ./pixels { Ruler, around, color, is_reddish }
 import ./playing {
-  canvas, pixel, carry, click, color, drag, has_piece, news, open_page, open_saved, point_at, steps,
-  tone,
+  carry, click, drag, has_piece, news, open_page, open_saved, point_at, steps, tone,
 }
-import ./reading { fallen_on, figure, glyphs, has_red_in_figure, learn_digits }
+import ./reading { fallen_on, figure, figure_width, glyphs, has_in_figure, learn_digits }
 import ./screens { sharp_desktop, sharp_phone }
 import ./shadow { Post }
 
@@ -39,10 +39,7 @@ fn fallen(tab: BrowserTab) -> List<Text> {
 }
 
 fn circled(tab: BrowserTab) -> Text {
-  squares_where(square => {
-    found = color(tab, geometry.center(square).shifted(-0.268, -0.111))
-    found.r > found.g + 40
-  })
+  squares_where(square => is_reddish(color(tab, geometry.center(square).shifted(-0.268, -0.111))))
 }
 
 test "an ambush's circles show which side each piece was on, after a reload and by eye too" {
@@ -137,14 +134,10 @@ test "of 19 fallen pieces each has its own side, and only the one in play has a 
 fn is_bare(tab: BrowserTab, lit: Light, square: Square) -> Bool {
   shade = if shadow.covers(lit.pillar, square) { 1.0 } else { 0.0 }
   own = colors.tile(F64(lit.tone(square)), shade).css()
-  (x, y) = pixel(tab, geometry.center(square))
-  unit = x / (geometry.center(square).x + geometry.margin)
+  ruler = Ruler(tab)
   [0.13, 0.17, 0.21].all(radius => {
-    found = List.filled_by(8, eighth => {
-      angle = math.tau * (F64(eighth) + 0.5) / 8.0
-      tab.color_at(canvas(), x + unit * radius * angle.cos(), y + unit * radius * angle.sin())
-    })
-
+    angles = List.filled_by(8, eighth => math.tau * (F64(eighth) + 0.5) / 8.0)
+    found = angles.map(angle => ruler.color(around(geometry.center(square), radius, angle)))
     found.count(dot => "rgb({dot.r} {dot.g} {dot.b})" == own) >= 6
   })
 }
@@ -173,20 +166,22 @@ fn figures(tab: BrowserTab, pillar: Post, names: Str) -> Text {
 
 test "a fallen piece's figure is its strength under the shadow that took it, clear of any red" {
   set_time_limit(300s)
-  (screen, character) = each((sharp_desktop, 14), (sharp_phone, 19))
+  screen = each(sharp_desktop, sharp_phone)
   tab = open_saved(:vasarely, none, small_ambush, on: screen)
   expect figures(tab, 27, "d7 e7 e6 f6") == "−13 −8 −2 +12"
-  for (name, size) in [("d7", 3), ("e7", 2), ("e6", 2)] {
-    expect not has_red_in_figure(tab, name, character * size)
+  for (name, written) in [("d7", "−13"), ("e7", "−8"), ("e6", "−2")] {
+    expect not has_in_figure(tab, name, figure_width(screen, written), is_reddish)
   }
 }
 
 test "a figure can be read where four red lines meet, and where one passes behind its digits" {
   set_time_limit(300s)
-  (screen, character) = each((sharp_desktop, 14), (sharp_phone, 19))
+  screen = each(sharp_desktop, sharp_phone)
   tab = open_saved(:vasarely, none, great_ambush, on: screen)
   expect figures(tab, 2, "d4 a3 e3 e2") == "+12 −18 +16 +18"
-  for name in ["d4", "a3", "e3"] { expect not has_red_in_figure(tab, name, character * 3) }
+  for (name, written) in [("d4", "+12"), ("a3", "−18"), ("e3", "+16")] {
+    expect not has_in_figure(tab, name, figure_width(screen, written), is_reddish)
+  }
 }
 
 test "fallen pieces have their own turn's figures while looking back, and in a puzzle" {
@@ -205,7 +200,7 @@ fn have_figures(tab: BrowserTab) -> List<Bool> {
   wait(200ms)
   ["d7", "e7", "e6"].map(name => {
     is_lit = tone(tab, spot(name)) > 5.0
-    not glyphs(tab, spot(name).shifted(0.17, 0.39), (22, 1), is_lit).is_empty()
+    not glyphs(tab, spot(name).shifted(0.17, 0.39), (0.22, 0.01), is_lit).is_empty()
   })
 }
 

@@ -1,16 +1,10 @@
-import test_tabs { BrowserTab, css, wait }
+import test_tabs { css, wait }
 import ./geometry { foot }
 import ./helpers { board_after, spot }
-import ./playing {
-  carry, color, has_piece, news, open_page, open_saved, point_at, start_game, steps,
-}
+import ./pixels { color, danger_red, is_reddish }
+import ./playing { carry, has_piece, news, open_page, open_saved, point_at, start_game, steps }
 
 with test_tabs
-
-fn is_marked_red(tab: BrowserTab, name: Str) -> Bool {
-  found = color(tab, spot(name).shifted(-0.37, 0.0))
-  found.r > 200 and found.g < 100
-}
 
 test "pointing at a piece shows its eight terms and their sum" {
   tab = open_page()
@@ -30,7 +24,8 @@ test "a held pillar shows who would fall, and letting go takes just those" {
   carry(tab, foot(28), foot(27))
   wait(600ms)
   expect tab.texts(css(".falls")) == ["c5 +9→+4 falls"]
-  expect is_marked_red(tab, "c5") and not is_marked_red(tab, "a5")
+  expect color(tab, spot("c5").shifted(-0.37, 0.0)) == danger_red
+  expect not is_reddish(color(tab, spot("a5").shifted(-0.37, 0.0)))
   previewed = tab.texts(css(".effects li"))
 
   tab.pointer_up()

@@ -3,7 +3,8 @@ import test_tabs { BrowserTab, css, wait }
 import ./cues
 import ./geometry { foot }
 import ./helpers { great_ambush, long_game, lost_to_watchful, moves_in, small_ambush, spot }
-import ./playing { canvas, drag_by_finger, entries, news, open_page, open_saved, tap_at }
+import ./pixels { canvas }
+import ./playing { drag_by_finger, entries, news, open_page, open_saved, tap_at }
 import ./rules
 import ./screens { Screen, desktop, is_within, phone, screens }
 

@@ -3,9 +3,10 @@ import test_tabs { BrowserTab, becomes_true, css, wait }
 import ./geometry { foot }
 import ./grid { at }
 import ./helpers { deep_trap, small_ambush, spot }
+import ./pixels { color }
 import ./playing {
-  carry, click, color, drag, entries, news, open_page, open_saved, piece_on, point_at, reasons,
-  saves, steps,
+  carry, click, drag, entries, news, open_page, open_saved, piece_on, point_at, reasons, saves,
+  steps,
 }
 
 with test_tabs

@@ -1,10 +1,8 @@
 import test_tabs { BrowserTab, becomes_true, css, wait }
 import ./geometry { foot }
 import ./helpers { board_after, deep_trap, spot, won_game }
-import ./playing {
-  canvas, carry, click, color, drag, has_piece, news, open_page, open_saved, piece_gray, pixel,
-  point_at, steps,
-}
+import ./pixels { Ruler, around, canvas, color, piece_gray }
+import ./playing { carry, click, drag, has_piece, news, open_page, open_saved, point_at, steps }
 import ./reading { Glyph, difference, label_on, on_pillar }
 import ./screens { sharp_desktop, sharp_phone }
 import ./shadow { Post }
@@ -14,20 +12,20 @@ with test_tabs
 const frame_time = 100ms
 
 // Watches a piece for a second with the background stripped, and expects its gray in each frame
-// that shows anything there. Returns how far out that gray reached, in hundredths of a tile.
-fn gray_sizes(tab: BrowserTab, name: Str) -> Set<Int> {
+// that shows anything there. Returns how many different sizes that gray had.
+fn count_gray_sizes(tab: BrowserTab, name: Str) -> Int {
   var sizes = Set<Int>()
   for _ in 0..10 {
     wait(frame_time)
     if color(tab, spot(name)).a == 0 { continue }
-    reach = [29, 26, 20, 13, 5].first_where(
-      out => color(tab, spot(name).shifted(F64(-out) / 100.0, 0.0)) == piece_gray
+    reach = [0.29, 0.26, 0.2, 0.13, 0.05].find_where(
+      out => color(tab, spot(name).shifted(-out, 0.0)) == piece_gray
     )
 
     sizes.add(reach else panic("the piece on {name} isn't gray"))
   }
 
-  sizes
+  sizes.size
 }
 
 test "a piece keeps its gray as it shrinks away, and as Undo grows it back" {
@@ -37,9 +35,9 @@ test "a piece keeps its gray as it shrinks away, and as Undo grows it back" {
   tab.key_down("b")
   wait(1s)
   drag(tab, foot(28), foot(post))
-  expect gray_sizes(tab, prey).size >= 3 and color(tab, spot(prey)).a == 0
+  expect count_gray_sizes(tab, prey) >= 3 and color(tab, spot(prey)).a == 0
   tab.click("Undo")
-  expect gray_sizes(tab, prey).size >= 2 and has_piece(tab, spot(prey))
+  expect count_gray_sizes(tab, prey) >= 2 and has_piece(tab, spot(prey))
 }
 
 fn stays_gray(tab: BrowserTab, places: [Point]) -> Bool {
@@ -76,8 +74,7 @@ test "a piece is gray all over as it's carried across a figure, a target, a mark
     wait(200ms)
     for radius in [0.15, 0.27] {
       for eighth in 0..8 {
-        angle = math.tau * F64(eighth) / 8.0
-        expect color(tab, over.shifted(radius * angle.cos(), radius * angle.sin())) == piece_gray
+        expect color(tab, around(over, radius, math.tau * F64(eighth) / 8.0)) == piece_gray
       }
     }
   }
@@ -92,13 +89,11 @@ fn is_near_mark(side: Side, x: F64, y: F64) -> Bool {
 
 // The points lie like a sunflower's seeds, so that a thin line or circle crosses some of them.
 fn expect_gray(tab: BrowserTab, side: Side, at: Point, points: Int) {
-  (x, y) = pixel(tab, at)
-  tile = pixel(tab, at.shifted(1.0, 0.0)).0 - x
+  ruler = Ruler(tab)
   for seed in 0..points {
-    (radius, angle) = (0.29 * (F64(seed) / F64(points)).sqrt(), 2.39996 * F64(seed))
-    (across, down) = (radius * angle.cos(), radius * angle.sin())
-    if is_near_mark(side, across, down) { continue }
-    expect tab.color_at(canvas(), x + tile * across, y + tile * down) == piece_gray
+    point = around(at, 0.29 * (F64(seed) / F64(points)).sqrt(), 2.39996 * F64(seed))
+    if is_near_mark(side, point.x - at.x, point.y - at.y) { continue }
+    expect ruler.color(point) == piece_gray
   }
 }
 

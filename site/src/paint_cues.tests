@@ -3,8 +3,9 @@ import ./geometry { Point, foot, middle }
 import ./helpers {
   board_after, deep_trap, great_ambush, lost_to_watchful, small_ambush, spot, without_last,
 }
-import ./playing { canvas, carry, color, news, open_page, open_saved, pixel, point_at, tone }
-import ./reading { figure, has_in_figure, has_red_in_figure, is_warm, learn_digits }
+import ./pixels { Ruler, color, danger_red, is_reddish, is_warm, spaced }
+import ./playing { carry, news, open_page, open_saved, point_at, tone }
+import ./reading { figure, figure_width, has_in_figure, learn_digits }
 import ./screens { Screen, sharp_desktop, sharp_phone }
 import ./shadow { Post }
 
@@ -42,15 +43,13 @@ test "the figure by a piece is its strength, and follows a shadow that's held" {
 // Looks at the corner square g1, whose figure has the frame's line both under it and beside it.
 fn expect_clear_figure(tab: BrowserTab) {
   wait(200ms)
-  (x, y) = pixel(tab, spot("g1"))
-  unit = pixel(tab, spot("g1").shifted(0.01, 0.0)).0 - x
+  ruler = Ruler(tab)
   var ink = List<Point>(), piece = List<Point>(), frame = List<Point>()
-  for across in -16..=53 {
-    for down in 20..=53 {
-      at = Point { x: x + unit * F64(across), y: y + unit * F64(down) }
-      found = tab.color_at(canvas(), at.x, at.y)
+  for x in spaced(-0.16, 0.53) {
+    for y in spaced(0.2, 0.53) {
+      (at, found) = (Point { x, y }, ruler.color(spot("g1").shifted(x, y)))
       match (found.r, found.g, found.b) {
-        (0x14, 0x15, 0x19) | (0xf7, 0xf5, 0xef) => if max(across, down) < 50 { ink.push(at) }
+        (0x14, 0x15, 0x19) | (0xf7, 0xf5, 0xef) => if max(x, y) < 0.495 { ink.push(at) }
         (128, 128, 128) => piece.push(at)
         (0x11, 0x12, 0x16) => frame.push(at)
         else => {}
@@ -59,13 +58,14 @@ fn expect_clear_figure(tab: BrowserTab) {
   }
 
   // A figure's plate can rub the frame out, so its lines are found away from the figure.
-  below = frame.first_where(dot => dot.x < x) else panic("there's no line below")
+  below = frame.first_where(dot => dot.x < -0.005) else panic("there's no line below")
   beside = frame.min_by(dot => (dot.y, dot.x)) else panic("there's no line beside")
 
-  // The distances are in CSS pixels. A figure mustn't get clear by shrinking.
-  expect ink.all(dot => below.y - dot.y >= 1.2 and beside.x - dot.x >= 1.2)
-  expect not piece.is_empty() and ink.all(dot => piece.all(gray => dot.distance(gray) >= 1.4))
-  expect ink.any(top => ink.any(bottom => bottom.y - top.y >= min(6.0, 16.0 * unit)))
+  // The room is counted in CSS pixels. A figure mustn't get clear by shrinking.
+  px = 1.0 / ruler.tile_size()
+  expect ink.all(dot => below.y - dot.y >= 1.2 * px and beside.x - dot.x >= 1.2 * px)
+  expect not piece.is_empty() and ink.all(dot => piece.all(gray => dot.distance(gray) >= 1.4 * px))
+  expect ink.any(top => ink.any(bottom => bottom.y - top.y >= min(6.0 * px, 0.16)))
 }
 
 test "on a phone, a figure is clear of its piece and of the frame" {
@@ -86,7 +86,7 @@ test "the widest figures are clear too, with either sign, on every size of scree
 
 fn has_warning(tab: BrowserTab, name: Str) -> Bool {
   wait(200ms)
-  color(tab, spot(name).shifted(0.41, -0.33)) == TestColor { r: 0xf0, g: 0x45, b: 0x3a, a: 255 }
+  color(tab, spot(name).shifted(0.41, -0.33)) == danger_red
 }
 
 test "a piece that's in danger has a badge, unless the game is played by eye" {
@@ -121,9 +121,8 @@ test "a hint to move the pillar circles the tile of the rim that it should go to
 // Which of e6's neighbors a red line joins it to.
 fn joined_to_e6(tab: BrowserTab) -> List<Text> {
   wait(200ms)
-  red = TestColor { r: 0xf0, g: 0x45, b: 0x3a, a: 255 }
   grid.around(grid.at("e6"))
-    .filter(tile => color(tab, spot("e6").toward(geometry.center(tile), 0.48)) == red)
+    .filter(tile => color(tab, spot("e6").toward(geometry.center(tile), 0.48)) == danger_red)
     .map(tile => grid.name(tile))
 }
 
@@ -150,27 +149,25 @@ test "the board joins the same pairs under a held pillar and after the ambush, b
 
 test "a struck piece's figure keeps its minus sign, clear of the ring and the line" {
   set_time_limit(300s)
-  (screen, character) = each((sharp_desktop, 14), (sharp_phone, 19))
+  screen = each(sharp_desktop, sharp_phone)
   tab = open_saved(:vasarely, none, without_last(small_ambush), on: screen)
   carry(tab, foot(28), foot(27))
   wait(200ms)
   digits = learn_digits(tab, 27)
   for (name, written) in [("e7", "−8"), ("d7", "−13"), ("e6", "−2")] {
-    expect not has_red_in_figure(tab, name, character * written.char_count())
-    expect color(tab, spot(name).shifted(-0.37, 0.0)).r == 0xf0
+    expect not has_in_figure(tab, name, figure_width(screen, written), is_reddish)
+    expect color(tab, spot(name).shifted(-0.37, 0.0)) == danger_red
     expect figure(tab, digits, name) == written
   }
 }
 
 test "the shadow's edge splits no minus sign, on a phone or a desktop" {
   set_time_limit(180s)
-  (moves, pillar, screen, character, name, written) = each(
-    (lost_to_watchful, 22, sharp_phone, 19, "b3", "−2"),
-    ("", 28, sharp_desktop, 14, "d6", "−9"),
-  )
+  (moves, pillar, screen, name, written) =
+    each((lost_to_watchful, 22, sharp_phone, "b3", "−2"), ("", 28, sharp_desktop, "d6", "−9"))
   tab = open_saved(:vasarely, none, moves, on: screen)
   wait(200ms)
-  expect not has_in_figure(tab, name, 2 * character, is_warm)
+  expect not has_in_figure(tab, name, figure_width(screen, written), is_warm)
   expect figure(tab, learn_digits(tab, pillar), name) == written
 }
 
@@ -185,28 +182,22 @@ fn along_edge(post: Post, side: F64) -> List<Point> {
   })
 }
 
-// `character` is how wide a figure's characters are, in tiles.
-fn expect_edges_behind_figures(
-  tab: BrowserTab,
-  shown: board.Board,
-  figured: [Int],
-  character: F64,
-) {
+fn expect_edges_behind_figures(tab: BrowserTab, screen: Screen, shown: board.Board) {
   wait(200ms)
-  (x, y) = pixel(tab, Point { x: 0.0, y: 0.0 })
-  unit = pixel(tab, Point { x: 1.0, y: 0.0 }).0 - x
+  ruler = Ruler(tab)
   for side in [-1.0, 1.0] {
     var shows = 0
     for point in along_edge(shown.light.pillar, side) {
       square = point.square() else continue
       at = point.shifted(-geometry.center(square).x, -geometry.center(square).y)
-      width = character * F64(words.signed(shown.light.strength(square)).char_count())
-      is_in_figure =
-        figured.has(square) and (at.x - 0.17).abs() < width / 2.0 and 0.32 < at.y < 0.46
+      width = figure_width(screen, words.signed(shown.light.strength(square)))
+      is_in_figure = shown.pieces[square] is not none
+        and (at.x - 0.17).abs() < width / 2.0
+        and 0.32 < at.y < 0.46
       if not is_in_figure and (shows == 3 or at.x.hypot(at.y) < 0.45) { continue }
-      found = tab.color_at(canvas(), x + unit * point.x, y + unit * point.y)
+      found = ruler.color(point)
       if is_in_figure { expect not is_warm(found) }
-      if is_warm(found) and found.r < found.g + 40 { shows += 1 }
+      if is_warm(found) and not is_reddish(found) { shows += 1 }
     }
 
     expect shows == 3
@@ -215,21 +206,20 @@ fn expect_edges_behind_figures(
 
 test "wherever the pillar is, both edges show, and neither crosses a figure, even a fallen one" {
   set_time_limit(300s)
-  (screen, character) = each((sharp_desktop, 0.14), (sharp_phone, 0.19))
+  screen = each(sharp_desktop, sharp_phone)
 
   // All twenty pieces are spread over the board, until the last move takes 19.
   crowded = without_last(great_ambush)
   tab = open_saved(:vasarely, none, crowded, on: screen)
   shown = board_after(:vasarely, crowded)
-  figured = shown.occupied().map(square => Int(square))
   carry(tab, foot(shown.light.pillar), foot(0))
   for post in 0..shadow.post_count {
     point_at(tab, foot(post))
-    expect_edges_behind_figures(tab, shown.relit(post), figured, character)
+    expect_edges_behind_figures(tab, screen, shown.relit(post))
   }
 
   point_at(tab, foot(2))
   tab.pointer_up()
   expect news(tab)[0] == "Crosses won on captures."
-  expect_edges_behind_figures(tab, shown.relit(2), figured, character)
+  expect_edges_behind_figures(tab, screen, shown.relit(2))
 }

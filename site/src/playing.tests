@@ -1,17 +1,16 @@
 // Helpers for the page's tests, which work the board as a person would.
 import json
-import test_tabs { BrowserTab, TestColor, css, open_blank_tab }
+import test_tabs { BrowserTab, css, open_blank_tab }
 import ./board { Side }
 import ./floors { Floor }
 import ./geometry { Point }
 import ./grid { Square }
 import ./helpers { moves_in, spot }
 import ./opponent { Level }
+import ./pixels { canvas, color, piece_gray, pixel }
 import ./saving { Saved }
 import ./screens { Screen, desktop }
 import ./setup { Setup }
-
-pub const piece_gray = TestColor { r: 128, g: 128, b: 128, a: 255 }
 
 pub fn open_page(on: Screen = desktop) -> BrowserTab { load_page(blank_tab(on), on) }
 
@@ -46,18 +45,6 @@ fn load_page(tab: BrowserTab, screen: Screen) -> BrowserTab {
   // Each frame takes a test real time, so there are fewer than on a screen.
   tab.set_frame_rate(10)
   tab
-}
-
-pub fn canvas() -> Text { css("#board") }
-
-pub fn pixel(tab: BrowserTab, point: Point) -> (F64, F64) {
-  scale = tab.bounding_box(canvas()).width / 10.2
-  ((point.x + 0.6) * scale, (point.y + 0.6) * scale)
-}
-
-pub fn color(tab: BrowserTab, point: Point) -> TestColor {
-  (x, y) = pixel(tab, point)
-  tab.color_at(canvas(), x, y)
 }
 
 pub fn point_at(tab: BrowserTab, point: Point) {

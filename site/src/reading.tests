@@ -6,21 +6,22 @@ import ./colors { Rgb }
 import ./geometry { Point }
 import ./grid { Square, Tile }
 import ./helpers { contrast, spot }
-import ./playing { canvas, pixel, tone }
+import ./pixels { Ruler, spaced }
+import ./playing { tone }
+import ./screens { Screen, sharp_desktop, sharp_phone }
 import ./shadow { Post }
 
-// The points that have ink on them, in hundredths of a tile from the top left corner.
+// The dots that have ink on them, counted across and down from the top left one.
 pub type Glyph = List<(Int, Int)>
 
-// The characters round a point, as far as `reach` hundredths of a tile across and down, each way.
-pub fn glyphs(tab: BrowserTab, middle: Point, reach: (Int, Int), is_lit: Bool) -> List<Glyph> {
-  (x, y) = pixel(tab, middle)
-  unit = pixel(tab, middle.shifted(0.01, 0.0)).0 - x
+// The characters round a point, as far as `reach` across and down, each way.
+pub fn glyphs(tab: BrowserTab, middle: Point, reach: (F64, F64), is_lit: Bool) -> List<Glyph> {
+  ruler = Ruler(tab)
   var found = List<Glyph>(), ink = List<(Int, Int)>()
-  for across in -reach.0..=reach.0 {
+  for across, x in spaced(-reach.0, reach.0) {
     size_before = ink.size
-    for down in -reach.1..=reach.1 {
-      dot = tab.color_at(canvas(), x + unit * F64(across), y + unit * F64(down))
+    for down, y in spaced(-reach.1, reach.1) {
+      dot = ruler.color(middle.shifted(x, y))
       if (if is_lit { max(dot.r, dot.g) < 100 } else { dot.g > 155 }) { ink.push((across, down)) }
     }
 
@@ -52,13 +53,13 @@ pub fn difference(a: Glyph, b: Glyph) -> Int {
 pub fn label_on(tab: BrowserTab, tile: Tile) -> Glyph {
   middle = geometry.center(tile)
   at = if grid.column(tile) == 0 { middle.shifted(0.32, 0.0) } else { middle.shifted(0.0, -0.27) }
-  reach = if grid.column(tile) == 0 { (10, 12) } else { (11, 15) }
+  reach = if grid.column(tile) == 0 { (0.1, 0.12) } else { (0.11, 0.15) }
   [only] = glyphs(tab, at, reach, tone(tab, middle) > 5.0) else panic("a label is missing")
   only
 }
 
 pub fn on_pillar(tab: BrowserTab, post: Post) -> List<Glyph> {
-  glyphs(tab, geometry.foot(post).shifted(0.0, 0.02), (11, 14), true)
+  glyphs(tab, geometry.foot(post).shifted(0.0, 0.02), (0.11, 0.14), true)
 }
 
 // The rim's labels give the digits 1 to 7, and a 9 is a 6 upside down.
@@ -117,26 +118,25 @@ fn digit(glyph: Glyph, digits: [(Int, Glyph)]) -> Text {
 
 // A piece's figure. If it has several characters, the first is taken for its sign.
 pub fn figure(tab: BrowserTab, digits: [(Int, Glyph)], name: Str) -> Text {
-  written = glyphs(tab, spot(name).shifted(0.17, 0.37), (30, 10), tone(tab, spot(name)) > 5.0)
+  written = glyphs(tab, spot(name).shifted(0.17, 0.37), (0.3, 0.1), tone(tab, spot(name)) > 5.0)
   if written.size < 2 { return written.map(glyph => digit(glyph, digits)).join("") }
   sign = if written[0].all(dot => dot.1 < 5) { "−" } else { "+" }
   sign + written[1..].map(glyph => digit(glyph, digits)).join("")
 }
 
-// The shadow's edge is warmer than any tile or ink.
-pub fn is_warm(found: TestColor) -> Bool { found.r > found.b + 14 }
+// Text takes more of a tile on a phone.
+pub fn figure_width(screen: Screen, written: Str) -> F64 {
+  require screen == sharp_desktop or screen == sharp_phone
 
-pub fn has_red_in_figure(tab: BrowserTab, name: Str, width: Int) -> Bool {
-  has_in_figure(tab, name, width, found => found.r > found.g + 40)
+  F64(written.char_count()) * (if screen == sharp_phone { 0.19 } else { 0.14 })
 }
 
-// Whether a color lies in or just before a figure that's this many hundredths of a tile wide.
-pub fn has_in_figure(tab: BrowserTab, name: Str, width: Int, is_it: fn(TestColor) -> Bool) -> Bool {
-  (x, y) = pixel(tab, spot(name))
-  unit = pixel(tab, spot(name).shifted(0.01, 0.0)).0 - x
-  for across in 12 - width / 2..=17 + width / 2 by 2 {
-    for down in 33..=45 by 2 {
-      if is_it(tab.color_at(canvas(), x + unit * F64(across), y + unit * F64(down))) { return true }
+// Whether a color lies in or just before a figure that's this wide.
+pub fn has_in_figure(tab: BrowserTab, name: Str, width: F64, is_it: fn(TestColor) -> Bool) -> Bool {
+  ruler = Ruler(tab)
+  for x in spaced(0.12 - width / 2.0, 0.17 + width / 2.0, step: 0.02) {
+    for y in spaced(0.33, 0.45, step: 0.02) {
+      if is_it(ruler.color(spot(name).shifted(x, y))) { return true }
     }
   }
 
@@ -146,15 +146,14 @@ pub fn has_in_figure(tab: BrowserTab, name: Str, width: Int, is_it: fn(TestColor
 // The side whose mark stands out from a square's bare tile. The shadow's edge may cross any one
 // point, so the tile and the mark are each read at several.
 pub fn fallen_on(tab: BrowserTab, square: Square) -> Side? {
-  middle = pixel(tab, geometry.center(square))
-  unit = middle.0 / (geometry.center(square).x + 0.6)
-  grounds = [(-0.2, 0.0), (0.2, 0.0), (0.0, -0.2)].map(to => color_near(tab, middle, unit, to))
+  (ruler, middle) = (Ruler(tab), geometry.center(square))
+  grounds = [(-0.2, 0.0), (0.2, 0.0), (0.0, -0.2)].map(to => color_near(ruler, middle, to))
   ground = grounds.sorted_by(found => found.green)[1]
   if ground == (Rgb { red: 128.0, green: 128.0, blue: 128.0 }) { return none }
   for (side, x, y) in [(Side.rings, 0.07, 0.0), (Side.crosses, 0.025, 0.025)] {
     var misses = 0
     for to in [(x, y), (-y, x), (-x, -y), (y, -x)] {
-      if misses < 2 and contrast(color_near(tab, middle, unit, to), ground) < 2.0 { misses += 1 }
+      if misses < 2 and contrast(color_near(ruler, middle, to), ground) < 2.0 { misses += 1 }
     }
 
     if misses < 2 { return side }
@@ -163,7 +162,7 @@ pub fn fallen_on(tab: BrowserTab, square: Square) -> Side? {
   none
 }
 
-fn color_near(tab: BrowserTab, middle: (F64, F64), unit: F64, to: (F64, F64)) -> Rgb {
-  found = tab.color_at(canvas(), middle.0 + unit * to.0, middle.1 + unit * to.1)
+fn color_near(ruler: Ruler, middle: Point, to: (F64, F64)) -> Rgb {
+  found = ruler.color(middle.shifted(to.0, to.1))
   Rgb { red: F64(found.r), green: F64(found.g), blue: F64(found.b) }
 }

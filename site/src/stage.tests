@@ -2,10 +2,8 @@ import test_tabs { BrowserTab, TestColor, wait }
 import ./geometry { foot }
 import ./grid
 import ./helpers { spot }
-import ./playing {
-  canvas, carry, click, color, drag, has_piece, news, open_page, piece_gray, pixel, start_game,
-  tone,
-}
+import ./pixels { canvas, color, piece_gray, pixel }
+import ./playing { carry, click, drag, has_piece, news, open_page, start_game, tone }
 import ./rules
 
 with test_tabs
