@@ -1,6 +1,6 @@
 // What's drawn over the floor to help a person play.
-import ./board { Board, Side }
-import ./game { Turn }
+import ./board { Board }
+import ./game { Fallen }
 import ./geometry { Point }
 import ./grid { Square, Tile }
 import ./hand { Grip, Hand }
@@ -9,8 +9,13 @@ import ./shadow
 
 pub data Arrow { from: Tile, to: Tile }
 
-// A piece that an ambush took, where it stood. By eye, it has no strength.
-pub data Fallen { square: Square, side: Side, strength: Int? }
+// How much is shown of each fallen piece, besides its circle. The strengths are told by its figure,
+// and by a line from its hunter.
+pub table Detail | has_marks: Bool | has_strengths: Bool {
+  circles        | false           | false
+  marks          | true            | false
+  full           | true            | true
+}
 
 pub data Cues {
   held: Square? = none,
@@ -20,10 +25,9 @@ pub data Cues {
   // From each hunter to the piece that it would take.
   strikes: List<Arrow> = [],
   last_move: Arrow? = none,
-  ambushed: List<Square> = [],
+  // The pieces that the last move took by ambush.
   fallen: List<Fallen> = [],
-  // From each hunter to the piece that it took in that ambush.
-  fell_to: List<Arrow> = [],
+  fallen_detail: Detail = :full,
   hint: Arrow? = none,
   cursor: Tile? = none,
   inspected: Square? = none,
@@ -33,19 +37,14 @@ pub data Cues {
 
 // Leaves out whatever would tell which of two pieces is the stronger.
 pub fn Cues.by_eye(self) -> Cues {
-  claim result.fallen.size == @fallen.size
-  claim every i, piece in result.fallen {
-    piece.square == @fallen[i].square and piece.side == @fallen[i].side and piece.strength is none
-  }
+  claim result.fallen == @fallen and result.fallen_detail.has_marks == @fallen_detail.has_marks
+  claim not result.fallen_detail.has_strengths
 
-  targets = @targets.filter(tile => not @strikes.any(strike => strike.to == tile))
-  fallen = @fallen.map(piece => Fallen { ..piece, strength: none })
   Cues {
     ..self,
-    targets,
-    fallen,
+    targets: @targets.filter(tile => not @strikes.any(strike => strike.to == tile)),
+    fallen_detail: if @fallen_detail.has_marks { :marks } else { :circles },
     strikes: [],
-    fell_to: [],
     inspected: none,
     endangered: [],
     strengths: [],
@@ -83,7 +82,7 @@ pub fn arrow(position: Position, move: Move) -> Arrow {
   }
 }
 
-pub fn ambush_strikes(position: Position, aim: Move?) -> List<Arrow> {
+fn ambush_strikes(position: Position, aim: Move?) -> List<Arrow> {
   // What's shown before the pillar is let go is what happens when it is.
   claim if aim is some(:pillar(to)) and position.allows(:pillar(to)) {
     every square: Square {
@@ -107,45 +106,4 @@ pub fn strengths_on(board: Board) -> List<(Square, Int)> {
   claim every figure in result { figure.1 == board.light.strength(figure.0) }
 
   board.occupied().map(square => (square, board.light.strength(square)))
-}
-
-pub fn ambushed_in(turn: Turn) -> List<Square> {
-  claim every i in 1..result.size { result[i - 1] < result[i] }
-
-  if turn.move is not :pillar(_) { return [] }
-  turn.before.board.occupied().filter(square => turn.after.board.pieces[square] is none)
-}
-
-pub fn fallen_in(turn: Turn) -> List<Fallen> {
-  // Each circle has its own piece, and no piece is listed twice.
-  claim every square: Square {
-    result.any(piece => piece.square == square) == ambushed_in(turn).has(square)
-  }
-
-  claim every i in 1..result.size { result[i - 1].square < result[i].square }
-  claim every piece in result { turn.before.board.pieces[piece.square] == piece.side }
-
-  // They're the pieces that had a stronger enemy beside them under the new shadow.
-  claim if turn.move is :step(_, _) { result.is_empty() }
-  claim if turn.is_legal() and turn.move is :pillar(to) {
-    relit = turn.before.board.relit(to)
-    every square: Square {
-      result.any(piece => piece.square == square) == (relit.hunter_of(square) is not none)
-    }
-  }
-
-  claim if turn.is_legal() and turn.move is :pillar(to) {
-    relit = turn.before.board.relit(to)
-    every piece in result { piece.strength == relit.light.strength(piece.square) }
-  }
-
-  // A piece that's still in play is never shown as fallen.
-  claim every piece in result { turn.after.board.pieces[piece.square] is none }
-
-  ambushed_in(turn).filter_map(square => fallen_from(turn, square))
-}
-
-fn fallen_from(turn: Turn, square: Square) -> Fallen? {
-  side = try turn.before.board.pieces[square]
-  Fallen { square, side, strength: turn.after.board.light.strength(square) }
 }

@@ -1,5 +1,6 @@
 // A game, with the turns that led to its position.
-import ./board { Side }
+import ./board { Board, Side }
+import ./grid { Square }
 import ./rules { Move, Position }
 
 pub data Turn { before: Position, move: Move, after: Position }
@@ -10,6 +11,51 @@ pub fn Turn.captures(self, side: Side) -> Int {
 
 pub spec fn Turn.is_legal(self) -> Bool {
   @before.outcome() is none and @before.allows(@move) and @after == @before.after(@move)
+}
+
+// A piece that an ambush took, where it stood. Its strength is the one under the new shadow, and
+// `hunter` is the strongest enemy that was beside it.
+pub data Fallen { square: Square, side: Side, strength: Int, hunter: Square }
+
+// The news, the lines under it and the board all go by this list.
+pub fn Turn.fallen(self) -> List<Fallen> {
+  // They're in reading order, so no piece is listed twice.
+  claim every i in 1..result.size { result[i - 1].square < result[i].square }
+  claim every piece in result { @before.board.pieces[piece.square] == piece.side }
+
+  // They're the pieces that had a stronger enemy beside them under the new shadow.
+  claim if @move is :step(_, _) { result.is_empty() }
+  claim if @is_legal() and @move is :pillar(to) {
+    relit = @before.board.relit(to)
+    every square: Square {
+      result.any(piece => piece.square == square) == (relit.hunter_of(square) is not none)
+    }
+  }
+
+  claim if @move is :pillar(to) {
+    relit = @before.board.relit(to)
+    every piece in result {
+      piece.strength == relit.light.strength(piece.square)
+        and relit.hunter_of(piece.square) == piece.hunter
+    }
+  }
+
+  // A piece that's still in play is never among them.
+  claim every piece in result { @after.board.pieces[piece.square] is none }
+
+  :pillar(post) = @move else return []
+  lit = @before.board.relit(post)
+  lit.occupied().filter_map(square => fallen_from(lit, @after.board, square))
+}
+
+fn fallen_from(relit: Board, after: Board, square: Square) -> Fallen? {
+  if after.pieces[square] is not none { return none }
+  Fallen {
+    square,
+    side: try relit.pieces[square],
+    strength: relit.light.strength(square),
+    hunter: try relit.hunter_of(square),
+  }
 }
 
 // Other files can't write these fields, so the only way forward is by a legal move.

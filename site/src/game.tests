@@ -1,3 +1,4 @@
+import ./grid { at }
 import ./helpers { board_with, moves_in, small_ambush, step }
 
 test "taking a move back removes the reply too" {
@@ -30,4 +31,16 @@ test "a game up to each of its turns is the game as it was then" {
   }
 
   for count, stage in stages { expect game.up_to(count) == stage }
+}
+
+test "the fallen pieces have their own sides, new strengths and hunters, and a step leaves none" {
+  // From the north, each has four shaded tiles around it.
+  before = Position { board: board_with("c2 f3", "b3 e2", pillar: 1) }
+  expect Turn { before, move: :pillar(4), after: before.after(:pillar(4)) }.fallen() == [
+    Fallen { square: at("b3"), side: :crosses, strength: 4, hunter: at("c2") },
+    Fallen { square: at("f3"), side: :rings, strength: 4, hunter: at("e2") },
+  ]
+
+  (duel, move) = (Position { board: board_with("c4", "c3") }, step("c4", "c3"))
+  expect Turn { before: duel, move, after: duel.after(move) }.fallen().is_empty()
 }

@@ -30,21 +30,23 @@ pub fn draw(pen: Pen, pixels: F64, scene: Scene, cues: Cues) {
   }
 
   // And it has all of its fallen pieces.
-  claim every piece in cues.fallen {
-    paint_cues.draw_fallen(square: piece.square, side: piece.side) called
+  claim if cues.fallen_detail.has_marks {
+    every piece in cues.fallen {
+      paint_cues.draw_fallen(square: piece.square, side: piece.side) called
+    }
   }
 
-  claim every piece in cues.fallen {
-    if piece.strength is some(figure) {
-      paint_cues.draw_strength(square: piece.square, strength: figure) called
+  claim if cues.fallen_detail.has_strengths {
+    every piece in cues.fallen {
+      paint_cues.draw_strength(square: piece.square, strength: piece.strength) called
     }
   }
 
   sizes = sizes_for(pixels)
   draw_background(pen, pixels, sizes, scene, cues)
 
-  // A piece that falls holds its size while the shadow arrives, and then shrinks.
-  for sprite in scene.fallen {
+  // A piece holds its size for a moment before it shrinks, while the shadow that took it arrives.
+  for sprite in scene.shrinking {
     draw_piece(pen, sprite.side, sprite.at, sizes.piece_radius, min(1.0, 2.0 * sprite.size))
   }
 
@@ -69,7 +71,7 @@ fn draw_background(pen: Pen, pixels: F64, sizes: Sizes, scene: Scene, cues: Cues
   draw_pillar(pen, pillar)
   draw_labels(pen, scene, sizes.text_height)
   if scene.bareness > 0.0 { strip(pen, scene.bareness) }
-  for sprite in scene.fallen { draw_ripple(pen, sprite, sizes.piece_radius) }
+  for sprite in scene.shrinking { draw_ripple(pen, sprite, sizes.piece_radius) }
 }
 
 // The tiles' edges are put on whole pixels, or seams would show between them.

@@ -164,7 +164,7 @@ test "the pieces beside the board are that gray too" {
   expect tab.count(css(".score .token circle[r='10'][fill='gray']")) == 2
 }
 
-test "one falling piece's ripple passes under another" {
+test "one shrinking piece's ripple passes under another" {
   tab = open_page()
   carry(tab, spot("a1"), spot("g7").shifted(-0.65, 0.0))
   wait(300ms)

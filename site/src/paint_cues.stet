@@ -12,7 +12,8 @@ import ./words
 pub fn draw(pen: Pen, scene: Scene, cues: Cues, text_height: F64, piece_radius: F64) {
   claim before draw_strength(square: place, strength: figure) {
     cues.strengths.has((place, figure))
-      or cues.fallen.any(piece => piece.square == place and piece.strength == figure)
+      or (cues.fallen_detail.has_strengths
+        and cues.fallen.any(piece => piece.square == place and piece.strength == figure))
   }
 
   // No figure is left out, whatever it is and whatever else is showing.
@@ -22,13 +23,17 @@ pub fn draw(pen: Pen, scene: Scene, cues: Cues, text_height: F64, piece_radius: 
 
   // Each fallen piece is drawn on its own square, with its own side and figure, and no other is.
   claim before draw_fallen(square: place, side: owner) {
-    cues.fallen.any(piece => piece.square == place and piece.side == owner)
+    cues.fallen_detail.has_marks
+      and cues.fallen.any(piece => piece.square == place and piece.side == owner)
   }
 
-  claim every piece in cues.fallen { draw_fallen(square: piece.square, side: piece.side) called }
-  claim every piece in cues.fallen {
-    if piece.strength is some(figure) {
-      draw_strength(square: piece.square, strength: figure) called
+  claim if cues.fallen_detail.has_marks {
+    every piece in cues.fallen { draw_fallen(square: piece.square, side: piece.side) called }
+  }
+
+  claim if cues.fallen_detail.has_strengths {
+    every piece in cues.fallen {
+      draw_strength(square: piece.square, strength: piece.strength) called
     }
   }
 
@@ -41,12 +46,20 @@ pub fn draw(pen: Pen, scene: Scene, cues: Cues, text_height: F64, piece_radius: 
 
   // A circle is no larger than its piece was, which leaves room for the figure.
   radius = piece_radius - 0.02
-  for square in cues.ambushed {
-    circle(pen, center(square), radius, "{colors.danger}99", 0.02)
+  for piece in cues.fallen {
+    circle(pen, center(piece.square), radius, "{colors.danger}99", 0.02)
   }
 
-  for piece in cues.fallen { draw_fallen(pen, scene, piece.square, piece.side) }
-  for pair in cues.fell_to { draw_join(pen, pair, radius, 0.05) }
+  if cues.fallen_detail.has_marks {
+    for piece in cues.fallen { draw_fallen(pen, scene, piece.square, piece.side) }
+  }
+
+  if cues.fallen_detail.has_strengths {
+    for piece in cues.fallen {
+      draw_join(pen, Arrow { from: piece.hunter, to: piece.square }, radius, 0.05)
+    }
+  }
+
   for tile in cues.targets {
     disc(pen, center(tile), 0.12, colors.pillar_edge)
     disc(pen, center(tile), 0.095, colors.pillar)
@@ -65,10 +78,11 @@ pub fn draw(pen: Pen, scene: Scene, cues: Cues, text_height: F64, piece_radius: 
     draw_strength(pen, scene, square, strength, text_height, colors.ink(scene.tone(square)))
   }
 
-  for piece in cues.fallen {
-    strength = piece.strength else continue
-    ink = colors.faded_ink(scene.tone(piece.square))
-    draw_strength(pen, scene, piece.square, strength, text_height, ink)
+  if cues.fallen_detail.has_strengths {
+    for piece in cues.fallen {
+      ink = colors.faded_ink(scene.tone(piece.square))
+      draw_strength(pen, scene, piece.square, piece.strength, text_height, ink)
+    }
   }
 }
 

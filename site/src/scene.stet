@@ -15,8 +15,9 @@ pub data Scene {
   // How much of the background has been stripped away, from 0 to 1.
   bareness: F64 = 0.0,
   sprites: List<Sprite> = [],
-  // A piece that's taken shrinks away. It doesn't fade, since that would change its gray.
-  fallen: List<Sprite> = [],
+  // A piece that leaves the board, for whatever reason, shrinks away. It doesn't fade, since that
+  // would change its gray.
+  shrinking: List<Sprite> = [],
 }
 
 pub fn Scene.new(board: Board) -> Scene {
@@ -45,8 +46,8 @@ pub fn Scene.advance(edit self, board: Board, seconds: F64) {
     ease(edit sprite.size, 1.0, quickly)
   }
 
-  for edit sprite in @fallen { sprite.size -= seconds / 0.8 }
-  @fallen.retain(sprite => sprite.size > 0.0)
+  for edit sprite in @shrinking { sprite.size -= seconds / 0.8 }
+  @shrinking.retain(sprite => sprite.size > 0.0)
 }
 
 // This is slower than a move, so that the eye can see that the pieces don't change.
@@ -73,7 +74,7 @@ fn nearest_lap(post: F64, from: F64) -> F64 {
   post + lap * ((from - post) / lap).round()
 }
 
-// A sprite whose piece has gone moves to a neighboring square that has gained one, or else falls.
+// A sprite whose piece has gone moves to a neighboring square that has gained one, or shrinks.
 fn Scene.match_sprites(edit self, board: Board) {
   var spare = @sprites.filter(sprite => board.pieces[sprite.square] != sprite.side)
   @sprites.retain(sprite => board.pieces[sprite.square] == sprite.side)
@@ -86,5 +87,5 @@ fn Scene.match_sprites(edit self, board: Board) {
     }
   }
 
-  @fallen.append(spare)
+  @shrinking.append(spare)
 }

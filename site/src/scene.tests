@@ -5,7 +5,7 @@ test "a capturing piece slides onto its prey, which shrinks away, and then all i
   var scene = Scene(board_with("c4", "c3 g7"))
   after = board_with("c3", "g7")
   scene.advance(after, 0.05)
-  expect scene.fallen.map(sprite => (sprite.square, sprite.side)) == [(at("c3"), Side.crosses)]
+  expect scene.shrinking.map(sprite => (sprite.square, sprite.side)) == [(at("c3"), Side.crosses)]
   expect scene.sprites.any(sprite => sprite.side == :rings and 4.5 < sprite.at.y < 5.5)
 
   for _ in 0..20 { scene.advance(after, 0.05) }

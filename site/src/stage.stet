@@ -18,7 +18,8 @@ var wipes = 0
 
 // What was worked out for the shadow as it stands is put away while that's held somewhere else.
 live is_shadow_held = session.aim is some(:pillar(_))
-live explained_turn = if @is_shadow_held { none } else { session.shown_turn }
+
+live fallen = session.shown_turn.map(turn => turn.fallen()) else []
 
 live all_cues = Cues {
   ..cues.for_hand(session.position, session.pointer, session.aim),
@@ -26,9 +27,8 @@ live all_cues = Cues {
   endangered: if @is_shadow_held { [] } else { session.endangered },
   strengths: cues.strengths_on(session.shown_board),
   cursor: @cursor,
-  ambushed: session.shown_turn.map(cues.ambushed_in) else [],
-  fallen: @explained_turn.map(cues.fallen_in) else [],
-  fell_to: @explained_turn.map(turn => cues.ambush_strikes(turn.before, turn.move)) else [],
+  fallen: @fallen,
+  fallen_detail: if @is_shadow_held { :circles } else { :full },
   hint: session.hint.map(move => cues.arrow(session.position, move)),
   last_move: session.shown_turn.map(turn => cues.arrow(turn.before, turn.move)),
 }
@@ -41,8 +41,8 @@ tested claim if display.shows_strengths {
 }
 
 // Every circle has its fallen piece, unless the shadow is held, and then none does.
-tested claim @shown_cues.fallen.map(piece => piece.square)
-  == (if @is_shadow_held { List<Square>() } else { @shown_cues.ambushed })
+tested claim @shown_cues.fallen == @fallen
+  and @shown_cues.fallen_detail.has_marks != @is_shadow_held
 
 live can_grab = session.can_play
   and session.pointer.at is some(point)

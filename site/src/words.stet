@@ -1,8 +1,7 @@
 // The sentences that tell a person what's going on.
 import ./board { Board, Side }
-import ./game { Turn }
+import ./game { Fallen, Turn }
 import ./grid { Square, Tile, name }
-import ./recheck
 import ./rules { Move, Outcome, Position }
 import ./shadow
 
@@ -28,7 +27,7 @@ pub fn report(turn: Turn, is_against_page: Bool, shows_strengths: Bool) -> Text 
     :step(from, to) if turn.captures(mover) == 0 => "moved {name(from)} to {name(to)}"
     :step(from, to) if not shows_strengths => "took {name(to)} with {name(from)}"
     :step(from, to) => "took {name(to)} with {name(from)}, {duel(turn.before.board, from, to)}"
-    :pillar(to) => shadow_report(recheck.effects(turn.before.board, to), mover)
+    :pillar(_) => shadow_report(turn.fallen(), mover)
   }
 
   "{player(mover, is_against_page)} {deed}."
@@ -38,23 +37,22 @@ fn duel(board: Board, from: Square, to: Square) -> Text {
   "{signed(board.light.strength(from))} against {signed(board.light.strength(to))}"
 }
 
-fn shadow_report(effects: [recheck.Effect], mover: Side) -> Text {
-  (won, lost) = (fallen(effects, mover.other()), fallen(effects, mover))
+fn shadow_report(fallen: [Fallen], mover: Side) -> Text {
+  (won, lost) = (squares_of(fallen, mover.other()), squares_of(fallen, mover))
   deed = if won.is_empty() { "moved the shadow" } else { "ambushed {listed(won)}" }
   if lost.is_empty() { deed } else { "{deed}, but lost {listed(lost)}" }
 }
 
-fn fallen(effects: [recheck.Effect], side: Side) -> List<Square> {
-  effects.filter(effect => effect.falls and effect.side == side).map(effect => effect.square)
+fn squares_of(fallen: [Fallen], side: Side) -> List<Square> {
+  fallen.filter(piece => piece.side == side).map(piece => piece.square)
 }
 
 // A line for each piece that fell, if the turn was an ambush.
 pub fn why_they_fell(turn: Turn, shows_strengths: Bool) -> List<Text> {
-  :pillar(to) = turn.move else return []
-  relit = turn.before.board.relit(to)
-  relit.falls().map(fall => {
-    pair = "{name(fall.prey)} fell to {name(fall.hunter)}"
-    if shows_strengths { "{pair}, {duel(relit, fall.prey, fall.hunter)}." } else { "{pair}." }
+  turn.fallen().map(piece => {
+    pair = "{name(piece.square)} fell to {name(piece.hunter)}"
+    if not shows_strengths { return "{pair}." }
+    "{pair}, {duel(turn.after.board, piece.square, piece.hunter)}."
   })
 }
 
