@@ -16,14 +16,14 @@ import ./stage { Stage }
 
 with Speaker = WebAudio {}
 
-// Every shape is part of a piece, or of the background that's painted before any piece. So no cue
-// can be laid over a piece's gray.
-claim never uses shapes.disc except [paint.draw_background, paint.draw_piece]
-claim never uses shapes.circle except [paint.draw_background, paint.draw_piece]
-claim never uses shapes.line except [paint.draw_background, paint.draw_piece]
-claim never uses shapes.frame except [paint.draw_background]
-claim never uses shapes.label except [paint.draw_background]
-claim never uses paint.draw_background except [paint.draw]
+// Every shape is part of a piece, or is painted before any piece. So no cue can be laid over a
+// piece's gray.
+claim never uses shapes.disc except [paint.draw_under_pieces, paint.draw_piece]
+claim never uses shapes.circle except [paint.draw_under_pieces, paint.draw_piece]
+claim never uses shapes.line except [paint.draw_under_pieces, paint.draw_piece]
+claim never uses shapes.frame except [paint.draw_under_pieces]
+claim never uses shapes.label except [paint.draw_under_pieces]
+claim never uses paint.draw_under_pieces except [paint.draw]
 
 // No turn is dropped unasked.
 claim before session.play_from_here() { dialog.confirm returned true }

@@ -10,6 +10,9 @@ import ./paint_cues
 import ./scene { Scene, Sprite }
 import ./shapes { Pen, circle, digit_height, disc, label, line, mark }
 
+// The pillar's center, for a pen that `turn_with_pillar` has put there.
+const origin = Point { x: 0.0, y: 0.0 }
+
 // Both are in tiles.
 data Sizes { text_height: F64, piece_radius: F64 }
 
@@ -22,7 +25,7 @@ fn sizes_for(pixels: F64) -> Sizes {
 
 pub fn draw(pen: Pen, pixels: F64, scene: Scene, cues: Cues) {
   // The pieces come last, so that nothing is ever laid over their gray.
-  claim before draw_background(_, _, _, _, _) { not draw_piece called }
+  claim before draw_under_pieces(_, _, _, _, _) { not draw_piece called }
 
   // Every frame has all of its figures.
   claim every figure in cues.strengths {
@@ -43,7 +46,7 @@ pub fn draw(pen: Pen, pixels: F64, scene: Scene, cues: Cues) {
   }
 
   sizes = sizes_for(pixels)
-  draw_background(pen, pixels, sizes, scene, cues)
+  draw_under_pieces(pen, pixels, sizes, scene, cues)
 
   // A piece holds its size for a moment before it shrinks, while the shadow that took it arrives.
   for sprite in scene.shrinking {
@@ -55,23 +58,34 @@ pub fn draw(pen: Pen, pixels: F64, scene: Scene, cues: Cues) {
   }
 }
 
-fn draw_background(pen: Pen, pixels: F64, sizes: Sizes, scene: Scene, cues: Cues) {
+// From the bottom up, these are the floor, the shadow's edges, the cues with their figures, the
+// pillar, the labels and the ripples.
+fn draw_under_pieces(pen: Pen, pixels: F64, sizes: Sizes, scene: Scene, cues: Cues) {
   // A figure's plate can only hide what was drawn before it.
   claim before draw_shadow_edges(_, _) { not paint_cues.draw_strength called }
 
+  draw_floor(pen, pixels, scene)
+  pillar = geometry.along_rim(scene.pillar)
+  draw_shadow_edges(pen, pillar)
+  paint_cues.draw(pen, scene, cues, sizes.text_height, sizes.piece_radius)
+
+  // The pillar stands over the cues, and carries its tile's label on its top.
+  draw_pillar(pen, pillar)
+  draw_labels(pen, scene, sizes.text_height)
+
+  // All of that is the background that B strips away. A ripple stays, with its piece.
+  if scene.bareness > 0.0 { strip(pen, scene.bareness) }
+  for sprite in scene.shrinking { draw_ripple(pen, sprite, sizes.piece_radius) }
+}
+
+// Starts the canvas afresh, and leaves the pen measuring in tiles from the floor's top left corner.
+fn draw_floor(pen: Pen, pixels: F64, scene: Scene) {
   pen.reset()
   scale = pixels / canvas_span
   draw_tiles(pen, scale, scene)
   pen.scale(scale, scale)
   pen.translate(margin, margin)
   draw_rim(pen)
-  pillar = geometry.along_rim(scene.pillar)
-  draw_shadow_edges(pen, pillar)
-  paint_cues.draw(pen, scene, cues, sizes.text_height, sizes.piece_radius)
-  draw_pillar(pen, pillar)
-  draw_labels(pen, scene, sizes.text_height)
-  if scene.bareness > 0.0 { strip(pen, scene.bareness) }
-  for sprite in scene.shrinking { draw_ripple(pen, sprite, sizes.piece_radius) }
 }
 
 // The tiles' edges are put on whole pixels, or seams would show between them.
@@ -110,16 +124,20 @@ fn draw_label(pen: Pen, scene: Scene, text: Str, tile: Tile, offset: (F64, F64),
   label(pen, text, at, height, colors.ink(scene.tone(tile)))
 }
 
+// Puts the pen's origin on the pillar, with x running along the shadow and y across it.
+fn turn_with_pillar(pen: Pen, at: Point) {
+  pen.translate(at.x, at.y)
+  pen.rotate(at.angle_to(middle))
+}
+
 fn draw_shadow_edges(pen: Pen, at: Point) {
   pen.save()
   pen.begin_path()
   pen.rect(0, 0, 9, 9)
   pen.clip()
-  pen.translate(at.x, at.y)
-  pen.rotate(at.angle_to(middle))
-  foot = Point { x: 0.0, y: 0.0 }
+  turn_with_pillar(pen, at)
   for edge in [-1.0, 1.0] {
-    line(pen, foot.shifted(0.0, 0.5 * edge), foot.shifted(12.0, 3.5 * edge), "#ffe2a866", 0.015)
+    line(pen, origin.shifted(0.0, 0.5 * edge), origin.shifted(12.0, 3.5 * edge), "#ffe2a866", 0.015)
   }
 
   pen.restore()
@@ -129,9 +147,7 @@ fn draw_shadow_edges(pen: Pen, at: Point) {
 fn draw_pillar(pen: Pen, at: Point) {
   draw_lamp(pen, at.pushed_out(4.78))
   pen.save()
-  pen.translate(at.x, at.y)
-  pen.rotate(at.angle_to(middle))
-  foot = Point { x: 0.0, y: 0.0 }
+  turn_with_pillar(pen, at)
   body = pen.create_linear_gradient(-0.4, 0, 0.4, 0)
   body.add_color_stop(0, "#c4ffd9")
   body.add_color_stop(0.45, "#2f9c68")
@@ -140,9 +156,9 @@ fn draw_pillar(pen: Pen, at: Point) {
   pen.begin_path()
   pen.arc(0, 0, 0.44, 0, math.tau)
   pen.fill()
-  disc(pen, foot, 0.33, colors.pillar)
+  disc(pen, origin, 0.33, colors.pillar)
   for edge in [-1.0, 1.0] {
-    tip = foot.shifted(0.0, 0.28 * edge)
+    tip = origin.shifted(0.0, 0.28 * edge)
     for wing in [-0.08, 0.08] {
       line(pen, tip, tip.shifted(wing, -0.07 * edge), colors.pillar_edge, 0.04)
     }

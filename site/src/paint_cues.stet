@@ -4,11 +4,12 @@ import ./board { Side }
 import ./colors
 import ./cues { Arrow, Cues }
 import ./geometry { center }
-import ./grid { Square }
+import ./grid { Square, Tile }
 import ./scene { Scene }
 import ./shapes { Pen, circle, corners, digit_height, disc, frame, label, line, mark }
 import ./words
 
+// Each of the four layers lies over those before it.
 pub fn draw(pen: Pen, scene: Scene, cues: Cues, text_height: F64, piece_radius: F64) {
   claim before draw_strength(square: place, strength: figure) {
     cues.strengths.has((place, figure))
@@ -37,6 +38,20 @@ pub fn draw(pen: Pen, scene: Scene, cues: Cues, text_height: F64, piece_radius: 
     }
   }
 
+  draw_last_turn(pen, scene, cues, piece_radius)
+
+  // A green dot covers a fallen piece's mark, since that square is free.
+  for tile in cues.targets { draw_target(pen, tile) }
+
+  // What's happening now matters more than what the last turn left.
+  draw_highlights(pen, cues)
+
+  // A figure's plate hides any circle or line behind it, so no cue may come after these.
+  draw_figures(pen, scene, cues, text_height)
+}
+
+// The corners of the tiles that it went between, and the pieces that it took by ambush.
+fn draw_last_turn(pen: Pen, scene: Scene, cues: Cues, piece_radius: F64) {
   if cues.last_move is some(move) {
     for tile in [move.from, move.to] {
       has_figure = cues.strengths.any(figure => figure.0 == tile)
@@ -59,12 +74,15 @@ pub fn draw(pen: Pen, scene: Scene, cues: Cues, text_height: F64, piece_radius: 
       draw_join(pen, Arrow { from: piece.hunter, to: piece.square }, radius, 0.05)
     }
   }
+}
 
-  for tile in cues.targets {
-    disc(pen, center(tile), 0.12, colors.pillar_edge)
-    disc(pen, center(tile), 0.095, colors.pillar)
-  }
+fn draw_target(pen: Pen, tile: Tile) {
+  disc(pen, center(tile), 0.12, colors.pillar_edge)
+  disc(pen, center(tile), 0.095, colors.pillar)
+}
 
+// These cross only at their edges, where the later one shows. No rule depends on their order.
+fn draw_highlights(pen: Pen, cues: Cues) {
   if cues.hint is some(move) {
     for tile in [move.from, move.to] { circle(pen, center(tile), 0.42, colors.hint, 0.06) }
   }
@@ -74,14 +92,17 @@ pub fn draw(pen: Pen, scene: Scene, cues: Cues, text_height: F64, piece_radius: 
   if cues.cursor is some(tile) { frame(pen, center(tile), 0.94, colors.hint, 0.06) }
   for strike in cues.strikes { draw_strike(pen, strike) }
   if cues.held is some(square) { circle(pen, center(square), 0.37, colors.selection, 0.05) }
+}
+
+fn draw_figures(pen: Pen, scene: Scene, cues: Cues, height: F64) {
   for (square, strength) in cues.strengths {
-    draw_strength(pen, scene, square, strength, text_height, colors.ink(scene.tone(square)))
+    draw_strength(pen, scene, square, strength, height, colors.ink(scene.tone(square)))
   }
 
   if cues.fallen_detail.has_strengths {
     for piece in cues.fallen {
       ink = colors.faded_ink(scene.tone(piece.square))
-      draw_strength(pen, scene, piece.square, piece.strength, text_height, ink)
+      draw_strength(pen, scene, piece.square, piece.strength, height, ink)
     }
   }
 }
