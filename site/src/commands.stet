@@ -51,14 +51,16 @@ pub fn key_down(event: KeyEvent) {
 
 pub fn key_up(event: KeyEvent) { display.release(:key(event.code)) }
 
-// A key that spells a letter of another alphabet stands for the Latin letter in its place.
+// A shortcut goes by its key's place only if that spells a letter of another script, such as г.
+// A Latin letter such as ç or ğ stands for itself, and runs no shortcut.
 fn in_latin(event: KeyEvent) -> KeyEvent {
   letter = event.code.strip_prefix("Key") else return event
   is_latin = event.key.chars.all(c => unicode.script(c) is :latin | :common | :inherited)
   if is_latin { event } else { KeyEvent { ..event, key: letter } }
 }
 
-// A keyboard for another alphabet spells no B, so there it's the key in B's usual place.
+// This is looser than `in_latin`: the key in B's place counts if it spells anything outside ASCII.
+// That takes in other scripts, but also a Mac's ∫ with Option down, and Ç on a Turkish F keyboard.
 fn is_strip_key(event: KeyEvent) -> Bool {
   event.key is "b" | "B" or (event.code == "KeyB" and not event.key.bytes.is_ascii())
 }

@@ -86,6 +86,12 @@ test "on a Turkish F keyboard, the ç in B's place strips the background, and so
   expect not is_strip_key(KeyEvent { key: "ö", code: "KeyX" })
 }
 
+test "a shortcut goes by its place for another script, but not for an accented Latin letter" {
+  for (key, read_as) in [("г", "U"), ("ç", "ç"), ("ğ", "ğ"), ("∫", "∫")] {
+    expect in_latin(KeyEvent { key, code: "KeyU" }).key == read_as
+  }
+}
+
 test "a screen reader hears each square's piece and strength, and the cursor stops at the rim" {
   tab = open_page()
   tab.focus(canvas())
