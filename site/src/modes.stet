@@ -3,6 +3,7 @@ import widgets/tabs
 import ./puzzles { Puzzle }
 import ./scoreboard { Scores, Status }
 import ./session
+import ./solving
 import ./turns { Steps, Turns }
 
 table Mode | title: Str {
@@ -10,11 +11,11 @@ table Mode | title: Str {
   puzzles  | "Puzzles"
 }
 
-live mode = if session.puzzle is none { Mode.game } else { Mode.puzzles }
+live mode = if solving.puzzle is none { Mode.game } else { Mode.puzzles }
 
 fn select(next: Mode) {
   if next == @mode { return }
-  unsolved = Puzzle.all.first_where(puzzle => not session.solved.has(puzzle))
+  unsolved = Puzzle.all.first_where(puzzle => not solving.solved.has(puzzle))
   match next {
     :game => session.resume_game()
     :puzzles => session.start_puzzle(unsolved else :dark_company)
@@ -45,10 +46,10 @@ pub view Modes() {
 view PuzzleList() {
   <div class="choices">
     for index, puzzle in Puzzle.all key index {
-      is_solved = session.solved.has(puzzle)
+      is_solved = solving.solved.has(puzzle)
       <button
         aria-label={if is_solved { "{puzzle.title}, solved" } else { puzzle.title }}
-        aria-pressed={session.puzzle == puzzle}
+        aria-pressed={solving.puzzle == puzzle}
         on.click={session.start_puzzle(puzzle)}
       >
         <span>

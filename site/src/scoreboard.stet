@@ -6,6 +6,7 @@ import ./grid
 import ./puzzles
 import ./session
 import ./shadow
+import ./solving
 import ./words
 
 fn headline() -> Text {
@@ -21,7 +22,7 @@ fn headline() -> Text {
     }
   }
 
-  if session.puzzle is some(puzzle) and session.moves_left is some(left) {
+  if solving.puzzle is some(puzzle) and session.moves_left is some(left) {
     if session.is_solved { return "Solved!" }
     if session.is_over { return "Not quite." }
     return "{puzzle.title}: win in {left.with_noun("move", "moves")}."
@@ -35,7 +36,7 @@ fn headline() -> Text {
 live detail: Text? = match session.shown_turn {
   some(turn) => words.report(turn, session.is_against_page, display.shows_strengths)
   none if session.is_looking_back => none
-  none => session.puzzle.map(puzzles.brief) else "Step a ring forward, or drag the green pillar."
+  none => solving.puzzle.map(puzzles.brief) else "Step a ring forward, or drag the green pillar."
 }
 
 // A pillar that's held out of bounds is complained of before it's let go.
@@ -106,7 +107,7 @@ pub view Ending() {
 
   <div class="ending" class.below={@is_pillar_on_top}>
     <strong>{headline()}</strong>
-    match session.puzzle {
+    match solving.puzzle {
       none => <button class="primary" on.click={session.start(session.choices)}>
         "Play again"
       </button>

@@ -1,5 +1,4 @@
 // The game that's on the screen, and the hands that are playing it.
-import storage
 import worker
 import ./chimes
 import ./display
@@ -10,25 +9,14 @@ import ./hand { Hand }
 import ./opponent { Level }
 import ./puzzles { Puzzle }
 import ./rules { Move, Position }
-import ./saving
 import ./setup { Setup }
+import ./slots
+import ./solving
 
-// These are used only when the page opens, so two tabs don't play in each other's games.
-live latest_game = storage.slot("game", saving.fresh)
-live own_game = storage.slot("own game", saving.fresh, area: :tab, shows_notice: false)
-live resumed = saving.to_resume(@own_game.value, @latest_game.value)
-
-live progress = storage.slot("solved", List<Puzzle>())
-pub live solved = @progress.value
-
-pub var choices = @resumed.choices
-pub var current = @resumed.replay()
+pub var choices = slots.resumed.choices
+pub var current = slots.resumed.replay()
 pub var pointer = Hand()
 pub var hint: Move? = none
-
-// While a puzzle is on the screen, the game waits in `set_aside`.
-pub var puzzle: Puzzle? = none
-var set_aside: Game? = none
 
 // How many of the game's turns are on the board, while that isn't all of them.
 var looking_at: Int? = none
@@ -48,12 +36,12 @@ pub live position = @shown.position
 pub live shown_turn: Turn? = @shown.turns.last()
 
 pub live outcome = @position.outcome()
-pub live moves_left = @puzzle.map(open => open.moves - @current.turns.size.ceil_div(2))
+pub live moves_left = solving.puzzle.map(open => open.moves - @current.turns.size.ceil_div(2))
 pub live is_over = @outcome is not none or @moves_left == 0
-pub live is_solved = @puzzle is not none and @outcome is some(:won(:rings, _))
-pub live is_game_unfinished = (@set_aside else @current).is_unfinished()
+pub live is_solved = solving.puzzle is not none and @outcome is some(:won(:rings, _))
+pub live is_game_unfinished = (solving.set_aside else @current).is_unfinished()
 
-live page_level = if @puzzle is none { @choices.level } else { some(Level.unblinking) }
+live page_level = if solving.puzzle is none { @choices.level } else { some(Level.unblinking) }
 pub live is_against_page = @page_level is not none
 live awaits_page = @is_against_page and @position.turn == :crosses and not @is_over
 live awaits_person = not @is_over and not @awaits_page
@@ -72,28 +60,25 @@ pub live shown_board = match @aim {
 }
 
 tested claim if @is_looking_back {
-  @puzzle is none and @pointer.grip is none and @hint is none and @intent is none
+  solving.puzzle is none and @pointer.grip is none and @hint is none and @intent is none
 }
 
 pub fn start(next: Setup) {
   @choices = next
-  @puzzle = none
-  @set_aside = none
+  _ = solving.close()
   @current = Game(rules.opening(next.floor))
   after_change()
 }
 
 pub fn start_puzzle(next: Puzzle) {
-  if @puzzle is none { @set_aside = @current }
-  @puzzle = next
+  solving.open(next, @current)
   @current = Game(next.start())
   after_change()
 }
 
 // The game hasn't changed, so it isn't saved over whatever another tab has played since.
 pub fn resume_game() {
-  @current = @set_aside.take() else return
-  @puzzle = none
+  @current = solving.close() else return
   forget_old_position()
 }
 
@@ -104,7 +89,7 @@ pub fn undo() {
 }
 
 pub fn can_look_at(count: Int) -> Bool {
-  @puzzle is none and 0 <= count <= @current.turns.size and count != @shown_count
+  solving.puzzle is none and 0 <= count <= @current.turns.size and count != @shown_count
 }
 
 pub fn look_at(count: Int) {
@@ -173,19 +158,14 @@ fn forget_old_position() {
 }
 
 fn save() {
-  match @puzzle {
-    none => {
-      @latest_game.set(saving.record(@choices, @current))
-      keep_in_tab()
-    }
-    some(open) => if @is_solved and not @solved.has(open) { @progress.change(it => it.push(open)) }
+  match solving.puzzle {
+    none => slots.save(@choices, @current)
+    some(open) => if @is_solved { solving.tick(open) }
   }
 }
 
-fn keep_in_tab() { @own_game.set(saving.record(@choices, @current)) }
-
 // Another tab may save over the game that this one opened with, before it has made a move.
-task keep_opening_game { keep_in_tab() }
+task keep_opening_game { slots.keep_in_tab(@choices, @current) }
 
 task reply {
   run while @is_pages_turn
