@@ -2,6 +2,8 @@
 import unicode
 import widgets/shortcuts { Command }
 import ./display
+import ./hints
+import ./holding
 import ./session
 
 pub type Action = undo | hint | back | forward | new_game | strengths | help | put_down
@@ -24,21 +26,21 @@ pub live all = [
 pub fn run(action: Action) {
   match action {
     :undo => session.undo()
-    :hint => session.find_hint()
+    :hint => hints.find()
     :back => session.look_at(session.shown_count - 1)
     :forward => session.look_at(session.shown_count + 1)
     :new_game => open(:new_game)
     :strengths => display.toggle_strengths()
     :help => open(:help)
     :put_down => {
-      session.let_go()
+      holding.let_go()
       session.look_at(session.current.turns.size)
     }
   }
 }
 
 fn open(next: Popup) {
-  session.let_go()
+  holding.let_go()
   @popup = next
 }
 

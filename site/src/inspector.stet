@@ -3,6 +3,7 @@ import ./board { Board }
 import ./colors
 import ./display
 import ./grid { Square, Tile }
+import ./holding
 import ./light { Light }
 import ./recheck { Effect }
 import ./scoreboard { Token }
@@ -14,10 +15,10 @@ pub view Inspector() {
   <section class="inspector" aria-label="Strengths">
     if not display.shows_strengths {
       <Primer/>
-    } else if session.aim is some(:pillar(to)) {
+    } else if holding.aim is some(:pillar(to)) {
       <Effects title="With the shadow here" effects={recheck.effects(session.position.board, to)}/>
-    } else if session.inspected is some(square) {
-      <Lens board={session.shown_board} square={square}/>
+    } else if holding.inspected is some(square) {
+      <Lens board={holding.shown_board} square={square}/>
     } else if session.shown_turn is some(turn) and turn.move is :pillar(to) {
       <Effects title="Rechecked for that shadow" effects={recheck.effects(turn.before.board, to)}/>
     } else {

@@ -3,6 +3,8 @@ import ./board { Side }
 import ./colors
 import ./display
 import ./grid
+import ./hints
+import ./holding
 import ./puzzles
 import ./session
 import ./shadow
@@ -15,7 +17,7 @@ fn headline() -> Text {
   }
 
   if session.is_pages_turn {
-    return if session.aim is none {
+    return if holding.aim is none {
       "The page is thinking…"
     } else {
       "The page is moving the shadow…"
@@ -40,10 +42,10 @@ live detail: Text? = match session.shown_turn {
 }
 
 // A pillar that's held out of bounds is complained of before it's let go.
-live refused = if session.aim is some(:pillar(to)) and not session.position.can_move_pillar(to) {
-  session.aim
+live refused = if holding.aim is some(:pillar(to)) and not session.position.can_move_pillar(to) {
+  holding.aim
 } else {
-  session.refused
+  holding.refused
 }
 
 live complaint =
@@ -56,7 +58,7 @@ pub view Status() {
   <div class="report" role="status">
     <div class="news">
       <h2>{headline()}</h2>
-      if (@complaint else session.hint.map(words.advice) else @detail) is some(line) {
+      if (@complaint else hints.suggested.map(words.advice) else @detail) is some(line) {
         <p class.warning={@complaint is not none}>{line}</p>
       }
       if display.shows_strengths and not session.endangered.is_empty() {

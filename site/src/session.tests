@@ -3,6 +3,7 @@ import test_tabs { BrowserTab, becomes_true, css, wait }
 import ./geometry { foot }
 import ./helpers { deep_trap, lost_to_watchful, moves_in, spot, step }
 import ./playing { carry, drag, entries, news, open_page, open_saved, piece_on, start_game, steps }
+import ./rules { Position }
 import ./words
 
 with test_tabs

@@ -5,6 +5,8 @@ import ./display
 import ./geometry { Point, canvas_span, margin }
 import ./grid { Square, Tile }
 import ./hand
+import ./hints
+import ./holding
 import ./paint
 import ./scene { Scene }
 import ./session
@@ -17,19 +19,19 @@ var cursor: Tile? = none
 var wipes = 0
 
 // What was worked out for the shadow as it stands is put away while that's held somewhere else.
-live is_shadow_held = session.aim is some(:pillar(_))
+live is_shadow_held = holding.aim is some(:pillar(_))
 
 live fallen = session.shown_turn.map(turn => turn.fallen()) else []
 
 live all_cues = Cues {
-  ..cues.for_hand(session.position, session.pointer, session.aim),
-  inspected: session.inspected,
+  ..cues.for_hand(session.position, holding.pointer, holding.aim),
+  inspected: holding.inspected,
   endangered: if @is_shadow_held { [] } else { session.endangered },
-  strengths: cues.strengths_on(session.shown_board),
+  strengths: cues.strengths_on(holding.shown_board),
   cursor: @cursor,
   fallen: @fallen,
   fallen_detail: if @is_shadow_held { :circles } else { :full },
-  hint: session.hint.map(move => cues.arrow(session.position, move)),
+  hint: hints.suggested.map(move => cues.arrow(session.position, move)),
   last_move: session.shown_turn.map(turn => cues.arrow(turn.before, turn.move)),
 }
 
@@ -37,7 +39,7 @@ live shown_cues = if display.shows_strengths { @all_cues } else { @all_cues.by_e
 
 // Whatever else is showing, the painter is given every piece's figure.
 tested claim if display.shows_strengths {
-  @shown_cues.strengths == cues.strengths_on(session.shown_board)
+  @shown_cues.strengths == cues.strengths_on(holding.shown_board)
 }
 
 // Every circle has its fallen piece, unless the shadow is held, and then none does.
@@ -45,7 +47,7 @@ tested claim @shown_cues.fallen == @fallen
   and @shown_cues.fallen_detail.has_marks != @is_shadow_held
 
 live can_grab = session.can_play
-  and session.pointer.at is some(point)
+  and holding.pointer.at is some(point)
   and hand.grip_at(session.position, point) is not none
 
 pub view Stage() {
@@ -56,24 +58,24 @@ pub view Stage() {
     if event.button != 0 or (@pressing else event.id) != event.id { return }
     @pressing = event.id
     @cursor = none
-    session.press(point_of(event))
+    holding.press(point_of(event))
   }
 
   fn follow(event: PointerEvent) {
     if (@pressing else event.id) != event.id { return }
     @cursor = none
-    session.hover(point_of(event))
+    holding.hover(point_of(event))
   }
 
   fn release(event: PointerEvent) {
     if @pressing != event.id { return }
     @pressing = none
-    session.release(point_of(event))
+    holding.release(point_of(event))
   }
 
   fn cancel() {
     @pressing = none
-    session.let_go()
+    holding.let_go()
   }
 
   <canvas
@@ -82,14 +84,14 @@ pub view Stage() {
     tabindex="0"
     aria-label="Board. Use the arrow keys to move, and Enter to pick up and put down."
     class.can-grab={@can_grab}
-    class.dragging={session.pointer.is_dragging}
+    class.dragging={holding.pointer.is_dragging}
     on.pointerdown={press(event)}
     on.pointermove={follow(event)}
     on.pointerup={release(event)}
     on.pointercancel={cancel()}
     // Otherwise a tap that ends the game could also click the banner that appears beside it.
     on.touchend.prevent={}
-    on.pointerleave={if @pressing is none and not event.touch { session.hover(none) }}
+    on.pointerleave={if @pressing is none and not event.touch { holding.hover(none) }}
     on.keydown={if @pressing is none { steer(event) }}
     on.blur={@cursor = none}
     on.mount={await animate(element)}
@@ -106,8 +108,8 @@ fn steer(event: KeyEvent) {
     "ArrowUp" => move_cursor(0, -1)
     "ArrowDown" => move_cursor(0, 1)
     "Enter" | " " => if @cursor is some(tile) and not event.repeat {
-      session.press(geometry.center(tile))
-      session.release(geometry.center(tile))
+      holding.press(geometry.center(tile))
+      holding.release(geometry.center(tile))
     }
     else => return
   }
@@ -124,7 +126,7 @@ fn move_cursor(across: Int, down: Int) {
   }
 
   @cursor = tile
-  session.hover(geometry.center(tile))
+  holding.hover(geometry.center(tile))
 }
 
 fn point_of(event: PointerEvent) -> Point {
@@ -138,7 +140,7 @@ data Picture { scene: Scene, cues: Cues, pixels: Int, pixel_ratio: F64, wipes: I
 fn animate(canvas: HTMLCanvasElement) {
   pen = canvas.get_context("2d") else return
   canvas.on_contextrestored(_ => @wipes += 1)
-  var scene = Scene(session.shown_board)
+  var scene = Scene(holding.shown_board)
   var drawn: Picture? = none
   var last_frame = await Window.next_frame()
   loop {
@@ -165,7 +167,7 @@ fn animate(canvas: HTMLCanvasElement) {
 fn advance(edit scene: Scene, elapsed: F64) {
   // A minute is long enough for everything to have come to rest.
   seconds = if Window.matches_media("(prefers-reduced-motion: reduce)") { 60.0 } else { elapsed }
-  scene.advance(session.shown_board, seconds)
+  scene.advance(holding.shown_board, seconds)
   scene.strip(display.is_bare, seconds)
   if @shown_cues.held is some(square) and @shown_cues.carried_to is some(point) {
     scene.carry(square, point)

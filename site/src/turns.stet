@@ -5,6 +5,7 @@ import worker
 import widgets/dialog
 import ./display
 import ./game { Game }
+import ./holding
 import ./marks { Mark }
 import ./session
 import ./words
@@ -28,7 +29,7 @@ fn goal(step: Step) -> Int {
 
 // A finger that last touched the board isn't pointing at it any more.
 fn choose(count: Int) {
-  session.hover(none)
+  holding.hover(none)
   session.look_at(count)
 }
 
