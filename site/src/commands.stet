@@ -4,6 +4,7 @@ import widgets/shortcuts { Command }
 import ./display
 import ./hints
 import ./holding
+import ./looking_back { goal, look_at }
 import ./session
 
 pub type Action = undo | hint | back | forward | new_game | strengths | help | put_down
@@ -27,14 +28,14 @@ pub fn run(action: Action) {
   match action {
     :undo => session.undo()
     :hint => hints.find()
-    :back => session.look_at(session.shown_count - 1)
-    :forward => session.look_at(session.shown_count + 1)
+    :back => look_at(goal(:back))
+    :forward => look_at(goal(:forward))
     :new_game => open(:new_game)
     :strengths => display.toggle_strengths()
     :help => open(:help)
     :put_down => {
       holding.let_go()
-      session.look_at(session.current.turns.size)
+      look_at(goal(:latest))
     }
   }
 }

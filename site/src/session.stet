@@ -83,18 +83,6 @@ pub fn undo() {
   show_and_save()
 }
 
-pub fn can_look_at(count: Int) -> Bool {
-  solving.puzzle is none and 0 <= count <= @current.turns.size and count != @shown_count
-}
-
-pub fn look_at(count: Int) {
-  claim never uses Storage
-  claim never uses chimes.play
-
-  if not can_look_at(count) { return }
-  show(count, keeps_pointer: true)
-}
-
 pub fn play_from_here() {
   if not @is_looking_back { return }
   @current = @shown

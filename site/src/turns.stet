@@ -6,31 +6,15 @@ import widgets/dialog
 import ./display
 import ./game { Game }
 import ./holding
+import ./looking_back { Step, can_look_at, goal, look_at }
 import ./marks { Mark }
 import ./session
 import ./words
 
-table Step | title: Str {
-  first    | "First"
-  back     | "Back"
-  forward  | "Forward"
-  latest   | "Latest"
-}
-
-// How many turns a step would leave on the board.
-fn goal(step: Step) -> Int {
-  match step {
-    :first => 0
-    :back => session.shown_count - 1
-    :forward => session.shown_count + 1
-    :latest => session.current.turns.size
-  }
-}
-
 // A finger that last touched the board isn't pointing at it any more.
 fn choose(count: Int) {
   holding.hover(none)
-  session.look_at(count)
+  look_at(count)
 }
 
 action ask_to_drop() {
@@ -45,7 +29,7 @@ action ask_to_drop() {
 pub view Steps() {
   <div class="steps">
     for step in Step.all {
-      <button disabled={not session.can_look_at(goal(step))} on.click={choose(goal(step))}>
+      <button disabled={not can_look_at(goal(step))} on.click={choose(goal(step))}>
         {step.title}
       </button>
     }
