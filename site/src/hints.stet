@@ -15,8 +15,4 @@ pub action find() {
   }
 }
 
-// A hint that's still on its way goes too.
-pub fn forget() {
-  find.stop()
-  @suggested = none
-}
+pub fn forget() { @suggested = none }

@@ -103,6 +103,12 @@ pub fn play(move: Move) -> Bool {
 // Puts the position after this many turns on the board. Every change of position ends here, so
 // this is all that one resets. Looking back keeps the pointer, so the panel stays on its square.
 pub fn show(count: Int, keeps_pointer: Bool = false) {
+  hints.find.stop()
+  switch_board(count, keeps_pointer)
+}
+
+// This is the rest of `show`. It's apart because no claim can be proved across an action's `stop`.
+fn switch_board(count: Int, keeps_pointer: Bool) {
   claim @current == old @current and @choices == old @choices
 
   @looking_at = if count < @current.turns.size { count } else { none }
