@@ -41,6 +41,7 @@ view Page() {
       <Stage/>
       if session.is_over { <Ending/> }
     </div>
+    // On an upright screen these come in another order, which style.css lists.
     <aside>
       <Modes/>
       <StripButton/>
